@@ -17,6 +17,7 @@ pub table Damage | message: Str {
   coverage       | "its coverage needs three percentages or NR"
   depth          | "its depth needs three numbers of millimeters or NR"
   extra_group    | "it has more groups of numbers than coverage and depth"
+  lone_group     | "its one group of numbers fits neither coverage nor depth"
   descriptions   | "its values don't divide into three thirds"
 }
 

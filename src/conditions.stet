@@ -1,0 +1,80 @@
+// Decides which of a runway line's groups of numbers is the coverage and which is the depth. Either
+// may be left out, and nothing but position and value tells them apart.
+import ./thirds { Damage, Third, Thirds, has_own_values, not_reported, read_thirds }
+
+pub type Conditions = certain(Thirds) | two_ways(as_coverage: Thirds, as_depth: Thirds)
+
+spec fn is_reading(
+  thirds: Thirds,
+  codes: Str,
+  coverage: Str,
+  depth: Str,
+  descriptions: Str,
+) -> Bool {
+  every index in 0..3 {
+    has_own_values(thirds[index], index, codes, coverage, depth, descriptions)
+  }
+}
+
+// `groups` holds the items between the condition codes and the descriptions.
+pub fn read_conditions(codes: Str, groups: [Str], descriptions: Str) -> Conditions {
+  // Each third keeps its own values, whichever items are missing.
+  claim if succeeds {
+    match result {
+      :certain(thirds) => match groups {
+        [] => is_reading(thirds, codes, "NR/NR/NR", "NR/NR/NR", descriptions)
+        [group] => is_reading(thirds, codes, group, "NR/NR/NR", descriptions)
+          or is_reading(thirds, codes, "NR/NR/NR", group, descriptions)
+        [coverage, depth] => is_reading(thirds, codes, coverage, depth, descriptions)
+        else => false
+      }
+      :two_ways(as_coverage, as_depth) => groups is [group]
+        and is_reading(as_coverage, codes, group, "NR/NR/NR", descriptions)
+        and is_reading(as_depth, codes, "NR/NR/NR", group, descriptions)
+    }
+  }
+
+  // The harm: a lone group that may be the depth of slush, snow or water is passed off as coverage,
+  // or one that may be coverage is passed off as a depth.
+  claim if succeeds and groups.size == 1 and result is :certain(thirds) {
+    every third in thirds { third.coverage is none or not third.surface.may_have_depth() }
+      and (thirds.all(third => third.depth is none)
+        or thirds.any(third => third.depth is some(depth) and depth is not 25 | 50 | 75 | 100))
+  }
+
+  match groups {
+    [] => :certain(read_thirds(codes, not_reported, not_reported, descriptions))
+    [group] => read_lone_group(codes, group, descriptions)
+    [coverage, depth] => :certain(read_thirds(codes, coverage, depth, descriptions))
+    else => fail Damage.extra_group
+  }
+}
+
+fn read_lone_group(codes: Str, group: Str, descriptions: Str) -> Conditions {
+  as_depth = read_thirds(codes, not_reported, group, descriptions)
+  if as_depth.all(third => third.depth is none) { return :certain(as_depth) }
+
+  could_be_coverage = as_depth.all(third => is_standard_coverage(third.depth))
+  could_be_depth = as_depth.any(third => third.depth is not none and third.surface.may_have_depth())
+  if not could_be_coverage {
+    if not could_be_depth { fail Damage.lone_group }
+    return :certain(as_depth)
+  }
+
+  as_coverage = read_thirds(codes, group, not_reported, descriptions)
+  if could_be_depth { :two_ways(as_coverage, as_depth) } else { :certain(as_coverage) }
+}
+
+pub fn is_standard_coverage(percent: Int?) -> Bool {
+  match percent {
+    none => true
+    some(number) => number is 25 | 50 | 75 | 100
+  }
+}
+
+pub fn Conditions.readings(self) -> List<Thirds> {
+  match self {
+    :certain(thirds) => [thirds]
+    :two_ways(as_coverage, as_depth) => [as_coverage, as_depth]
+  }
+}

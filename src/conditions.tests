@@ -1,0 +1,35 @@
+// Lists each reading as its coverages and its depths, with a dash for one that isn't reported.
+fn numbers(groups: [Str], descriptions: Str) -> List<Text> {
+  read_conditions("3/3/3", groups, descriptions).readings().map(thirds => {
+    coverages = thirds.map(third => third.coverage.map(number => "{number}") else "-")
+    depths = thirds.map(third => third.depth.map(number => "{number}") else "-")
+    "{coverages.join(",")} {depths.join(",")}"
+  })
+}
+
+const slush = "SLUSH/SLUSH/SLUSH"
+
+test "two groups are coverage and then depth" {
+  expect numbers(["25/50/75", "50/25/NR"], slush) == ["25,50,75 50,25,-"]
+}
+
+test "with no numbers, nothing is reported" {
+  expect numbers([], slush) == ["-,-,- -,-,-"]
+  expect numbers(["NR/NR/NR"], slush) == ["-,-,- -,-,-"]
+}
+
+test "a lone group that can't be coverage is the depth" {
+  expect numbers(["NR/06/25"], "WET/SLUSH/SLUSH") == ["-,-,- -,6,25"]
+}
+
+test "a lone group on surfaces that have no depth is the coverage" {
+  expect numbers(["100/50/NR"], "WET/ICE/SLUSH") == ["100,50,- -,-,-"]
+}
+
+test "a lone group that fits both has two readings" {
+  descriptions = each(slush, "ICE/ICE/DRY SNOW", "ICE/ICE/NR", "ICE/ICE/MUD")
+  expect numbers(["25/NR/50"], descriptions) == ["25,-,50 -,-,-", "-,-,- 25,-,50"]
+}
+
+expect numbers(["30/30/30"], "ICE/ICE/ICE") fails Damage.lone_group
+expect numbers(["25/25/25", "03/03/03", "03/03/03"], slush) fails Damage.extra_group
