@@ -1,0 +1,46 @@
+// The name of one end of a runway, such as 09L.
+
+type Number = Int where 1 <= it <= 36
+
+pub table Side | letter: Str {
+  only         | ""
+  left         | "L"
+  center       | "C"
+  right        | "R"
+}
+
+pub data Designator { number: Number, side: Side }
+
+pub fn Designator.parse(word: Str) -> Designator? {
+  number = try Number.of(try (try word.slice(0, 2)).parse_digits(10))
+  letter = try word.slice(2, word.size)
+  Designator { number, side: try Side.all.first_where(side => side.letter == letter) }
+}
+
+pub fn Designator.name(self) -> Text { "{@number.zero_pad(2)}{@side.letter}" }
+
+pub fn Designator.is_lower_end(self) -> Bool { @number <= 18 }
+
+pub fn Designator.other_end(self) -> Designator {
+  Designator {
+    number: if @is_lower_end() { @number + 18 } else { @number - 18 },
+    side: match @side {
+      :left => :right
+      :right => :left
+      :only | :center => @side
+    },
+  }
+}
+
+pub fn Designator.is_same_runway(self, other: Designator) -> Bool {
+  other == self or other == @other_end()
+}
+
+test "a runway's two ends" {
+  (near, far) = each(("09L", "27R"), ("18", "36"), ("01C", "19C"), ("36R", "18L"))
+  expect Designator.parse(near)?.other_end().name() == far
+}
+
+test "other words aren't runways" {
+  expect Designator.parse(each("", "9", "9L", "00", "37", "09X", "090", "0é")) is none
+}

@@ -1,0 +1,152 @@
+// Splits the input into words, each of which knows the line that it came from.
+import ./designator { Designator }
+
+pub data Line { number: Int, text: Str }
+
+pub data Word {
+  written: Str,  // as in the input, for quoting
+  text: Text,    // in capitals and without its full stop, for matching
+  line: Line,
+  starts_line: Bool,
+  follows_blank_line: Bool,
+  ends_sentence: Bool,
+}
+
+// The bracket that closes a message becomes a word of its own, with this text.
+pub const closing_bracket = ")"
+
+const teletype_controls = ["\u{1}", "\u{2}", "\u{3}", "\u{b}"]
+
+// Evens out the line ends and spaces of teletypes, editors and web pages.
+pub fn normalize(input: [u8]) -> Text {
+  var text = input.utf8_lossy().replace("\u{feff}", "")
+  for control in teletype_controls { text = text.replace(control, "") }
+  for line_end in ["\r\r\n", "\r\n", "\r"] { text = text.replace(line_end, "\n") }
+  text.replace("\t", " ").replace("\u{a0}", " ")
+}
+
+pub fn split_words(normalized: Str) -> List<Word> {
+  var words = List<Word>(), follows_blank_line = false
+  var open_brackets = 0  // This counts those in remarks, and not the message's own.
+  for index, whole_line in normalized.lines() {
+    for text in split_run_on(whole_line) {
+      line = Line { number: index + 1, text: text.trim() }
+      line_words = text.words().list()
+      for position, written in line_words {
+        open_brackets = if is_snowtam(written) { 0 } else { open_brackets + written.count("(") }
+        var body = written
+        closes = written.count(")") > open_brackets
+          and may_close_message(written, line_words.get(position + 1))
+        if closes { body = written.cut_last(')').0 }
+        open_brackets = max(open_brackets - body.count(")"), 0)
+
+        add_word(edit words, body, line, position == 0, follows_blank_line and position == 0)
+        if closes {
+          add_word(edit words, closing_bracket, line, body.is_empty() and position == 0, false)
+        }
+      }
+
+      follows_blank_line = line_words.is_empty()
+    }
+  }
+
+  words
+}
+
+fn add_word(
+  edit words: List<Word>,
+  written: Str,
+  line: Line,
+  starts_line: Bool,
+  follows_blank_line: Bool,
+) {
+  from written, line
+
+  if written.is_empty() { return }
+  if written == "." and not starts_line and edit words.last() is some(previous) {
+    previous.ends_sentence = true
+    return
+  }
+
+  words.push(Word {
+    written,
+    text: written.trim_suffix(".").upper_ascii(),
+    line,
+    starts_line,
+    follows_blank_line,
+    ends_sentence: written.ends_with("."),
+  })
+}
+
+fn is_snowtam(written: Str) -> Bool { written.trim_prefix("(").equals_no_case_ascii("SNOWTAM") }
+
+// A bracket in the middle of a line is more likely to follow an item's letter or number, as in A).
+fn may_close_message(written: Str, next: Str?) -> Bool {
+  if not written.trim_suffix(".").ends_with(")") { return false }
+  following = next else return true
+  is_snowtam(following)
+    or is_heading(following.upper_ascii())
+    or following == "GG"
+    or following == "NNNN"
+}
+
+// Some feeds drop the line breaks. This gives each runway its own line again, so that a quotation
+// holds one runway and not the whole feed.
+fn split_run_on(line: Str) -> List<Str> {
+  var pieces = List<Str>(), piece_start = 0, has_runway = false
+  var at = 0, time_start: Int? = none
+  for part in line.split_inclusive(' ') {
+    word = part.trim()
+    if time_start is some(start) and Designator.parse(word.upper_ascii()) is not none {
+      if has_runway {
+        pieces.push(line[piece_start..start])
+        piece_start = start
+      }
+
+      has_runway = true
+    }
+
+    if not word.is_empty() {
+      time_start = if is_digits(word, 8) { at } else { none }
+    }
+
+    at += part.size
+  }
+
+  pieces.push(line[piece_start..])
+  pieces
+}
+
+// Returns, in full, every line that holds one of the words.
+pub fn lines_of(words: [Word]) -> List<Line> {
+  var lines = List<Line>()
+  for index, word in words {
+    if index == 0 or word.starts_line { lines.push(word.line) }
+  }
+
+  lines
+}
+
+// Past the last word, this returns "", which matches no keyword.
+pub fn text_at(words: [Word], index: Int) -> Str {
+  if words.get(index) is some(word) { word.text } else { "" }
+}
+
+pub fn is_number(text: Str) -> Bool {
+  not text.is_empty() and text.bytes.all(byte => byte.is_digit())
+}
+
+pub fn is_digits(text: Str, count: Int) -> Bool { text.size == count and is_number(text) }
+
+pub fn is_letters(text: Str, count: Int) -> Bool {
+  text.size == count and text.bytes.all(byte => byte.is_letter())
+}
+
+// Recognizes the first word of an abbreviated heading, such as SWEA0149.
+pub fn is_heading(text: Str) -> Bool {
+  text.starts_with("SW")
+    and text.is_ascii()
+    and text.size == 8
+    and is_letters(text[..4], 4)
+    and is_number(text[4..])
+}

@@ -1,0 +1,34 @@
+fn texts(input: Str) -> Text {
+  split_words(normalize(input)).map(word => word.text).join("|")
+}
+
+fn quotation(input: Str, from: Int, to: Int) -> List<Text> {
+  lines_of(split_words(normalize(input))[from..to]).map(line => "{line.number}: {line.text}")
+}
+
+expect texts("\u{feff}\u{2}twy\tb\u{a0}poor.\r\r\nIce . x") == "TWY|B|POOR|ICE|X"
+
+test "only the message's own bracket closes it" {
+  expect texts("(SNOWTAM SNOW)") == "(SNOWTAM|SNOW|)"
+  expect texts("(SNOWTAM POOR.) (SNOWTAM") == "(SNOWTAM|POOR|)|(SNOWTAM"
+  expect texts("(SNOWTAM (SEE\nNOTAM)\n)") == "(SNOWTAM|(SEE|NOTAM)|)"
+  expect texts("(SNOWTAM (NOTAM))") == "(SNOWTAM|(NOTAM)|)"
+  expect texts("(SNOWTAM A) EADD") == "(SNOWTAM|A)|EADD"
+}
+
+test "a word knows its place" {
+  words = split_words("A B.\n\nC D")
+  expect words.map(word => word.starts_line) == [true, false, true, false]
+  expect words.map(word => word.ends_sentence) == [false, true, false, false]
+  expect words.map(word => word.follows_blank_line) == [false, false, true, false]
+}
+
+test "lines are quoted whole and as written" {
+  line_end = each("\n", "\r\n", "\r\r\n", "\r")
+  expect quotation(["a", "b  c", "d e)"].join(line_end), 2, 4) == ["2: b  c", "3: d e)"]
+}
+
+test "runways that share a line are quoted apart" {
+  expect quotation("EADD 02170055 09L 5/5/5 02170135  09R 2/2/2", 1, 7)
+    == ["1: EADD 02170055 09L 5/5/5", "1: 02170135  09R 2/2/2"]
+}
