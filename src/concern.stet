@@ -1,0 +1,21 @@
+// The things that a dispatcher should know about how a line was read.
+
+// A note only explains. The other levels flag the line.
+pub table Level | label: Str       | is_flag: Bool {
+  ambiguous     | "!! AMBIGUOUS"   | true
+  unreadable    | "!! NOT DECODED" | true
+  check         | "!! CHECK"       | true
+  note          | "Note"           | false
+}
+
+pub table Concern       | level: Level | message: Str {
+  coverage_or_depth     | :ambiguous   | "the one group of numbers could be coverage or depth"
+  which_end             | :ambiguous   | "the higher runway number is named, so the thirds could run from either end"
+  description_or_remark | :ambiguous   | "the last third's words could be one description, or a description and a remark"
+  odd_description       | :check       | "a description isn't a standard one, so it's shown as written"
+  odd_coverage          | :check       | "a coverage isn't 25, 50, 75 or 100, so the items may be out of order"
+  no_descriptions       | :check       | "the descriptions are missing, so the line may be cut short"
+  impossible_time       | :check       | "the time of assessment isn't a valid date and time"
+  read_as_coverage      | :note        | "the one group of numbers is read as coverage, since these surfaces have no depth"
+  read_as_depth         | :note        | "the one group of numbers is read as depth, since it isn't a standard coverage"
+}
