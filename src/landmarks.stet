@@ -1,0 +1,148 @@
+// Recognizes where a message, a runway line or a remark begins.
+import ./designator { Designator }
+import ./runway { is_group }
+import ./source { Word, closing_bracket, is_digits, is_heading, is_letters, text_at }
+
+pub type HeaderKind =
+  | routing    // a line of the teletype envelope, which says nothing about the airport
+  | heading    // SWEA0149 EADD 02170055
+  | snowtam    // (SNOWTAM 0149 EADD
+  | aerodrome  // a location indicator ahead of a runway line
+  | closing    // the final bracket
+
+// A run of words that opens or closes a message.
+pub data Header {
+  kind: HeaderKind,
+  word_count: Int = 1,
+  aerodrome: Text? = none,
+  serial: Text? = none,
+  is_correction: Bool = false,
+}
+
+// Each function here looks at the start of `words`, which is all the input that's left.
+pub fn header_at(words: [Word]) -> Header? {
+  first = try words.first()
+  if first.text == closing_bracket { return Header { kind: :closing } }
+  heading_at(words) else snowtam_at(words) else routing_at(words) else aerodrome_at(words)
+}
+
+fn heading_at(words: [Word]) -> Header? {
+  if not (is_heading(words[0].text) and is_aerodrome(text_at(words, 1))) { return none }
+
+  // A time that a runway follows is that runway's.
+  has_time = is_digits(text_at(words, 2), 8) and not has_time_and_runway(words[2..])
+  size = if has_time { 3 } else { 2 }
+  is_correction = text_at(words, size) is "COR" | "(COR)"
+  Header {
+    kind: :heading,
+    word_count: if is_correction { size + 1 } else { size },
+    aerodrome: words[1].text,
+    serial: words[0].text[4..],
+    is_correction,
+  }
+}
+
+fn snowtam_at(words: [Word]) -> Header? {
+  if words[0].text is not "(SNOWTAM" | "SNOWTAM" { return none }
+  var header = Header { kind: :snowtam }
+  if is_digits(text_at(words, 1), 4) {
+    header.serial = words[1].text
+    header.word_count += 1
+  }
+
+  if is_aerodrome(text_at(words, header.word_count)) {
+    header.aerodrome = words[header.word_count].text
+    header.word_count += 1
+  }
+
+  // Without its bracket, the word may just be part of a remark.
+  after = words[header.word_count..]
+  fills_line = words[0].starts_line
+    and (after.is_empty() or after[0].starts_line)
+    and not words[header.word_count - 1].ends_sentence
+  leads_to_runway = header.aerodrome is not none and has_time_and_runway(after)
+  if words[0].text == "(SNOWTAM" or fills_line or leads_to_runway { header } else { none }
+}
+
+fn routing_at(words: [Word]) -> Header? {
+  first = words[0].text
+  if first is "ZCZC" | "NNNN" { return Header { kind: :routing } }
+
+  // A priority or a filing time is followed by eight-letter addresses, and nothing else.
+  if not (first is "GG" | "FF" or is_digits(first, 6)) { return none }
+  var size = 1
+  while is_letters(text_at(words, size), 8) and not words[size].starts_line { size += 1 }
+  ends_line = size == words.size or words[size].starts_line
+  is_envelope = if first is "GG" | "FF" { true } else { size == 2 and words[1].text.ends_with("X") }
+  is_complete = ends_line or is_digits(words[size].text, 6) or is_heading(words[size].text)
+  if size > 1 and is_envelope and is_complete {
+    Header { kind: :routing, word_count: size }
+  } else {
+    none
+  }
+}
+
+fn aerodrome_at(words: [Word]) -> Header? {
+  first = words[0]
+  if not is_aerodrome(first.text) or first.ends_sentence { return none }
+  next = try words.get(1)
+  shares_line = next.line.number == first.line.number
+  leads_to_runway = if first.starts_line {
+    starts_runway(words[1..]) or has_runway_and_group(words[1..])
+  } else {
+    shares_line and has_time_and_runway(words[1..])
+  }
+
+  stands_alone =
+    (first.follows_blank_line or first.line.number == 1) and first.starts_line and not shares_line
+  if leads_to_runway or stands_alone {
+    Header { kind: :aerodrome, aerodrome: first.text }
+  } else {
+    none
+  }
+}
+
+// The format's own four-letter words can end up alone on a line when a long line is wrapped.
+fn is_aerodrome(text: Str) -> Bool {
+  is_letters(text, 4) and text is not "SNOW" | "POOR" | "SAND" | "BANK" | "TWYS" | "NNNN"
+}
+
+// This is generous, so that a damaged runway line is flagged, and doesn't pass for a remark.
+pub fn starts_runway(words: [Word]) -> Bool {
+  if has_time_and_runway(words) { return true }
+  first = words.first() else return false
+  if not first.starts_line { return false }
+
+  opening = first_line(words.first_items(3))
+  has_runway_and_group(opening)
+    or opening.any(word => is_like_codes(word.text))
+    or (is_digits(first.text, 8) and opening.any(word => word.text.has('/')))
+}
+
+pub fn has_time_and_runway(words: [Word]) -> Bool {
+  is_digits(text_at(words, 0), 8) and Designator.parse(text_at(words, 1)) is not none
+}
+
+pub fn has_runway_and_group(words: [Word]) -> Bool {
+  Designator.parse(text_at(words, 0)) is not none and is_group(text_at(words, 1))
+}
+
+fn is_like_codes(text: Str) -> Bool {
+  is_group(text)
+    and text != "NR/NR/NR"
+    and text.count("/") == 2
+    and text.split('/').all(part => part.size == 1 or part == "NR")
+}
+
+// Returns the words up to the first line break.
+pub fn first_line(words: [Word]) -> [Word] {
+  var size = min(1, words.size)
+  while size < words.size and not words[size].starts_line { size += 1 }
+  words[..size]
+}
+
+pub fn starts_remark(text: Str) -> Bool {
+  text is "RWY" | "TWY" | "TWYS" | "APRON" | "APRONS" | "APN" | "ALL" | "DRIFTING"
+    or text.starts_with("RMK")
+    or text.starts_with("REMARK")
+}
