@@ -1,0 +1,98 @@
+// Finds where a runway line or a sentence ends. Teletypes wrap lines at 69 characters, and some
+// feeds drop line breaks altogether, so a line break alone doesn't say.
+import ./designator { Designator }
+import ./landmarks { first_line, has_time_and_runway, header_at, starts_remark, starts_runway }
+import ./runway { is_width }
+import ./source { Word, closing_bracket }
+import ./surface { Condition }
+
+// Returns how many words belong to the runway line that `words` begins with.
+pub fn runway_size(words: [Word]) -> Int {
+  require not words.is_empty()
+  claim 1 <= result <= words.size
+
+  var has_codes = false, has_description = false, line_has_slash = false
+  for next in 1..words.size {
+    (previous, rest) = (words[next - 1], words[next..])
+    if previous.starts_line { line_has_slash = false }
+    if previous.text.has('/') { (has_codes, line_has_slash) = (true, true) }
+    if has_codes and has_long_word(previous.text) { has_description = true }
+
+    if previous.ends_sentence or header_at(rest) is not none { return next }
+    if has_time_and_runway(rest) or (has_codes and starts_runway(rest)) { return next }
+    if rest[0].starts_line {
+      if not continues_over_break(previous.text, first_line(rest), has_description) { return next }
+    } else if starts_remark(rest[0].text) and line_has_slash and may_end_runway(previous.text) {
+      // On a line with no slash, as in SNOW TWY B, the first word may be the remark's own. Then the
+      // line is kept whole, and gets flagged.
+      return next
+    }
+  }
+
+  words.size
+}
+
+fn continues_over_break(previous: Str, line: [Word], has_description: Bool) -> Bool {
+  first = line[0].text
+  if starts_remark(first) { return false }
+  if previous.ends_with("/") or first.starts_with("/") { return true }
+  if not has_description {
+    return line.any(word => word.text.has('/'))
+      or Designator.parse(first) is not none
+      or is_description_word(first)
+  }
+
+  if is_width(previous) { return false }
+
+  // A blank line sets off the remarks, unless the whole message is double-spaced.
+  if line[0].follows_blank_line and not line.all(word => could_be_in_runway(word.text)) {
+    return false
+  }
+
+  is_width(first) or continues_description(last_part(previous), first.cut('/').0)
+}
+
+fn continues_description(previous: Str, next: Str) -> Bool {
+  is_link(previous)
+    or is_link(next)
+    or Condition.all.any(known => " {known.words} ".contains(" {previous} {next} "))
+}
+
+// These words join the layers of a description, even one that the format doesn't list.
+fn is_link(word: Str) -> Bool { word is "ON" | "TOP" | "OF" | "OVER" }
+
+fn is_description_word(word: Str) -> Bool {
+  Condition.all.any(known => known.words.words().has(word))
+}
+
+fn could_be_in_runway(text: Str) -> Bool {
+  text == closing_bracket
+    or is_width(text)
+    or text.split('/').all(part => part == "NR" or is_description_word(part))
+}
+
+fn may_end_runway(text: Str) -> Bool {
+  last = last_part(text)
+  last == "NR" or is_width(last) or (is_description_word(last) and not is_link(last))
+}
+
+fn last_part(text: Str) -> Str { text.cut_last('/').1 else text }
+
+// The other items of a runway line have no more than two letters in a row.
+fn has_long_word(text: Str) -> Bool {
+  text.split('/').any(part => part.bytes.count(byte => byte.is_letter()) > 2)
+}
+
+// Returns how many words belong to the sentence that `words` begins with.
+pub fn sentence_size(words: [Word]) -> Int {
+  require not words.is_empty()
+  claim 1 <= result <= words.size
+
+  for next in 1..words.size {
+    rest = words[next..]
+    if words[next - 1].ends_sentence or rest[0].follows_blank_line { return next }
+    if header_at(rest) is not none or starts_runway(rest) { return next }
+  }
+
+  words.size
+}

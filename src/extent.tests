@@ -1,0 +1,56 @@
+import ./source { split_words }
+
+// A bar marks where the runway line should end.
+fn ends_at_bar(marked: Str) -> Bool {
+  runway_size(split_words(marked.replace("|", ""))) == split_words(marked.cut('|').0).size
+}
+
+test "a runway line may be wrapped at any space" {
+  items = "02170055 09L 3/1/0 25/50/75 04/NR/10 STANDING WATER/WET ICE/DRY SNOW ON TOP OF COMPACTED SNOW 35".words()
+    .list()
+  at = each(1..items.size)
+  line_break = each("\n", "\n\n")
+  expect ends_at_bar(
+    "{items[..at].join(" ")}{line_break}{items[at..].join(" ")}|\nWORK IN PROGRESS"
+  )
+}
+
+test "where a runway line ends" {
+  expect ends_at_bar(
+    "02170055 09L 5/5/5 WET/WET/" + each(
+      "WET|\n02170135 09R 5/5/5",
+      "WET| 02170135 09R 5/5/5",
+      "WET|\n09R 5/5/5",
+      "WET|\nESSA 02170135 01L",
+      "WET|)",
+      "WET|\nRWY 09L LOOSE SAND.",
+      "WET SNOW| RWY 09L LOOSE SAND.",
+      "WET 35| DRIFTING SNOW.",
+      "WET 35|\nON REQUEST",
+      "WET.|\nSNOW CLEARING",
+      "WET|\n\nSNOW CLEARING",
+      "WET|\nWET SNOW ON STANDS",
+      "SLUSH|\nSNOW/ICE ON STANDS",
+      "\nWET|",
+      "WET\nSNOW|\n02170135 09R",
+      "SLUSH\nON TOP OF ICE|",
+    )
+  )
+}
+
+test "words that may or may not be the description's are kept with it, to be flagged" {
+  expect ends_at_bar(
+    "02170055 09L 5/5/5 WET/WET/" + each(
+      "WET\nICE PATCHES ON APRON 2.| TWY B POOR",
+      "WET\nSNOW TWY B|",
+      "WET NO DRIFTING SNOW|",
+      "WET\n35 STANDS CLOSED|",
+    )
+  )
+}
+
+test "a sentence runs over line breaks" {
+  for rest in [". B", "\n\nB", ")", "\n02170055 09L", " (SNOWTAM"] {
+    expect sentence_size(split_words("ICE ON\nSTANDS{rest}")) == 3
+  }
+}
