@@ -16,6 +16,12 @@ pub table Concern       | level: Level | message: Str {
   odd_coverage          | :check       | "a coverage isn't 25, 50, 75 or 100, so the items may be out of order"
   no_descriptions       | :check       | "the descriptions are missing, so the line may be cut short"
   impossible_time       | :check       | "the time of assessment isn't a valid date and time"
+  which_aerodrome       | :ambiguous   | "the heading and the message name different aerodromes"
+  after_other_text      | :check       | "other text lies between this line and the aerodrome's name, so it may be another's"
+  repeated_runway       | :check       | "this message has more than one line for this runway"
+  no_runways            | :check       | "this message has no runway line"
+  unclosed              | :check       | "the closing bracket is missing, so the message may be cut short"
+  wrapped               | :note        | "these lines are read as one"
   read_as_coverage      | :note        | "the one group of numbers is read as coverage, since these surfaces have no depth"
   read_as_depth         | :note        | "the one group of numbers is read as depth, since it isn't a standard coverage"
 }

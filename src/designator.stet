@@ -32,8 +32,9 @@ pub fn Designator.other_end(self) -> Designator {
   }
 }
 
-pub fn Designator.is_same_runway(self, other: Designator) -> Bool {
-  other == self or other == @other_end()
+// Both ends of a runway give the same answer.
+pub fn Designator.lower_end(self) -> Designator {
+  if @is_lower_end() { self } else { @other_end() }
 }
 
 test "a runway's two ends" {

@@ -1,0 +1,159 @@
+// Sorts the input's words into reports, one for each message or aerodrome.
+import ./concern { Concern }
+import ./extent { runway_size, sentence_size }
+import ./landmarks { Header, HeaderKind, has_runway_and_group, header_at, starts_runway }
+import ./runway { Runway, read_runway }
+import ./source { Line, Word, lines_of }
+import ./thirds { Damage }
+
+pub type Outcome = decoded(Runway) | damaged(Damage)
+
+pub data RunwayLine { outcome: Outcome, quoted: List<Line> }
+
+// A remark that isn't decoded.
+pub data FreeText { line_number: Int, written: Text }
+
+// A concern about a whole message.
+pub data Finding { concern: Concern, quoted: List<Line> }
+
+pub data Report {
+  aerodrome: Text? = none,
+  serial: Text? = none,
+  is_correction: Bool = false,
+  runway_lines: List<RunwayLine> = [],
+  free_text: List<FreeText> = [],
+  findings: List<Finding> = [],
+}
+
+// A report that's still being read.
+data Draft {
+  report: Report = Report {},
+  last_header: HeaderKind? = none,
+  header_lines: List<Line> = [],
+  last_line: Line? = none,
+  awaits_bracket: Bool = false,
+}
+
+pub fn read_reports(words: [Word]) -> List<Report> {
+  var reports = List<Report>(), draft = Draft {}, rest = words, follows_header = false
+  while not rest.is_empty() {
+    var size = 0
+    header = header_at(rest)
+    if header is some(found) {
+      size = found.word_count
+      if found.kind is :closing { draft.awaits_bracket = false }
+      if not draft.is_continued_by(found) { reports.append(replace(edit draft, Draft {}).finish()) }
+      draft.add_header(found, rest[..size])
+    } else if starts_runway(rest) or (follows_header and has_runway_and_group(rest)) {
+      size = runway_size(rest)
+      draft.add_runway_line(rest[..size])
+    } else {
+      size = sentence_size(rest)
+      draft.add_sentence(rest[..size])
+    }
+
+    draft.last_line = rest[size - 1].line
+    follows_header = header is not none
+    rest = rest[size..]
+  }
+
+  reports + draft.finish()
+}
+
+fn Draft.is_continued_by(self, header: Header) -> Bool {
+  match header.kind {
+    :routing | :heading | :closing => false
+    :snowtam => @last_header == :heading
+      and @report.runway_lines.is_empty()
+      and (header.serial is none or header.serial == @report.serial)
+    :aerodrome => header.aerodrome == @report.aerodrome
+      or (@last_header == :snowtam
+        and @report.aerodrome is none
+        and @report.runway_lines.is_empty())
+  }
+}
+
+fn Draft.add_header(edit self, header: Header, words: [Word]) {
+  from words
+
+  if header.kind is :routing | :closing { return }
+  if header.kind is :aerodrome and header.aerodrome == @report.aerodrome { return }
+  @last_header = header.kind
+  for line in lines_of(words) { @header_lines.push_unique(line) }
+  if words[0].text.starts_with("(") { @awaits_bracket = true }
+  if header.is_correction { @report.is_correction = true }
+  if header.serial is not none { @report.serial = header.serial }
+
+  named = header.aerodrome else return
+  if @report.aerodrome is some(earlier) and earlier != named {
+    @report.aerodrome = "{earlier} or {named}"
+    @report.findings.push(Finding { concern: :which_aerodrome, quoted: @header_lines })
+  } else {
+    @report.aerodrome = named
+  }
+}
+
+fn Draft.add_runway_line(edit self, words: [Word]) {
+  from words
+
+  quoted = lines_of(words)
+  var runway = read_runway(words) catch damage {
+    @report.runway_lines.push(RunwayLine { outcome: :damaged(damage), quoted })
+    return
+  }
+
+  // Outside brackets, text that we didn't understand may have named another airport.
+  if @report.aerodrome is not none and not @awaits_bracket and not @report.free_text.is_empty() {
+    runway.concerns.push(:after_other_text)
+  }
+
+  if quoted.size > 1 { runway.concerns.push(:wrapped) }
+  @report.runway_lines.push(RunwayLine { outcome: :decoded(runway), quoted })
+}
+
+fn Draft.add_sentence(edit self, words: [Word]) {
+  written = words.map(word => word.written).join(" ")
+  @report.free_text.push(FreeText { line_number: words[0].line.number, written })
+}
+
+// Returns the report, or nothing if the draft is empty.
+fn Draft.finish(take self) -> List<Report> {
+  var report = take @report
+  if @last_header is none and report == Report {} { return [] }
+  if @last_header is not none and report.runway_lines.is_empty() {
+    report.findings.push(Finding { concern: :no_runways, quoted: @header_lines })
+  }
+
+  if @awaits_bracket and @last_line is some(line) {
+    report.findings.push(Finding { concern: :unclosed, quoted: [line] })
+  }
+
+  flag_repeats(edit report.runway_lines)
+  [report]
+}
+
+fn flag_repeats(edit runway_lines: List<RunwayLine>) {
+  var counts = Map<Text, Int>()
+  for line in runway_lines {
+    if line.outcome is :decoded(runway) { counts.increment(runway.designator.lower_end().name()) }
+  }
+
+  for edit line in runway_lines {
+    if edit line.outcome is :decoded(runway)
+        and counts.get(runway.designator.lower_end().name()) != 1 {
+      runway.concerns.push(:repeated_runway)
+    }
+  }
+}
+
+pub fn Report.flag_count(self) -> Int {
+  @findings.count(finding => finding.concern.level.is_flag)
+    + @runway_lines.count(line => line.is_flagged())
+}
+
+fn RunwayLine.is_flagged(self) -> Bool {
+  match @outcome {
+    :decoded(runway) => runway.concerns.any(concern => concern.level.is_flag)
+    :damaged(_) => true
+  }
+}

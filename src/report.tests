@@ -1,0 +1,58 @@
+import ./source { split_words }
+
+// Sums up each report as its aerodrome, then its runways and its concerns.
+fn outline(input: Str) -> List<Text> {
+  read_reports(split_words(input)).map(report => {
+    var parts: List<Text> = [report.aerodrome else "?"]
+    for line in report.runway_lines {
+      match line.outcome {
+        :decoded(runway) => {
+          parts.push(runway.designator.name())
+          for concern in runway.concerns { parts.push(concern.name) }
+        }
+        :damaged(_) => parts.push("damaged")
+      }
+    }
+
+    for finding in report.findings { parts.push(finding.concern.name) }
+    for text in report.free_text { parts.push("<{text.written}>") }
+    parts.join(" ")
+  })
+}
+
+const wet = "02170055 09 5/5/5 WET/WET/WET"
+const icy = "02170055 01L 1/1/1 ICE/ICE/ICE"
+
+test "messages stay apart, with line breaks or without" {
+  input = "GG EADBZQZX EADNZQZX\n170100 EADDYNYX\nSWEA0149 EADD 02170055\n(SNOWTAM 0149\nEADD\n{wet}\n)\nNNNN\n"
+    + "SWES0007 ESSA 02170055\n(SNOWTAM 0007\nESSA\n{icy}\nWork in progress.)"
+  expect outline(input) == ["EADD 09", "ESSA 01L <Work in progress.>"]
+  expect outline(input.replace("\nWork", ". Work").replace("\n", " ")) == outline(input)
+}
+
+test "a runway never falls under the airport before it" {
+  expect outline("EADD {wet}{each("\n", " ")}ESSA {icy}") == ["EADD 09", "ESSA 01L"]
+  expect outline("(SNOWTAM 0149 EADD {wet})\n{icy}") == ["EADD 09", "? 01L"]
+  expect outline("(SNOWTAM 0149 EADD {wet}\nESSA\n{icy}") == ["EADD 09 unclosed", "ESSA 01L"]
+  expect outline("EADD {wet}\nStockholm:\n{icy}") == ["EADD 09 01L after_other_text <Stockholm:>"]
+}
+
+test "an aerodrome may be repeated on each line" {
+  expect outline("(SNOWTAM 0149\nEADD {wet}\nEADD {icy})") == ["EADD 09 01L"]
+}
+
+test "a damaged line leaves the others alone" {
+  expect outline("EADD\n02170055 18 5/5 WET/WET\n{wet}\n02170055 99 5/5/5\n{icy}")
+    == ["EADD damaged 09 damaged 01L"]
+}
+
+test "concerns about a message" {
+  expect outline("SWEA0149 EADD 02170055\n(SNOWTAM 0149 ESSA {wet})")
+    == ["EADD or ESSA 09 which_aerodrome"]
+  expect outline("(SNOWTAM 0149 EADD)") == ["EADD no_runways"]
+  expect outline("EADD {wet}\n{wet.replace("09", "27")}")
+    == ["EADD 09 repeated_runway 27 repeated_runway"]
+  expect outline("EADD {wet}\nSNOW") == ["EADD 09 wrapped"]
+}
+
+expect outline("\n \n") == []
