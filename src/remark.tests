@@ -1,0 +1,52 @@
+import ./source { split_words }
+
+fn meanings(sentence: Str) -> Text? {
+  remarks = try decode_sentence(split_words(sentence))
+  remarks
+    .map(remark => match remark.subject {
+      :runway(designator) => "{designator.name()}: {remark.meaning}"
+      :apron | :taxiway | :aerodrome => remark.meaning
+    })
+    .join("; ")
+}
+
+test "each standard remark" {
+  (sentence, meaning) = each(
+    ("RWY 09L REDUCED TO 1450.", "09L: Landing distance available reduced to 1450 m"),
+    ("DRIFTING SNOW.", "Drifting snow"),
+    ("RWY 09L\nDRIFTING SNOW.", "09L: Drifting snow"),
+    ("RWY 27 LOOSE SAND", "27: Loose sand"),
+    ("rwy 09c chemically treated", "09C: Chemically treated"),
+    ("RWY 09L SNOW BANK R20 FM CL", "09L: Snowbank 20 m right of the centerline"),
+    ("RWY 09L SNOWBANK L08 FM CL", "09L: Snowbank 8 m left of the centerline"),
+    ("RWY 09R ADJ SNOW BANKS", "09R: Snowbanks next to the runway"),
+    ("TWY A SNOW BANK", "Taxiway A: snowbank"),
+    ("TWY A SNOWBANKS LR15 FM CL", "Taxiway A: snowbank 15 m left and right of the centerline"),
+    ("TWY A1, B AND C POOR", "Taxiway A1, B AND C: poor"),
+    ("ALL TWYS POOR", "All taxiways: poor"),
+    ("APRON NORTH POOR", "Apron NORTH: poor"),
+    ("APRON CARGO WEST 2 POOR", "Apron CARGO WEST 2: poor"),
+    ("ALL APRONS POOR", "All aprons: poor"),
+    ("TWY B POOR APRON 2 POOR", "Taxiway B: poor; Apron 2: poor"),
+  )
+  expect meanings(sentence) == meaning
+}
+
+test "a sentence with any other words isn't decoded" {
+  expect meanings(
+    each(
+      "NO DRIFTING SNOW",
+      "DRIFTING SNOW RWY 09",
+      "RWY 09 LOOSE SAND DRIFTING SNOW",
+      "RWY 09 REDUCED TO 4500 FT",
+      "RWY 09 NOT CHEMICALLY TREATED",
+      "RWY 09 SNOW BANK",
+      "RWY 09 35/40/38 SFH",
+      "APRON POOR",
+      "APRON NOT POOR",
+      "APRON 2 NO LONGER POOR",
+      "APRON 2 GOOD TWY B POOR",
+      "ALL TWYS POOR EXC TWY A",
+    )
+  ) is none
+}
