@@ -2,6 +2,7 @@
 // feeds drop line breaks altogether, so a line break alone doesn't say.
 import ./designator { Designator }
 import ./landmarks { first_line, has_time_and_runway, header_at, starts_remark, starts_runway }
+import ./remark { decode_sentence }
 import ./runway { is_width }
 import ./source { Word, closing_bracket }
 import ./surface { Condition }
@@ -88,11 +89,32 @@ pub fn sentence_size(words: [Word]) -> Int {
   require not words.is_empty()
   claim 1 <= result <= words.size
 
+  var line_start = 0
   for next in 1..words.size {
     rest = words[next..]
     if words[next - 1].ends_sentence or rest[0].follows_blank_line { return next }
     if header_at(rest) is not none or starts_runway(rest) { return next }
+    if rest[0].starts_line {
+      if is_break_between_remarks(words[line_start..next], first_line(rest)) { return next }
+      line_start = next
+    }
   }
 
   words.size
 }
+
+// Some airports give each remark a line, and no full stop. So a line break ends a sentence if a
+// standard remark lies on one side of it, unless a word beside the break ties the lines together.
+fn is_break_between_remarks(line: [Word], next_line: [Word]) -> Bool {
+  last = line[line.size - 1].text[..]
+  if is_connective(last) or is_connective(next_line[0].text) { return false }
+  if decode_sentence(line) is not none { return true }
+
+  next_size = (next_line.find_where(word => word.ends_sentence) else next_line.size - 1) + 1
+  Designator.parse(last) is none and decode_sentence(next_line[..next_size]) is not none
+}
+
+const connectives =
+  "NO NOT EXC EXCEPT BUT ONLY IF AND OR ON OF AT TO FM FROM BTN BETWEEN NEAR UNTIL TIL FT M"
+
+fn is_connective(word: Str) -> Bool { connectives.words().has(word) }

@@ -54,3 +54,20 @@ test "a sentence runs over line breaks" {
     expect sentence_size(split_words("ICE ON\nSTANDS{rest}")) == 3
   }
 }
+
+test "a standard remark on its own line needs no full stop" {
+  expect sentence_size(split_words("APRON 2 POOR\nCALL OPS")) == 3
+  expect sentence_size(split_words("CALL OPS\nAPRON 2 POOR. SANDING")) == 2
+}
+
+test "a wrapped remark keeps the words that qualify it" {
+  words = split_words(
+    each(
+      "NO\nDRIFTING SNOW",
+      "RWY 09\nDRIFTING SNOW",
+      "TWY B POOR\nBTN A AND C",
+      "RWY 09 REDUCED TO 4500\nFT",
+    )
+  )
+  expect sentence_size(words) == words.size
+}

@@ -23,6 +23,9 @@ test "a message is read from a file or from standard input" with scenarios {
       3 (27R end)  3 medium          75%       12 mm         wet snow
       The codes apply to a width of 35 m
 
+    Aprons
+      No apron report found
+
     Not decoded, shown as written
       line 4: Plowing until 0300.
 
@@ -69,9 +72,56 @@ test "doubtful lines are flagged and quoted in full" with scenarios {
       2 (middle)  6 dry   not reported  not reported  dry
       3           1 poor  not reported  not reported  ice
 
+    Aprons
+      No apron report found
+
     """
   with_tool(() => {
     expect run_command("", input: input) == CommandResult { exit_code: 1, stdout }
+  })
+}
+
+test "each remark is shown with what it's about" with scenarios {
+  input = """
+    (SNOWTAM 0151 EADD
+    02170055 09L 5/5/5 100/100/100 NR/NR/NR WET/WET/WET
+
+    DRIFTING SNOW. RWY 09L SNOW BANK R20 FM CL. RWY 27R REDUCED TO 1450.
+    RWY 09R LOOSE SAND. TWY B POOR. APRON NORTH POOR. APRON 2 CLSD.
+    RWY 27R EDGE LIGHTS COVERED.)
+    """
+  stdout = """
+    === EADD, SNOWTAM 0151 ===
+
+    Runway 09L, assessed 17 Feb 00:55 UTC
+      Third        Code    Coverage  Depth         Surface
+      1 (09L end)  5 good  100%      not reported  wet
+      2 (middle)   5 good  100%      not reported  wet
+      3 (27R end)  5 good  100%      not reported  wet
+      Snowbank 20 m right of the centerline
+      For 27R: Landing distance available reduced to 1450 m
+      Not decoded: RWY 27R EDGE LIGHTS COVERED.
+
+    Runway 09R, no conditions decoded
+      Loose sand
+
+    Aprons
+      Apron NORTH: poor
+      Not decoded: APRON 2 CLSD.
+
+    Taxiways
+      Taxiway B: poor
+
+    Whole aerodrome
+      Drifting snow
+
+    Not decoded, shown as written
+      line 5: APRON 2 CLSD.
+      line 6: RWY 27R EDGE LIGHTS COVERED.
+
+    """
+  with_tool(() => {
+    expect run_command("", input: input) == CommandResult { stdout }
   })
 }
 

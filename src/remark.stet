@@ -1,11 +1,28 @@
 // Decodes the standard remarks, which are items I to R of a SNOWTAM.
 import ./designator { Designator }
 import ./landmarks { starts_remark }
-import ./source { Word, is_number }
+import ./source { Word, is_number, text_at }
 
 pub type Subject = runway(Designator) | apron | taxiway | aerodrome
 
 pub data Remark { subject: Subject, meaning: Text }
+
+// Returns the runways and aprons that a sentence mentions, whether or not we understand it.
+pub fn subjects_named(words: [Word]) -> List<Subject> {
+  var subjects = List<Subject>()
+  for index, word in words {
+    if word.text.contains("APRON") or word.text.starts_with("APN") { subjects.push_unique(:apron) }
+    after_keyword = word.text.strip_prefix("RWY") else continue
+    names = if after_keyword is "" | "S" { text_at(words, index + 1) } else { after_keyword }
+    for name in names.trim_chars(punctuation).split('/') {
+      if Designator.parse(name) is some(end) { subjects.push_unique(:runway(end.lower_end())) }
+    }
+  }
+
+  subjects
+}
+
+const punctuation = ascii_set(",:;")
 
 // A sentence holds several remarks if full stops were left out. Returns none unless all of it is
 // understood, because the other words might limit or deny what we do understand.

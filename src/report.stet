@@ -2,6 +2,7 @@
 import ./concern { Concern }
 import ./extent { runway_size, sentence_size }
 import ./landmarks { Header, HeaderKind, has_runway_and_group, header_at, starts_runway }
+import ./remark { Remark, Subject, decode_sentence, subjects_named }
 import ./runway { Runway, read_runway }
 import ./source { Line, Word, lines_of }
 import ./thirds { Damage }
@@ -11,7 +12,7 @@ pub type Outcome = decoded(Runway) | damaged(Damage)
 pub data RunwayLine { outcome: Outcome, quoted: List<Line> }
 
 // A remark that isn't decoded.
-pub data FreeText { line_number: Int, written: Text }
+pub data FreeText { line_number: Int, written: Text, subjects: List<Subject> }
 
 // A concern about a whole message.
 pub data Finding { concern: Concern, quoted: List<Line> }
@@ -21,6 +22,7 @@ pub data Report {
   serial: Text? = none,
   is_correction: Bool = false,
   runway_lines: List<RunwayLine> = [],
+  remarks: List<Remark> = [],
   free_text: List<FreeText> = [],
   findings: List<Finding> = [],
 }
@@ -112,8 +114,17 @@ fn Draft.add_runway_line(edit self, words: [Word]) {
 }
 
 fn Draft.add_sentence(edit self, words: [Word]) {
+  if decode_sentence(words) is some(remarks) {
+    @report.remarks.append(remarks)
+    return
+  }
+
   written = words.map(word => word.written).join(" ")
-  @report.free_text.push(FreeText { line_number: words[0].line.number, written })
+  @report.free_text.push(FreeText {
+    line_number: words[0].line.number,
+    written,
+    subjects: subjects_named(words),
+  })
 }
 
 // Returns the report, or nothing if the draft is empty.

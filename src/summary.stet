@@ -2,7 +2,8 @@
 import printf
 import ./concern { Concern, Level }
 import ./designator { Designator }
-import ./report { Report, RunwayLine }
+import ./remark { Subject }
+import ./report { Report }
 import ./runway { Runway }
 import ./source { Line }
 import ./thirds_table { format_thirds }
@@ -27,17 +28,79 @@ pub fn summarize(reports: [Report]) -> Text {
 
 fn sections(report: Report) -> List<Section> {
   var all_sections: List<Section> = [title_section(report)]
-  for line in report.runway_lines { all_sections.push(runway_section(line)) }
-  if not report.free_text.is_empty() {
-    all_sections.push(
-      section(
-        "Not decoded, shown as written",
-        report.free_text.map(text => quote(text.line_number, text.written)),
-      )
-    )
+  all_sections.append(runway_sections(report))
+
+  // Silence about an apron doesn't mean that it's clear, so an airport always gets this section.
+  aprons = remarks_about(report, :apron) + free_text_about(report, :apron)
+  if not aprons.is_empty() {
+    all_sections.push(section("Aprons", aprons))
+  } else if report.aerodrome is not none or not report.runway_lines.is_empty() {
+    all_sections.push(section("Aprons", ["No apron report found"]))
+  }
+
+  free_text = report.free_text.map(text => quote(text.line_number, text.written))
+  optional_sections = [
+    ("Taxiways", remarks_about(report, :taxiway)),
+    ("Whole aerodrome", remarks_about(report, :aerodrome)),
+    ("Not decoded, shown as written", free_text),
+  ]
+  for (heading, body) in optional_sections {
+    if not body.is_empty() { all_sections.push(section(heading, body)) }
   }
 
   all_sections
+}
+
+// A runway's remarks go below its first line, or in a section of their own if it has none.
+fn runway_sections(report: Report) -> List<Section> {
+  var all_sections = List<Section>(), shown = List<Designator>()
+  for line in report.runway_lines {
+    match line.outcome {
+      :decoded(runway) => {
+        var body = explain(runway.concerns, line.quoted) + runway_body(runway)
+        if not shown.has(runway.designator.lower_end()) {
+          shown.push(runway.designator.lower_end())
+          body.append(runway_remarks(report, runway.designator))
+        }
+
+        all_sections.push(section(runway_heading(runway), body))
+      }
+      :damaged(damage) => {
+        body = [notice(:unreadable, damage.message)] + quote_lines(line.quoted)
+        all_sections.push(section("Runway line", body))
+      }
+    }
+  }
+
+  for remark in report.remarks {
+    if remark.subject is :runway(end) and not shown.has(end.lower_end()) {
+      shown.push(end.lower_end())
+      all_sections.push(
+        section("Runway {end.name()}, no conditions decoded", runway_remarks(report, end))
+      )
+    }
+  }
+
+  all_sections
+}
+
+// Left, right and landing distance depend on the direction, so a remark about the other end says
+// so.
+fn runway_remarks(report: Report, end: Designator) -> List<Text> {
+  other_end = end.other_end()
+  remarks_about(report, :runway(end))
+    + remarks_about(report, :runway(other_end)).map(meaning => "For {other_end.name()}: {meaning}")
+    + free_text_about(report, :runway(end.lower_end()))
+}
+
+fn remarks_about(report: Report, subject: Subject) -> List<Text> {
+  report.remarks.filter(remark => remark.subject == subject).map(remark => remark.meaning)
+}
+
+fn free_text_about(report: Report, subject: Subject) -> List<Text> {
+  report.free_text
+    .filter(text => text.subjects.has(subject))
+    .map(text => "Not decoded: {text.written}")
 }
 
 fn section(heading: Str, body: [Text]) -> Section {
@@ -57,15 +120,6 @@ fn title_section(report: Report) -> Section {
   var lines: Section = ["=== {title} ==="]
   for finding in report.findings { lines.append(explain([finding.concern], finding.quoted)) }
   lines
-}
-
-fn runway_section(line: RunwayLine) -> Section {
-  match line.outcome {
-    :decoded(runway) =>
-      section(runway_heading(runway), explain(runway.concerns, line.quoted) + runway_body(runway))
-    :damaged(damage) =>
-      section("Runway line", [notice(:unreadable, damage.message)] + quote_lines(line.quoted))
-  }
 }
 
 fn runway_heading(runway: Runway) -> Text {
