@@ -68,14 +68,15 @@ fn routing_at(words: [Word]) -> Header? {
   first = words[0].text
   if first is "ZCZC" | "NNNN" { return Header { kind: :routing } }
 
-  // A priority or a filing time is followed by eight-letter addresses, and nothing else.
+  // A priority or a filing time is followed by eight-letter addresses. These are skipped, so they
+  // have to lead into a message, or the end of TWY FF SLIPPERY would be skipped too.
   if not (first is "GG" | "FF" or is_digits(first, 6)) { return none }
   var size = 1
-  while is_letters(text_at(words, size), 8) and not words[size].starts_line { size += 1 }
-  ends_line = size == words.size or words[size].starts_line
-  is_envelope = if first is "GG" | "FF" { true } else { size == 2 and words[1].text.ends_with("X") }
-  is_complete = ends_line or is_digits(words[size].text, 6) or is_heading(words[size].text)
-  if size > 1 and is_envelope and is_complete {
+  while is_letters(text_at(words, size), 8) { size += 1 }
+  if size == 1 { return none }
+  if is_digits(text_at(words, size), 6) and is_letters(text_at(words, size + 1), 8) { size += 2 }
+  next = text_at(words, size)
+  if is_heading(next) or next is "(SNOWTAM" | "SNOWTAM" {
     Header { kind: :routing, word_count: size }
   } else {
     none

@@ -3,7 +3,8 @@ import ./source { split_words }
 fn header(input: Str) -> Header? { header_at(split_words(input)) }
 
 test "the headers of a message" {
-  expect header("GG EADBZQZX EADNZQZX\n170100") == Header { kind: :routing, word_count: 3 }
+  expect header("GG EADBZQZX EADNZQZX\n170100 EADDYNYX\nSWEA0149")
+    == Header { kind: :routing, word_count: 5 }
   expect header("170100 EADDYNYX\nSWEA0149") == Header { kind: :routing, word_count: 2 }
   expect header("SWEA0149 EADD 02170055 COR (SNOWTAM") == Header {
     kind: :heading,
@@ -29,6 +30,7 @@ test "a remark isn't a header" {
       "WORK IN PROGRESS",
       "170100 EXPECTED",
       "GG SLIPPERY AT TIMES",
+      "FF SLIPPERY\nAPRON 2 POOR",
     )
   ) is none
 }
