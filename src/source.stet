@@ -90,31 +90,42 @@ fn may_close_message(written: Str, next: Str?) -> Bool {
     or following == "NNNN"
 }
 
-// Some feeds drop the line breaks. This gives each runway its own line again, so that a quotation
-// holds one runway and not the whole feed.
+// The parts of a message, in the order in which they come.
+type Part = heading | snowtam | runway
+
+// Some feeds drop the line breaks. This gives each message and each further runway its own line
+// again, so that a quotation holds one runway and not the whole feed.
 fn split_run_on(line: Str) -> List<Str> {
-  var pieces = List<Str>(), piece_start = 0, has_runway = false
+  var pieces = List<Str>(), piece_start = 0, last_part: Part? = none
   var at = 0, time_start: Int? = none
-  for part in line.split_inclusive(' ') {
-    word = part.trim()
-    if time_start is some(start) and Designator.parse(word.upper_ascii()) is not none {
-      if has_runway {
+  for spaced in line.split_inclusive(' ') {
+    word = spaced.trim().upper_ascii()
+    if part_begun(word, at, time_start) is some((part, start)) {
+      if last_part is some(last) and Int(part) <= Int(last) {
         pieces.push(line[piece_start..start])
         piece_start = start
       }
 
-      has_runway = true
+      last_part = part
     }
 
     if not word.is_empty() {
       time_start = if is_digits(word, 8) { at } else { none }
     }
 
-    at += part.size
+    at += spaced.size
   }
 
   pieces.push(line[piece_start..])
   pieces
+}
+
+// Returns the part that `word` shows to have begun, and where. A runway began at the time before
+// it.
+fn part_begun(word: Str, at: Int, time_start: Int?) -> (Part, Int)? {
+  if is_heading(word) { return (:heading, at) }
+  if word == "(SNOWTAM" { return (:snowtam, at) }
+  if Designator.parse(word) is not none { (:runway, try time_start) } else { none }
 }
 
 // Returns, in full, every line that holds one of the words.

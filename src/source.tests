@@ -32,3 +32,11 @@ test "runways that share a line are quoted apart" {
   expect quotation("EADD 02170055 09L 5/5/5 02170135  09R 2/2/2", 1, 7)
     == ["1: EADD 02170055 09L 5/5/5", "1: 02170135  09R 2/2/2"]
 }
+
+test "messages that share a line are quoted apart" {
+  expect quotation(
+    "SWEA0001 EADD (SNOWTAM 0001) SWEA0002 EADD (SNOWTAM 0002) (SNOWTAM 0003)",
+    0,
+    13,
+  ) == ["1: SWEA0001 EADD (SNOWTAM 0001)", "1: SWEA0002 EADD (SNOWTAM 0002)", "1: (SNOWTAM 0003)"]
+}
