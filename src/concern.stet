@@ -14,11 +14,14 @@ pub table Concern       | level: Level | message: Str {
   description_or_remark | :ambiguous   | "the last third's words could be one description, or a description and a remark"
   odd_description       | :check       | "a description isn't a standard one, so it's shown as written"
   odd_coverage          | :check       | "a coverage isn't 25, 50, 75 or 100, so the items may be out of order"
+  odd_depth             | :check       | "a depth is given for a surface that has none, so the items may be out of order"
   no_descriptions       | :check       | "the descriptions are missing, so the line may be cut short"
   impossible_time       | :check       | "the time of assessment isn't a valid date and time"
+  after_blank_line      | :ambiguous   | "the words after the blank line could end the runway line or be a remark"
   which_aerodrome       | :ambiguous   | "the heading and the message name different aerodromes"
   after_other_text      | :check       | "other text lies between this line and the aerodrome's name, so it may be another's"
   repeated_runway       | :check       | "this message has more than one line for this runway"
+  codes_in_text         | :check       | "text that isn't decoded seems to hold runway condition codes"
   no_runways            | :check       | "this message has no runway line"
   unclosed              | :check       | "the closing bracket is missing, so the message may be cut short"
   wrapped               | :note        | "these lines are read as one"

@@ -57,7 +57,7 @@ fn read_lone_group(codes: Str, group: Str, descriptions: Str) -> Conditions {
   could_be_coverage = as_depth.all(third => is_standard_coverage(third.depth))
   could_be_depth = as_depth.any(third => third.depth is not none and third.surface.may_have_depth())
   if not could_be_coverage {
-    if not could_be_depth { fail Damage.lone_group }
+    if not could_be_depth and as_depth.any(third => has_odd_depth(third)) { fail Damage.lone_group }
     return :certain(as_depth)
   }
 
@@ -70,6 +70,11 @@ pub fn is_standard_coverage(percent: Int?) -> Bool {
     none => true
     some(number) => number is 25 | 50 | 75 | 100
   }
+}
+
+// A surface counts as wet under as much as 3 mm of water, and some airports report that depth.
+pub fn has_odd_depth(third: Third) -> Bool {
+  third.depth is some(millimeters) and millimeters > 3 and not third.surface.may_have_depth()
 }
 
 pub fn Conditions.readings(self) -> List<Thirds> {

@@ -20,6 +20,7 @@ test "with no numbers, nothing is reported" {
 
 test "a lone group that can't be coverage is the depth" {
   expect numbers(["NR/06/25"], "WET/SLUSH/SLUSH") == ["-,-,- -,6,25"]
+  expect numbers(["03/03/NR"], "WET/WET/DRY") == ["-,-,- 3,3,-"]
 }
 
 test "a lone group on surfaces that have no depth is the coverage" {

@@ -1,7 +1,9 @@
 // Finds where a runway line or a sentence ends. Teletypes wrap lines at 69 characters, and some
 // feeds drop line breaks altogether, so a line break alone doesn't say.
 import ./designator { Designator }
-import ./landmarks { first_line, has_time_and_runway, header_at, starts_remark, starts_runway }
+import ./landmarks {
+  first_line, has_runway_and_group, has_time_and_runway, header_at, starts_remark, starts_runway,
+}
 import ./remark { decode_sentence }
 import ./runway { is_width }
 import ./source { Word, closing_bracket }
@@ -21,6 +23,7 @@ pub fn runway_size(words: [Word]) -> Int {
 
     if previous.ends_sentence or header_at(rest) is not none { return next }
     if has_time_and_runway(rest) or (has_codes and starts_runway(rest)) { return next }
+    if Designator.parse(previous.text) is not none and has_runway_and_group(rest) { return next }
     if rest[0].starts_line {
       if not continues_over_break(previous.text, first_line(rest), has_description) { return next }
     } else if starts_remark(rest[0].text) and line_has_slash and may_end_runway(previous.text) {

@@ -121,14 +121,16 @@ pub fn starts_runway(words: [Word]) -> Bool {
 }
 
 pub fn has_time_and_runway(words: [Word]) -> Bool {
-  is_digits(text_at(words, 0), 8) and Designator.parse(text_at(words, 1)) is not none
+  if not is_digits(text_at(words, 0), 8) { return false }
+  if text_at(words, 1) == "RWY" { return has_runway_and_group(words[2..]) }
+  Designator.parse(text_at(words, 1)) is not none
 }
 
 pub fn has_runway_and_group(words: [Word]) -> Bool {
   Designator.parse(text_at(words, 0)) is not none and is_group(text_at(words, 1))
 }
 
-fn is_like_codes(text: Str) -> Bool {
+pub fn is_like_codes(text: Str) -> Bool {
   is_group(text)
     and text != "NR/NR/NR"
     and text.count("/") == 2

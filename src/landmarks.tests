@@ -36,8 +36,14 @@ test "a remark isn't a header" {
 }
 
 test "damaged runway lines are still runway lines" {
-  line =
-    each("02170055 09L", "09L 5/5/5", "RWY 09L 5/5/5", "0217OO55 O9L 5/5/5", "02170055 9L 5/55")
+  line = each(
+    "02170055 09L",
+    "09L 5/5/5",
+    "RWY 09L 5/5/5",
+    "02170055 RWY 09L 5/5/5",
+    "0217OO55 O9L 5/5/5",
+    "02170055 9L 5/55",
+  )
   expect starts_runway(split_words(line))
 }
 

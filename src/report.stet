@@ -1,7 +1,9 @@
 // Sorts the input's words into reports, one for each message or aerodrome.
 import ./concern { Concern }
 import ./extent { runway_size, sentence_size }
-import ./landmarks { Header, HeaderKind, has_runway_and_group, header_at, starts_runway }
+import ./landmarks {
+  Header, HeaderKind, has_runway_and_group, header_at, is_like_codes, starts_runway,
+}
 import ./remark { Remark, Subject, decode_sentence, subjects_named }
 import ./runway { Runway, read_runway }
 import ./source { Line, Word, lines_of }
@@ -109,14 +111,25 @@ fn Draft.add_runway_line(edit self, words: [Word]) {
     runway.concerns.push(:after_other_text)
   }
 
+  last_slash = words.find_last_where(word => word.text.has('/')) else 0
+  if words[last_slash + 1..].any(word => word.follows_blank_line) {
+    runway.concerns.push(:after_blank_line)
+  }
+
   if quoted.size > 1 { runway.concerns.push(:wrapped) }
   @report.runway_lines.push(RunwayLine { outcome: :decoded(runway), quoted })
 }
 
 fn Draft.add_sentence(edit self, words: [Word]) {
+  from words
+
   if decode_sentence(words) is some(remarks) {
     @report.remarks.append(remarks)
     return
+  }
+
+  if words.any(word => is_like_codes(word.text)) {
+    @report.findings.push(Finding { concern: :codes_in_text, quoted: lines_of(words) })
   }
 
   written = words.map(word => word.written).join(" ")

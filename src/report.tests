@@ -44,6 +44,7 @@ test "an aerodrome may be repeated on each line" {
 test "a damaged line leaves the others alone" {
   expect outline("EADD\n02170055 18 5/5 WET/WET\n{wet}\n02170055 99 5/5/5\n{icy}")
     == ["EADD damaged 09 damaged 01L"]
+  expect outline("EADD 02170055 18\n09 5/5/5 WET/WET/WET") == ["EADD damaged 09"]
 }
 
 test "concerns about a message" {
@@ -53,6 +54,8 @@ test "concerns about a message" {
   expect outline("EADD {wet}\n{wet.replace("09", "27")}")
     == ["EADD 09 repeated_runway 27 repeated_runway"]
   expect outline("EADD {wet}\nSNOW") == ["EADD 09 wrapped"]
+  expect outline("EADD {wet}\n\nICE") == ["EADD 09 after_blank_line wrapped"]
+  expect outline("EADD {wet}\nC) 18 D) 1/1/1") == ["EADD 09 codes_in_text <C) 18 D) 1/1/1>"]
 }
 
 expect outline("\n \n") == []

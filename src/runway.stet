@@ -3,7 +3,7 @@
 //   time  runway  codes  [coverage]  [depth]  descriptions  [cleared width]
 import ./assessed { Assessed }
 import ./concern { Concern }
-import ./conditions { Conditions, is_standard_coverage, read_conditions }
+import ./conditions { Conditions, has_odd_depth, is_standard_coverage, read_conditions }
 import ./designator { Designator }
 import ./source { Word, is_digits, is_number }
 import ./surface { Condition, Surface }
@@ -125,6 +125,7 @@ fn concerns_about(conditions: Conditions, items: Items) -> List<Concern> {
 
   if not items.designator.is_lower_end() and thirds[0] != thirds[2] { concerns.push(:which_end) }
   if thirds.any(third => not is_standard_coverage(third.coverage)) { concerns.push(:odd_coverage) }
+  if thirds.any(third => has_odd_depth(third)) { concerns.push(:odd_depth) }
   if items.descriptions is none { concerns.push(:no_descriptions) }
   for index, third in thirds {
     if third.surface is :nonstandard(description) {

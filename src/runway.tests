@@ -42,6 +42,7 @@ test "each concern is raised" {
     ("09 5/5/5 WET/WET/SLUSH 35 WORK IN PROGRESS", [:description_or_remark]),
     ("09 5/5/5 SLUSH ON TOP OF ICE/MUD/WET", [:odd_description]),
     ("09 5/5/5 12/12/12 25/25/25 SLUSH/SLUSH/SLUSH", [:odd_coverage]),
+    ("09 5/5/5 NR/NR/NR 100/100/100 WET/WET/WET", [:odd_depth]),
     ("09 5/5/5 25/25/25 03/03/03", [:no_descriptions]),
     ("02300225 09 5/5/5 WET/WET/WET", [:impossible_time]),
   ]

@@ -110,7 +110,10 @@ fn section(heading: Str, body: [Text]) -> Section {
 }
 
 fn title_section(report: Report) -> Section {
-  var title: Text = report.aerodrome else "Aerodrome not given"
+  is_only_text =
+    report.serial is none and report.runway_lines.is_empty() and report.remarks.is_empty()
+  var title: Text = report.aerodrome
+    else if is_only_text { "Other text" } else { "Aerodrome not given" }
   if report.serial is some(serial) { title.add(", SNOWTAM {serial}") }
   if report.is_correction { title.add(" (correction)") }
   if report.flag_count() > 0 {
