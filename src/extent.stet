@@ -43,7 +43,7 @@ fn continues_over_break(previous: Str, line: [Word], has_description: Bool) -> B
   if not has_description {
     return line.any(word => word.text.has('/'))
       or Designator.parse(first) is not none
-      or is_description_word(first)
+      or line.all(word => could_be_in_runway(word.text))
   }
 
   if is_width(previous) { return false }

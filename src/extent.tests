@@ -71,3 +71,9 @@ test "a wrapped remark keeps the words that qualify it" {
   )
   expect sentence_size(words) == words.size
 }
+
+test "descriptions that are all NR may end a runway line" {
+  expect ends_at_bar(
+    "02170055 09L 5/5/5 NR/NR/NR" + each("|\n\nSNOW CLEARING", "\n45|", "\nWET\nSNOW/WET/WET|")
+  )
+}

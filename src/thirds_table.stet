@@ -22,6 +22,12 @@ fn rows(thirds: Thirds, places: [Text; 3]) -> List<List<Text>> {
       and (result[index + 1][3] == "not reported") == (thirds[index].depth is none)
   }
 
+  // Each row is made from its own third, and a depth is shown as it was reported.
+  claim every index in 0..3 {
+    result[index + 1] == row(places[index], thirds[index])
+      and if thirds[index].depth is some(millimeters) { result[index + 1][3] == "{millimeters} mm" }
+  }
+
   [
     ["Third", "Code", "Coverage", "Depth", "Surface"],
     row(places[0], thirds[0]),
