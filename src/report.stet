@@ -129,7 +129,9 @@ fn Draft.add_sentence(edit self, words: [Word]) {
   }
 
   if words.any(word => is_like_codes(word.text)) {
-    @report.findings.push(Finding { concern: :codes_in_text, quoted: lines_of(words) })
+    // Several sentences on one line get one flag, so that the line is quoted once.
+    finding = Finding { concern: :codes_in_text, quoted: lines_of(words) }
+    if @report.findings.last() != finding { @report.findings.push(finding) }
   }
 
   written = words.map(word => word.written).join(" ")

@@ -56,6 +56,8 @@ test "concerns about a message" {
   expect outline("EADD {wet}\nSNOW") == ["EADD 09 wrapped"]
   expect outline("EADD {wet}\n\nICE") == ["EADD 09 after_blank_line wrapped"]
   expect outline("EADD {wet}\nC) 18 D) 1/1/1") == ["EADD 09 codes_in_text <C) 18 D) 1/1/1>"]
+  expect outline("IT WAS ONCE 5/5/5. NOW 1/1/1")
+    == ["? codes_in_text <IT WAS ONCE 5/5/5.> <NOW 1/1/1>"]
 }
 
 expect outline("\n \n") == []
