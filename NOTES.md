@@ -7,6 +7,9 @@
   `100/50/75 WET/SLUSH/SLUSH` is flagged, though 100 mm on a wet third is unlikely. Is that too cautious?
 - **Which end do the thirds start from if a line names the higher runway number,** such as 27? The
   format always uses the lower one. We flag the line, unless its first and last thirds are the same.
+- **Is a description that's split by a line break ambiguous?** `WET` and then `ICE` on the next line
+  could be a description and a one-word remark. Teletypes wrap lines, so we read WET ICE, and add a
+  note that quotes both lines. It's flagged if more words follow ICE, or if a blank line comes between.
 
 ## Rules that must always hold
 1. Each third of a runway keeps its own code, coverage, depth and contaminant, even when optional
@@ -16,3 +19,18 @@
 4. Nothing that the airport said about its pavement vanishes. What isn't decoded is shown as written.
 5. A condition is never shown under the wrong runway or the wrong airport.
 6. A damaged line doesn't stop the other lines from being decoded.
+
+## Other rules
+- A lone group with a number that isn't a standard coverage, such as `30/30/30`, is read as depth,
+  with a note. If that would put more than 3 mm on a surface that has no depth, the line isn't decoded.
+- NR and an item that's left out both show as "not reported". A depth written as 00 shows as 0 mm.
+- NR is accepted as a condition code, and a runway line may leave out its time.
+- Two digits after the last description are the width in meters.
+- A description that isn't standard stays with its third, in quotes, and is flagged. It's never
+  shortened to a standard one.
+- Two lines for one runway in one message are both shown, and both flagged.
+- A sentence of remarks is decoded only if all of it is understood. Free text isn't flagged, unless
+  it seems to hold condition codes.
+- A remark about a runway's other end is shown with that runway, and names the end.
+- A message that opens a bracket and doesn't close it is flagged as perhaps cut short.
+- Small letters are read as capitals. Control characters are shown as U+FFFD.
