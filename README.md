@@ -83,6 +83,7 @@ These are proved for every runway line that's decoded, from the point where it's
   has none, and otherwise gives that third's millimeters.
 
 The rest is only tested: finding messages and lines, cutting a line into items, that valid lines are
-accepted, the other flags, the remarks, and printing the tables, flags and quotations. One test writes
-generated messages, wraps them at any width, and compares each printed row with the values that it
-began with. The samples were written from knowledge of the format, and no real feed has been tried.
+accepted, the other flags, the remarks, the wording of a row's other cells, and printing. One test
+writes generated messages, wraps them at any width, and compares each printed row with the values
+that it began with. The samples were written from knowledge of the format, and no real feed has been
+tried.

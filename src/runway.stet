@@ -28,6 +28,17 @@ data Items {
 }
 
 pub fn read_runway(words: [Word]) -> Runway {
+  // The line's own items are what's dealt out to its thirds.
+  claim if succeeds {
+    cut = cut_items(words)
+    result.designator == cut.designator
+      and result.conditions == read_conditions(
+        cut.codes,
+        cut.groups.map(group => group[..]),
+        cut.descriptions else "NR/NR/NR",
+      )
+  }
+
   // Whenever there are two readings, the line is flagged.
   claim if succeeds and result.conditions is :two_ways(_, _) {
     result.concerns.has(:coverage_or_depth)
