@@ -85,18 +85,31 @@ pub fn SampleRunway.line(self, name: Str) -> Text {
 
 // The rows that a dispatcher should see, without their first column.
 pub fn SampleRunway.rows(self) -> List<Text> {
-  @thirds.map(third => {
-    percent = if @has_coverage { third.percent() } else { none }
-    millimeters = if @has_depth { third.millimeters() } else { none }
-    description = descriptions[third.description]
-    cells: List<Text> = [
-      third.code.map(code => "{code} {braking[code]}") else "not reported",
-      percent.map(number => "{number}%") else "not reported",
-      millimeters.map(number => "{number} mm") else "not reported",
-      if description == "NR" { "not reported" } else { description.lower_ascii() },
-    ]
-    cells.join("|")
-  })
+  @thirds.map(third => third.row(@sent_percent(third), @sent_millimeters(third)))
+}
+
+// The rows of the other reading, in which coverage and depth change places.
+pub fn SampleRunway.swapped_rows(self) -> List<Text> {
+  @thirds.map(third => third.row(@sent_millimeters(third), @sent_percent(third)))
+}
+
+fn SampleRunway.sent_percent(self, third: SampleThird) -> Int? {
+  if @has_coverage { third.percent() } else { none }
+}
+
+fn SampleRunway.sent_millimeters(self, third: SampleThird) -> Int? {
+  if @has_depth { third.millimeters() } else { none }
+}
+
+fn SampleThird.row(self, percent: Int?, millimeters: Int?) -> Text {
+  description = descriptions[@description]
+  cells: List<Text> = [
+    @code.map(code => "{code} {braking[code]}") else "not reported",
+    percent.map(number => "{number}%") else "not reported",
+    millimeters.map(number => "{number} mm") else "not reported",
+    if description == "NR" { "not reported" } else { description.lower_ascii() },
+  ]
+  cells.join("|")
 }
 
 // Says whether another sender could have meant the line's one group as the other item.

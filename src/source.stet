@@ -36,7 +36,7 @@ pub fn split_words(normalized: Str) -> List<Word> {
         open_brackets = if is_snowtam(written) { 0 } else { open_brackets + written.count("(") }
         var body = written
         closes = written.count(")") > open_brackets
-          and may_close_message(written, line_words.get(position + 1))
+          and may_close_message(written, line_words[position + 1..])
         if closes { body = written.cut_last(')').0 }
         open_brackets = max(open_brackets - body.count(")"), 0)
 
@@ -81,13 +81,16 @@ fn add_word(
 fn is_snowtam(written: Str) -> Bool { written.trim_prefix("(").equals_no_case_ascii("SNOWTAM") }
 
 // A bracket in the middle of a line is more likely to follow an item's letter or number, as in A).
-fn may_close_message(written: Str, next: Str?) -> Bool {
+// So it closes the message only if the rest of the line begins another.
+fn may_close_message(written: Str, rest_of_line: [Str]) -> Bool {
   if not written.trim_suffix(".").ends_with(")") { return false }
-  following = next else return true
-  is_snowtam(following)
-    or is_heading(following.upper_ascii())
-    or following == "GG"
-    or following == "NNNN"
+  next = (rest_of_line.first() else return true).upper_ascii()
+  if is_snowtam(next) or is_heading(next) or next is "GG" | "FF" | "ZCZC" | "NNNN" { return true }
+
+  // The next message may have just its aerodrome's name ahead of a runway's time.
+  is_item_label = written.size == 2
+  leads_to_time = rest_of_line.size == 1 or is_digits(rest_of_line[1], 8)
+  is_letters(next, 4) and leads_to_time and not is_item_label
 }
 
 // The parts of a message, in the order in which they come.

@@ -14,6 +14,13 @@ test "only the message's own bracket closes it" {
   expect texts("(SNOWTAM (SEE\nNOTAM)\n)") == "(SNOWTAM|(SEE|NOTAM)|)"
   expect texts("(SNOWTAM (NOTAM))") == "(SNOWTAM|(NOTAM)|)"
   expect texts("(SNOWTAM A) EADD") == "(SNOWTAM|A)|EADD"
+  expect texts("(SNOWTAM SEE) WORK PLAN") == "(SNOWTAM|SEE)|WORK|PLAN"
+  expect texts("(SNOWTAM ICE)X") == "(SNOWTAM|ICE)X"
+}
+
+test "a bracket closes its message when the next begins on the same line" {
+  next = each("ZCZC", "FF", "gg", "ESSA", "ESSA 02170055")
+  expect texts("(SNOWTAM WET) {next}").starts_with("(SNOWTAM|WET|)|")
 }
 
 test "a word knows its place" {

@@ -1,0 +1,119 @@
+// Feeds of several messages that are written from generated values, and the summary that those
+// values should give. The expected text comes from none of the decoder's code.
+import ./sample_runway { SampleRunway, Width, wrap }
+
+// What surrounds a message, from a whole teletype envelope down to just the aerodrome's name.
+pub type Envelope = teletype | urgent | correction | brackets | keyword | aerodrome
+
+type Runways = List<SampleRunway> where 1 <= it.size <= 3
+
+pub data SampleMessage { envelope: Envelope, runways: Runways }
+
+pub type Messages = List<SampleMessage> where 1 <= it.size <= 4
+
+pub type Layout = wrapped(Width) | no_breaks
+
+// A message's place in the feed decides its aerodrome and its serial number.
+const aerodromes = ["EADD", "ESSA", "SWKO", "EFHK"]
+
+// Every aerodrome has the same runways, so that a line which strays finds a runway to go under.
+pub const runway_ends = [("09L", "27R"), ("09R", "27L"), ("18", "36")]
+
+pub fn write_feed(messages: [SampleMessage], layout: Layout) -> Text {
+  var lines = List<Text>()
+  for place, message in messages { lines.append(message.lines(place)) }
+  match layout {
+    :wrapped(width) => lines.map(line => wrap(line, width)).join("\n")
+    :no_breaks => lines.join(" ")
+  }
+}
+
+fn SampleMessage.lines(self, place: Int) -> List<Text> {
+  var body = List<Text>()
+  for index, runway in @runways { body.push(runway.line(runway_ends[index].0)) }
+  enclose(body, @envelope, place)
+}
+
+fn enclose(body: [Text], envelope: Envelope, place: Int) -> List<Text> {
+  aerodrome = aerodromes[place]
+  heading = "SWEA010{place} {aerodrome} 02170100"
+  text = "SNOWTAM 010{place}\n{aerodrome}\n{body.join("\n")}"
+  whole: Text = match envelope {
+    :teletype => "ZCZC\nGG EADBZQZX EADNZQZX\n170100 EADDYNYX\n{heading}\n({text})\nNNNN"
+    :urgent => "FF EADBZQZX\n{heading}\n({text}\n)"
+    :correction => "{heading} COR\n({text})"
+    :brackets => "({text})"
+    :keyword => text
+    :aerodrome => "{aerodrome}\n{body.join("\n")}"
+  }
+
+  whole.lines().map(line => copy line)
+}
+
+// Returns what `outline` should make of the feed's summary.
+pub fn expected_outline(messages: [SampleMessage]) -> List<Text> {
+  var lines = List<Text>()
+  for place, message in messages {
+    lines.push(message.title(place))
+    for index, runway in message.runways { lines.append(runway_section(runway, index)) }
+    lines.append(["Aprons", "No apron report found"])
+  }
+
+  lines
+}
+
+fn SampleMessage.title(self, place: Int) -> Text {
+  serial = match @envelope {
+    :aerodrome => ""
+    :correction => ", SNOWTAM 010{place} (correction)"
+    :teletype | :urgent | :brackets | :keyword => ", SNOWTAM 010{place}"
+  }
+
+  flags = match @runways.count(runway => runway.is_ambiguous()) {
+    0 => ""
+    1 => ", 1 flag (!!)"
+    count => ", {count} flags (!!)"
+  }
+
+  "=== {aerodromes[place]}{serial}{flags} ==="
+}
+
+fn runway_section(runway: SampleRunway, index: Int) -> List<Text> {
+  var lines: List<Text> = ["Runway {runway_ends[index].0}, assessed 17 Feb 00:55 UTC"]
+  (sent, swapped) = (table_of(runway.rows(), index), table_of(runway.swapped_rows(), index))
+  if runway.is_ambiguous() {
+    lines.push("!! AMBIGUOUS: the one group of numbers could be coverage or depth.")
+    lines.push("If the numbers are coverage:")
+    lines.extend(if runway.has_coverage { sent } else { swapped })
+    lines.push("If the numbers are depth:")
+    lines.extend(if runway.has_coverage { swapped } else { sent })
+  } else {
+    lines.append(sent)
+  }
+
+  if runway.has_width { lines.push("The codes apply to a width of 30 m") }
+  lines
+}
+
+fn table_of(rows: [Text], index: Int) -> List<Text> {
+  (near, far) = runway_ends[index]
+  [
+    "Third|Code|Coverage|Depth|Surface",
+    "1 ({near} end)|{rows[0]}",
+    "2 (middle)|{rows[1]}",
+    "3 ({far} end)|{rows[2]}",
+  ]
+}
+
+// Returns a summary's lines with bars between their columns. It leaves out what depends on how the
+// feed was laid out: the notes, and the quotations of input lines.
+pub fn outline(printed: Str) -> List<Text> {
+  var lines = List<Text>()
+  for line in printed.lines().map(indented => indented.trim()) {
+    if line.is_empty() or line.starts_with("Note: ") or line.starts_with("line ") { continue }
+    cells = line.split_text("  ").map(cell => cell.trim()).filter(cell => not cell.is_empty())
+    lines.push(cells.join("|"))
+  }
+
+  lines
+}
