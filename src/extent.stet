@@ -4,7 +4,7 @@ import ./designator { Designator }
 import ./landmarks {
   first_line, has_runway_and_group, has_time_and_runway, header_at, starts_remark, starts_runway,
 }
-import ./remark { decode_sentence }
+import ./remark { decode_sentence, offset_meaning }
 import ./runway { is_width }
 import ./source { Word, closing_bracket }
 import ./surface { Condition }
@@ -111,6 +111,7 @@ pub fn sentence_size(words: [Word]) -> Int {
 fn is_break_between_remarks(line: [Word], next_line: [Word]) -> Bool {
   last = line[line.size - 1].text[..]
   if is_connective(last) or is_connective(next_line[0].text) { return false }
+  if offset_meaning(next_line[0].text) is not none { return false }
   if decode_sentence(line) is not none { return true }
 
   next_size = (next_line.find_where(word => word.ends_sentence) else next_line.size - 1) + 1

@@ -67,6 +67,7 @@ test "a wrapped remark keeps the words that qualify it" {
       "RWY 09\nDRIFTING SNOW",
       "TWY B POOR\nBTN A AND C",
       "RWY 09 REDUCED TO 4500\nFT",
+      "TWY A SNOW BANK\nLR20 FM CL",
     )
   )
   expect sentence_size(words) == words.size

@@ -29,7 +29,8 @@ const punctuation = ascii_set(",:;")
 pub fn decode_sentence(words: [Word]) -> List<Remark>? {
   var remarks = List<Remark>(), start = 0
   for end in 1..=words.size {
-    if end == words.size or (end - start >= 2 and starts_next_remark(words[end], end - start)) {
+    if end == words.size
+        or (end - start >= 2 and starts_next_remark(words[end], words[start..end])) {
       remarks.push(try decode(words[start..end].map(word => word.text[..])))
       start = end
     }
@@ -39,9 +40,9 @@ pub fn decode_sentence(words: [Word]) -> List<Remark>? {
 }
 
 // After a runway's remark on the same line, DRIFTING SNOW could be that runway's or everywhere.
-fn starts_next_remark(word: Word, words_before: Int) -> Bool {
+fn starts_next_remark(word: Word, before: [Word]) -> Bool {
   if word.text == "DRIFTING" {
-    word.starts_line and words_before > 2
+    word.starts_line and not (before is [keyword, _] and keyword.text == "RWY")
   } else {
     starts_remark(word.text)
   }
@@ -97,6 +98,11 @@ fn after_snowbank(words: [Str]) -> [Str]? {
 
 fn snowbank_position(words: [Str]) -> Text? {
   [offset, "FM", "CL"] = words else return none
+  offset_meaning(offset)
+}
+
+// Reads a snowbank's distance from the centerline, such as LR15.
+pub fn offset_meaning(offset: Str) -> Text? {
   for (letters, side) in [("LR", "left and right"), ("L", "left"), ("R", "right")] {
     if offset.strip_prefix(letters) is some(digits) and digits.parse_digits(10) is some(meters) {
       return "{meters} m {side} of the centerline"

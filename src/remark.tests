@@ -28,6 +28,7 @@ test "each standard remark" {
     ("APRON CARGO WEST 2 POOR", "Apron CARGO WEST 2: poor"),
     ("ALL APRONS POOR", "All aprons: poor"),
     ("TWY B POOR APRON 2 POOR", "Taxiway B: poor; Apron 2: poor"),
+    ("DRIFTING\nSNOW\nDRIFTING SNOW", "Drifting snow; Drifting snow"),
   )
   expect meanings(sentence) == meaning
 }
@@ -41,6 +42,7 @@ test "a sentence with any other words isn't decoded" {
       "RWY 09 REDUCED TO 4500 FT",
       "RWY 09 NOT CHEMICALLY TREATED",
       "RWY 09 SNOW BANK",
+      "RWY 09 SNOW BANK 20 FM CL",
       "RWY 09 35/40/38 SFH",
       "APRON POOR",
       "APRON NOT POOR",

@@ -1,13 +1,20 @@
 // Feeds of several messages that are written from generated values, and the summary that those
 // values should give. The expected text comes from none of the decoder's code.
+import ./sample_remark { Place, SampleRemark, runway_ends }
 import ./sample_runway { SampleRunway, Width, wrap }
 
 // What surrounds a message, from a whole teletype envelope down to just the aerodrome's name.
 pub type Envelope = teletype | urgent | correction | brackets | keyword | aerodrome
 
 type Runways = List<SampleRunway> where 1 <= it.size <= 3
+type Remarks = List<SampleRemark> where it.size <= 6
 
-pub data SampleMessage { envelope: Envelope, runways: Runways }
+pub data SampleMessage {
+  envelope: Envelope,
+  runways: Runways,
+  remarks: Remarks,
+  has_full_stops: Bool,  // Without them, each remark has a line of its own.
+}
 
 pub type Messages = List<SampleMessage> where 1 <= it.size <= 4
 
@@ -16,21 +23,27 @@ pub type Layout = wrapped(Width) | no_breaks
 // A message's place in the feed decides its aerodrome and its serial number.
 const aerodromes = ["EADD", "ESSA", "SWKO", "EFHK"]
 
-// Every aerodrome has the same runways, so that a line which strays finds a runway to go under.
-pub const runway_ends = [("09L", "27R"), ("09R", "27L"), ("18", "36")]
-
 pub fn write_feed(messages: [SampleMessage], layout: Layout) -> Text {
   var lines = List<Text>()
-  for place, message in messages { lines.append(message.lines(place)) }
+  for place, message in messages { lines.append(message.lines(place, layout)) }
   match layout {
     :wrapped(width) => lines.map(line => wrap(line, width)).join("\n")
     :no_breaks => lines.join(" ")
   }
 }
 
-fn SampleMessage.lines(self, place: Int) -> List<Text> {
+fn SampleMessage.lines(self, place: Int, layout: Layout) -> List<Text> {
   var body = List<Text>()
   for index, runway in @runways { body.push(runway.line(runway_ends[index].0)) }
+  remarks = @remarks.map(remark => remark.example().written)
+
+  // Only a full stop or a line break can part DRIFTING SNOW from the remark before it.
+  if @has_full_stops or (layout is :no_breaks and @remarks.has(:drifting_snow)) {
+    if not remarks.is_empty() { body.push(remarks.map(remark => "{remark}.").join(" ")) }
+  } else {
+    body.append(remarks)
+  }
+
   enclose(body, @envelope, place)
 }
 
@@ -55,11 +68,54 @@ pub fn expected_outline(messages: [SampleMessage]) -> List<Text> {
   var lines = List<Text>()
   for place, message in messages {
     lines.push(message.title(place))
-    for index, runway in message.runways { lines.append(runway_section(runway, index)) }
-    lines.append(["Aprons", "No apron report found"])
+    for index, runway in message.runways {
+      lines.append(runway_section(runway, index) + message.runway_remarks(index, false))
+    }
+
+    lines.append(message.unreported_runways())
+    aprons = message.meanings(:aprons)
+    lines.append(
+      section("Aprons", if aprons.is_empty() { ["No apron report found"] } else { aprons })
+    )
+    lines.append(section("Taxiways", message.meanings(:taxiways)))
+    lines.append(section("Whole aerodrome", message.meanings(:whole_aerodrome)))
   }
 
   lines
+}
+
+fn section(heading: Str, body: List<Text>) -> List<Text> {
+  if body.is_empty() { [] } else { [copy heading] + body }
+}
+
+fn SampleMessage.meanings(self, place: Place) -> List<Text> {
+  examples = @remarks.map(remark => remark.example())
+  examples.filter(example => example.place == place).map(example => example.meaning)
+}
+
+// Returns the remarks under a heading that names the near end or the far one.
+fn SampleMessage.runway_remarks(self, index: Int, is_far_end: Bool) -> List<Text> {
+  other_end = end_name(index, not is_far_end)
+  @meanings(:runway(index, is_far_end))
+    + @meanings(:runway(index, not is_far_end)).map(meaning => "For {other_end}: {meaning}")
+}
+
+// A runway that has remarks but no line goes by the end that its first remark names.
+fn SampleMessage.unreported_runways(self) -> List<Text> {
+  var lines = List<Text>(), seen = List<Int>()
+  for remark in @remarks {
+    if remark is :runway(index, is_far_end, _) and index >= @runways.size and not seen.has(index) {
+      seen.push(index)
+      heading = "Runway {end_name(index, is_far_end)}, no conditions decoded"
+      lines.append(section(heading, @runway_remarks(index, is_far_end)))
+    }
+  }
+
+  lines
+}
+
+fn end_name(index: Int, is_far_end: Bool) -> Text {
+  if is_far_end { runway_ends[index].1 } else { runway_ends[index].0 }
 }
 
 fn SampleMessage.title(self, place: Int) -> Text {
