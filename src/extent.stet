@@ -41,7 +41,7 @@ fn continues_over_break(previous: Str, line: [Word], has_description: Bool) -> B
   if starts_remark(first) { return false }
   if previous.ends_with("/") or first.starts_with("/") { return true }
   if not has_description {
-    return line.any(word => word.text.has('/'))
+    return line.any(word => word.text.has('/') and not names_both_ends(word.text))
       or Designator.parse(first) is not none
       or line.all(word => could_be_in_runway(word.text))
   }
@@ -54,6 +54,12 @@ fn continues_over_break(previous: Str, line: [Word], has_description: Bool) -> B
   }
 
   is_width(first) or continues_description(last_part(previous), first.cut('/').0)
+}
+
+// Recognizes a runway's full name, such as 09L/27R, whose slash doesn't divide thirds.
+fn names_both_ends(text: Str) -> Bool {
+  (near, some(far)) = text.cut('/') else return false
+  Designator.parse(near) is some(end) and Designator.parse(far) == end.other_end()
 }
 
 fn continues_description(previous: Str, next: Str) -> Bool {
@@ -96,7 +102,7 @@ pub fn sentence_size(words: [Word]) -> Int {
   for next in 1..words.size {
     rest = words[next..]
     if words[next - 1].ends_sentence or rest[0].follows_blank_line { return next }
-    if header_at(rest) is not none or starts_runway(rest) { return next }
+    if is_cut_off_by_header(words[next - 1].text, rest) or starts_runway(rest) { return next }
     if rest[0].starts_line {
       if is_break_between_remarks(words[line_start..next], first_line(rest)) { return next }
       line_start = next
@@ -106,6 +112,15 @@ pub fn sentence_size(words: [Word]) -> Int {
   words.size
 }
 
+// Says whether a header begins at `rest`, although the sentence before it has had no full stop.
+fn is_cut_off_by_header(previous: Str, rest: [Word]) -> Bool {
+  header = header_at(rest) else return false
+
+  // An envelope is skipped, so it mustn't take the end of TWY FF SLIPPERY with it.
+  needs_more = previous is "TWY" | "TWYS" | "APRON" | "APN" or is_connective(previous)
+  if header.kind is :routing { not needs_more } else { not header.could_be_text(rest) }
+}
+
 // Some airports give each remark a line, and no full stop. So a line break ends a sentence if a
 // standard remark lies on one side of it, unless a word beside the break ties the lines together.
 fn is_break_between_remarks(line: [Word], next_line: [Word]) -> Bool {
@@ -113,6 +128,9 @@ fn is_break_between_remarks(line: [Word], next_line: [Word]) -> Bool {
   if is_connective(last) or is_connective(next_line[0].text) { return false }
   if offset_meaning(next_line[0].text) is not none { return false }
   if decode_sentence(line) is not none { return true }
+
+  // This remark names no place, so the words before it may say where, or how likely it is.
+  if next_line[0].text == "DRIFTING" { return false }
 
   next_size = (next_line.find_where(word => word.ends_sentence) else next_line.size - 1) + 1
   Designator.parse(last) is none and decode_sentence(next_line[..next_size]) is not none

@@ -68,13 +68,37 @@ test "a wrapped remark keeps the words that qualify it" {
       "TWY B POOR\nBTN A AND C",
       "RWY 09 REDUCED TO 4500\nFT",
       "TWY A SNOW BANK\nLR20 FM CL",
+      "RWY 09 HEAVY\nDRIFTING SNOW",
+      "SEE NEXT\nSNOWTAM\nAT 0300",
     )
   )
   expect sentence_size(words) == words.size
 }
 
+test "an envelope doesn't take a sentence's last words" {
+  sentence = each("TWY FF SLIPPERY", "UNTIL 170300 EXPECTED")
+  expect sentence_size(split_words("{sentence}\n(SNOWTAM")) == 3
+}
+
+test "the next message ends a sentence that has no full stop" {
+  next = each(
+    "GG EADBZQZX\nSWEA0149 EADD",
+    "SNOWTAM 0149\nAPRON 2",
+    "SNOWTAM\nESSA\n01L 5/5/5",
+    "ESSA\n02170055 01L",
+    "ESSA 01L 5/5/5",
+  )
+  expect sentence_size(split_words("CALL OPS\n{next}")) == 2
+}
+
 test "descriptions that are all NR may end a runway line" {
   expect ends_at_bar(
-    "02170055 09L 5/5/5 NR/NR/NR" + each("|\n\nSNOW CLEARING", "\n45|", "\nWET\nSNOW/WET/WET|")
+    "02170055 09L 5/5/5 NR/NR/NR" + each(
+      "|\n\nSNOW CLEARING",
+      "|\nRUTS NEAR 09L/27R",
+      "\nTHIN ICE/WET/WET|",
+      "\n45|",
+      "\nWET\nSNOW/WET/WET|",
+    )
   )
 }

@@ -26,6 +26,16 @@ pub fn header_at(words: [Word]) -> Header? {
   heading_at(words) else snowtam_at(words) else routing_at(words) else aerodrome_at(words)
 }
 
+// Says whether the header that `words` begins with is just a word or two on a line of their own. A
+// wrapped sentence can leave those too.
+pub fn Header.could_be_text(self, words: [Word]) -> Bool {
+  after = words[@word_count..]
+  @kind is :snowtam | :aerodrome
+    and @serial is none
+    and not words[0].text.starts_with("(")
+    and not (starts_runway(after) or has_runway_and_group(after))
+}
+
 fn heading_at(words: [Word]) -> Header? {
   if not (is_heading(words[0].text) and is_aerodrome(text_at(words, 1))) { return none }
 

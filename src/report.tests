@@ -54,6 +54,7 @@ test "concerns about a message" {
   expect outline("EADD {wet}\n{wet.replace("09", "27")}")
     == ["EADD 09 repeated_runway 27 repeated_runway"]
   expect outline("EADD {wet}\nSNOW") == ["EADD 09 wrapped"]
+  expect outline("EADD {wet}\nICE\nBTN A AND B") == ["EADD 09 wrapped <BTN A AND B>"]
   expect outline("EADD {wet}\n\nICE") == ["EADD 09 after_blank_line wrapped"]
   expect outline("EADD {wet}\nC) 18 D) 1/1/1") == ["EADD 09 codes_in_text <C) 18 D) 1/1/1>"]
   expect outline("IT WAS ONCE 5/5/5. NOW 1/1/1")

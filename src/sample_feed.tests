@@ -1,6 +1,6 @@
 // Feeds of several messages that are written from generated values, and the summary that those
 // values should give. The expected text comes from none of the decoder's code.
-import ./sample_remark { Place, SampleRemark, runway_ends }
+import ./sample_remark { FreeText, Place, SampleRemark, runway_ends }
 import ./sample_runway { SampleRunway, Width, wrap }
 
 // What surrounds a message, from a whole teletype envelope down to just the aerodrome's name.
@@ -8,12 +8,14 @@ pub type Envelope = teletype | urgent | correction | brackets | keyword | aerodr
 
 type Runways = List<SampleRunway> where 1 <= it.size <= 3
 type Remarks = List<SampleRemark> where it.size <= 6
+type FreeTexts = List<FreeText> where it.size <= 3
 
 pub data SampleMessage {
   envelope: Envelope,
   runways: Runways,
   remarks: Remarks,
   has_full_stops: Bool,  // Without them, each remark has a line of its own.
+  free_text: FreeTexts,
 }
 
 pub type Messages = List<SampleMessage> where 1 <= it.size <= 4
@@ -42,6 +44,16 @@ fn SampleMessage.lines(self, place: Int, layout: Layout) -> List<Text> {
     if not remarks.is_empty() { body.push(remarks.map(remark => "{remark}.").join(" ")) }
   } else {
     body.append(remarks)
+  }
+
+  if not @free_text.is_empty() {
+    // Nothing else shows where free text begins, unless it starts the line after a runway's.
+    edit last = body[body.size - 1]
+    if not last.ends_with(".") and (layout is :no_breaks or not remarks.is_empty()) {
+      last.add(".")
+    }
+
+    body.push(@free_text.map(text => text.written).join(" "))
   }
 
   enclose(body, @envelope, place)
@@ -73,16 +85,19 @@ pub fn expected_outline(messages: [SampleMessage]) -> List<Text> {
     }
 
     lines.append(message.unreported_runways())
-    aprons = message.meanings(:aprons)
+    aprons = message.meanings(:aprons) + message.repeated_text(text => text.names_apron)
     lines.append(
       section("Aprons", if aprons.is_empty() { ["No apron report found"] } else { aprons })
     )
     lines.append(section("Taxiways", message.meanings(:taxiways)))
     lines.append(section("Whole aerodrome", message.meanings(:whole_aerodrome)))
+    lines.append(section(free_text_heading, message.free_text.map(text => copy text.written)))
   }
 
   lines
 }
+
+const free_text_heading = "Not decoded, shown as written"
 
 fn section(heading: Str, body: List<Text>) -> List<Text> {
   if body.is_empty() { [] } else { [copy heading] + body }
@@ -98,6 +113,11 @@ fn SampleMessage.runway_remarks(self, index: Int, is_far_end: Bool) -> List<Text
   other_end = end_name(index, not is_far_end)
   @meanings(:runway(index, is_far_end))
     + @meanings(:runway(index, not is_far_end)).map(meaning => "For {other_end}: {meaning}")
+    + @repeated_text(text => text.runway == index)
+}
+
+fn SampleMessage.repeated_text(self, belongs: fn(FreeText) -> Bool) -> List<Text> {
+  @free_text.filter(belongs).map(text => "Not decoded: {text.written}")
 }
 
 // A runway that has remarks but no line goes by the end that its first remark names.
@@ -162,13 +182,18 @@ fn table_of(rows: [Text], index: Int) -> List<Text> {
 }
 
 // Returns a summary's lines with bars between their columns. It leaves out what depends on how the
-// feed was laid out: the notes, and the quotations of input lines.
+// feed was laid out: the notes, the lines that are quoted for a concern, and line numbers.
 pub fn outline(printed: Str) -> List<Text> {
   var lines = List<Text>()
-  for line in printed.lines().map(indented => indented.trim()) {
-    if line.is_empty() or line.starts_with("Note: ") or line.starts_with("line ") { continue }
-    cells = line.split_text("  ").map(cell => cell.trim()).filter(cell => not cell.is_empty())
-    lines.push(cells.join("|"))
+  for block in printed.split_text("\n\n") {
+    for line in block.lines().map(indented => indented.trim()) {
+      if line.starts_with("line ") {
+        if block.starts_with(free_text_heading) { lines.push(line.cut_text(": ").1 else line) }
+      } else if not line.starts_with("Note: ") {
+        cells = line.split_text("  ").map(cell => cell.trim()).filter(cell => not cell.is_empty())
+        lines.push(cells.join("|"))
+      }
+    }
   }
 
   lines

@@ -103,3 +103,19 @@ fn RunwayRemark.texts(self) -> (Text, Text) {
     :adjacent(snowbank) => ("ADJ {snowbank.written}", "Snowbanks next to the runway")
   }
 }
+
+// Plain-language remarks, which have to be shown whole and as written. Most hold words that would
+// pass for a standard remark or a header, if a line break were allowed to cut them off.
+pub table FreeText | written: Str                         | runway: Int? | names_apron: Bool {
+  plowing          | "Plowing until 0300."                | none         | false
+  denied           | "NO DRIFTING SNOW."                  | none         | false
+  forecast         | "EXPECT DRIFTING SNOW."              | none         | false
+  qualified        | "RWY 27L HEAVY DRIFTING SNOW."       | 1            | false
+  feet             | "RWY 09L REDUCED TO 4500 FT."        | 0            | false
+  friction         | "RWY18 FRICTION 35 40 38."           | 2            | false
+  exception        | "ALL TWYS POOR EXC TWY A."           | none         | false
+  short_words      | "APRON WEST WORK AREA CLSD."         | none         | true
+  both             | "RIDGES BTN APN 2 AND RWYS 09L/27R." | 0            | true
+  reference        | "SEE NEXT SNOWTAM (DUE 0400) LATER." | none         | false
+  like_address     | "TWY FF SLIPPERY."                   | none         | false
+}
