@@ -25,7 +25,7 @@ pub fn runway_size(words: [Word]) -> Int {
     if has_time_and_runway(rest) or (has_codes and starts_runway(rest)) { return next }
     if Designator.parse(previous.text) is not none and has_runway_and_group(rest) { return next }
     if rest[0].starts_line {
-      if not continues_over_break(previous.text, first_line(rest), has_description) { return next }
+      if not continues_over_break(previous, first_line(rest), has_description) { return next }
     } else if starts_remark(rest[0].text) and line_has_slash and may_end_runway(previous.text) {
       // On a line with no slash, as in SNOW TWY B, the first word may be the remark's own. Then the
       // line is kept whole, and gets flagged.
@@ -36,8 +36,8 @@ pub fn runway_size(words: [Word]) -> Int {
   words.size
 }
 
-fn continues_over_break(previous: Str, line: [Word], has_description: Bool) -> Bool {
-  first = line[0].text
+fn continues_over_break(last_word: Word, line: [Word], has_description: Bool) -> Bool {
+  (previous, first) = (last_word.text[..], line[0].text[..])
   if starts_remark(first) { return false }
   if previous.ends_with("/") or first.starts_with("/") { return true }
   if not has_description {
@@ -48,8 +48,8 @@ fn continues_over_break(previous: Str, line: [Word], has_description: Bool) -> B
 
   if is_width(previous) { return false }
 
-  // A blank line sets off the remarks, unless the whole message is double-spaced.
-  if line[0].follows_blank_line and not line.all(word => could_be_in_runway(word.text)) {
+  // A blank line sets off the remarks, unless the line after it has only a runway's words.
+  if starts_paragraph(last_word, line[0]) and not line.all(word => could_be_in_runway(word.text)) {
     return false
   }
 
@@ -101,7 +101,7 @@ pub fn sentence_size(words: [Word]) -> Int {
   var line_start = 0
   for next in 1..words.size {
     rest = words[next..]
-    if words[next - 1].ends_sentence or rest[0].follows_blank_line { return next }
+    if words[next - 1].ends_sentence or starts_paragraph(words[next - 1], rest[0]) { return next }
     if is_cut_off_by_header(words[next - 1].text, rest) or starts_runway(rest) { return next }
     if rest[0].starts_line {
       if is_break_between_remarks(words[line_start..next], first_line(rest)) { return next }
@@ -110,6 +110,12 @@ pub fn sentence_size(words: [Word]) -> Int {
   }
 
   words.size
+}
+
+// In a double-spaced message, a blank line means no more than a line break. So it counts for more
+// only after two lines that have none between them.
+fn starts_paragraph(previous: Word, word: Word) -> Bool {
+  word.follows_blank_line and previous.line.number > 1 and not previous.line.has_blank_above
 }
 
 // Says whether a header begins at `rest`, although the sentence before it has had no full stop.

@@ -28,7 +28,7 @@ test "where a runway line ends" {
       "WET 35| DRIFTING SNOW.",
       "WET 35|\nON REQUEST",
       "WET.|\nSNOW CLEARING",
-      "WET|\n\nSNOW CLEARING",
+      "\nWET|\n\nSNOW CLEARING",
       "WET|\nWET SNOW ON STANDS",
       "SLUSH|\nSNOW/ICE ON STANDS",
       "\nWET|",
@@ -45,6 +45,9 @@ test "words that may or may not be the description's are kept with it, to be fla
       "WET\nSNOW TWY B|",
       "WET NO DRIFTING SNOW|",
       "WET\n35 STANDS CLOSED|",
+      "WET\n\nSNOW RWY 09L LOOSE SAND|",
+      "WET\n\nSNOW CLEARING|",
+      "\n\nWET\n\nSNOW PLOWING|",
     )
   )
 }
@@ -61,17 +64,17 @@ test "a standard remark on its own line needs no full stop" {
 }
 
 test "a wrapped remark keeps the words that qualify it" {
-  words = split_words(
-    each(
-      "NO\nDRIFTING SNOW",
-      "RWY 09\nDRIFTING SNOW",
-      "TWY B POOR\nBTN A AND C",
-      "RWY 09 REDUCED TO 4500\nFT",
-      "TWY A SNOW BANK\nLR20 FM CL",
-      "RWY 09 HEAVY\nDRIFTING SNOW",
-      "SEE NEXT\nSNOWTAM\nAT 0300",
-    )
+  sentence = each(
+    "NO\nDRIFTING SNOW",
+    "RWY 09\nDRIFTING SNOW",
+    "TWY B POOR\nBTN A AND C",
+    "RWY 09 REDUCED TO 4500\nFT",
+    "TWY A SNOW BANK\nLR20 FM CL",
+    "RWY 09 HEAVY\nDRIFTING SNOW",
+    "SEE NEXT\nSNOWTAM\nAT 0300",
+    "APRON\nWEST\nPOOR",
   )
+  words = split_words(sentence.replace("\n", each("\n", "\n\n")))
   expect sentence_size(words) == words.size
 }
 

@@ -62,3 +62,9 @@ test "concerns about a message" {
 }
 
 expect outline("\n \n") == []
+
+test "a blank line sets off the remarks only if the message is single-spaced" {
+  expect outline("EADD\n{wet}\n\nSNOW CLEARING") == ["EADD 09 <SNOW CLEARING>"]
+  expect outline("EADD{each(" ", "\n\n")}{wet}\n\nSNOW CLEARING")
+    == ["EADD 09 description_or_remark after_blank_line wrapped"]
+}

@@ -20,68 +20,83 @@ pub data SampleMessage {
 
 pub type Messages = List<SampleMessage> where 1 <= it.size <= 4
 
-pub type Layout = wrapped(Width) | no_breaks
+pub type Layout = wrapped(Width) | double_spaced(Width) | no_breaks
 
 // A message's place in the feed decides its aerodrome and its serial number.
 const aerodromes = ["EADD", "ESSA", "SWKO", "EFHK"]
 
 pub fn write_feed(messages: [SampleMessage], layout: Layout) -> Text {
-  var lines = List<Text>()
-  for place, message in messages { lines.append(message.lines(place, layout)) }
-  match layout {
-    :wrapped(width) => lines.map(line => wrap(line, width)).join("\n")
-    :no_breaks => lines.join(" ")
+  var texts = List<Text>()
+  for place, message in messages {
+    frame = layout.wrap(envelope_text(message.envelope, place))
+    texts.push(frame.replace(body_marker, message.body(layout)))
+  }
+
+  line_break = match layout {
+    :wrapped(_) => "\n"
+    :double_spaced(_) => "\n\n"
+    :no_breaks => " "
+  }
+
+  texts.join("\n").replace("\n", line_break)
+}
+
+fn Layout.wrap(self, text: Str) -> Text {
+  match self {
+    :wrapped(width) | :double_spaced(width) =>
+      text.lines().map(line => wrap(line, width)).join("\n")
+    :no_breaks => text
   }
 }
 
-fn SampleMessage.lines(self, place: Int, layout: Layout) -> List<Text> {
-  var body = List<Text>()
-  for index, runway in @runways { body.push(runway.line(runway_ends[index].0)) }
+fn SampleMessage.body(self, layout: Layout) -> Text {
+  var lines = List<Text>()
+  for index, runway in @runways { lines.push(layout.wrap(runway.line(runway_ends[index].0))) }
   remarks = @remarks.map(remark => remark.example().written)
 
   // Only a full stop or a line break can part DRIFTING SNOW from the remark before it.
   if @has_full_stops or (layout is :no_breaks and @remarks.has(:drifting_snow)) {
-    if not remarks.is_empty() { body.push(remarks.map(remark => "{remark}.").join(" ")) }
+    if not remarks.is_empty() { lines.push(layout.wrap(remarks.join(". ") + ".")) }
   } else {
-    body.append(remarks)
+    lines.append(remarks.map(remark => layout.wrap(remark)))
   }
 
   if not @free_text.is_empty() {
     // Nothing else shows where free text begins, unless it starts the line after a runway's.
-    edit last = body[body.size - 1]
+    edit last = lines[lines.size - 1]
     if not last.ends_with(".") and (layout is :no_breaks or not remarks.is_empty()) {
       last.add(".")
     }
 
-    body.push(@free_text.map(text => text.written).join(" "))
+    lines.push(layout.wrap(@free_text.map(text => text.written).join(" ")))
   }
 
-  enclose(body, @envelope, place)
+  lines.join("\n")
 }
 
-fn enclose(body: [Text], envelope: Envelope, place: Int) -> List<Text> {
+const body_marker = "<body>"
+
+fn envelope_text(envelope: Envelope, place: Int) -> Text {
   aerodrome = aerodromes[place]
   heading = "SWEA010{place} {aerodrome} 02170100"
-  text = "SNOWTAM 010{place}\n{aerodrome}\n{body.join("\n")}"
-  whole: Text = match envelope {
+  text = "SNOWTAM 010{place}\n{aerodrome}\n{body_marker}"
+  match envelope {
     :teletype => "ZCZC\nGG EADBZQZX EADNZQZX\n170100 EADDYNYX\n{heading}\n({text})\nNNNN"
     :urgent => "FF EADBZQZX\n{heading}\n({text}\n)"
     :correction => "{heading} COR\n({text})"
     :brackets => "({text})"
     :keyword => text
-    :aerodrome => "{aerodrome}\n{body.join("\n")}"
+    :aerodrome => "{aerodrome}\n{body_marker}"
   }
-
-  whole.lines().map(line => copy line)
 }
 
 // Returns what `outline` should make of the feed's summary.
-pub fn expected_outline(messages: [SampleMessage]) -> List<Text> {
+pub fn expected_outline(messages: [SampleMessage], layout: Layout) -> List<Text> {
   var lines = List<Text>()
   for place, message in messages {
-    lines.push(message.title(place))
+    lines.push(message.title(place, layout))
     for index, runway in message.runways {
-      lines.append(runway_section(runway, index) + message.runway_remarks(index, false))
+      lines.append(runway_section(runway, index, layout) + message.runway_remarks(index, false))
     }
 
     lines.append(message.unreported_runways())
@@ -138,14 +153,19 @@ fn end_name(index: Int, is_far_end: Bool) -> Text {
   if is_far_end { runway_ends[index].1 } else { runway_ends[index].0 }
 }
 
-fn SampleMessage.title(self, place: Int) -> Text {
+fn SampleMessage.title(self, place: Int, layout: Layout) -> Text {
   serial = match @envelope {
     :aerodrome => ""
     :correction => ", SNOWTAM 010{place} (correction)"
     :teletype | :urgent | :brackets | :keyword => ", SNOWTAM 010{place}"
   }
 
-  flags = match @runways.count(runway => runway.is_ambiguous()) {
+  var flagged = 0
+  for index, runway in @runways {
+    if not flags_on(runway, index, layout).is_empty() { flagged += 1 }
+  }
+
+  flags = match flagged {
     0 => ""
     1 => ", 1 flag (!!)"
     count => ", {count} flags (!!)"
@@ -154,11 +174,27 @@ fn SampleMessage.title(self, place: Int) -> Text {
   "=== {aerodromes[place]}{serial}{flags} ==="
 }
 
-fn runway_section(runway: SampleRunway, index: Int) -> List<Text> {
+fn flags_on(runway: SampleRunway, index: Int, layout: Layout) -> List<Text> {
+  var flags = List<Text>()
+  if runway.is_ambiguous() {
+    flags.push("!! AMBIGUOUS: the one group of numbers could be coverage or depth.")
+  }
+
+  written = layout.wrap(runway.line(runway_ends[index].0))
+  if layout is :double_spaced(_) and written.cut_last('/').1 is some(last) and last.has('\n') {
+    flags.push(
+      "!! AMBIGUOUS: the words after the blank line could end the runway line or be a remark."
+    )
+  }
+
+  flags
+}
+
+fn runway_section(runway: SampleRunway, index: Int, layout: Layout) -> List<Text> {
   var lines: List<Text> = ["Runway {runway_ends[index].0}, assessed 17 Feb 00:55 UTC"]
   (sent, swapped) = (table_of(runway.rows(), index), table_of(runway.swapped_rows(), index))
+  lines.append(flags_on(runway, index, layout))
   if runway.is_ambiguous() {
-    lines.push("!! AMBIGUOUS: the one group of numbers could be coverage or depth.")
     lines.push("If the numbers are coverage:")
     lines.extend(if runway.has_coverage { sent } else { swapped })
     lines.push("If the numbers are depth:")

@@ -1,7 +1,7 @@
 // Splits the input into words, each of which knows the line that it came from.
 import ./designator { Designator }
 
-pub data Line { number: Int, text: Str }
+pub data Line { number: Int, text: Str, has_blank_above: Bool }
 
 pub data Word {
   written: Str,  // as in the input, for quoting
@@ -29,8 +29,9 @@ pub fn split_words(normalized: Str) -> List<Word> {
   var words = List<Word>(), follows_blank_line = false
   var open_brackets = 0  // This counts those in remarks, and not the message's own.
   for index, whole_line in normalized.lines() {
+    has_blank_above = follows_blank_line
     for text in split_run_on(whole_line) {
-      line = Line { number: index + 1, text: text.trim() }
+      line = Line { number: index + 1, text: text.trim(), has_blank_above }
       line_words = text.words().list()
       for position, written in line_words {
         open_brackets = if is_snowtam(written) { 0 } else { open_brackets + written.count("(") }
