@@ -19,6 +19,7 @@ pub table Concern       | level: Level | message: Str {
   impossible_time       | :check       | "the time of assessment isn't a valid date and time"
   after_blank_line      | :ambiguous   | "the words after the blank line could end the runway line or be a remark"
   which_aerodrome       | :ambiguous   | "the heading and the message name different aerodromes"
+  aerodrome_or_text     | :ambiguous   | "the name could be an aerodrome's, or a word of the message before"
   after_other_text      | :check       | "other text lies between this line and the aerodrome's name, so it may be another's"
   repeated_runway       | :check       | "this message has more than one line for this runway"
   codes_in_text         | :check       | "text that isn't decoded seems to hold runway condition codes"

@@ -6,7 +6,7 @@ import ./landmarks {
 }
 import ./remark { Remark, Subject, decode_sentence, subjects_named }
 import ./runway { Runway, read_runway }
-import ./source { Line, Word, lines_of }
+import ./source { Line, Word, is_number, lines_of }
 import ./thirds { Damage }
 
 pub type Outcome = decoded(Runway) | damaged(Damage)
@@ -36,6 +36,8 @@ data Draft {
   header_lines: List<Line> = [],
   last_line: Line? = none,
   awaits_bracket: Bool = false,
+  has_other_text: Bool = false,      // Some words weren't understood.
+  interrupts_message: Bool = false,  // Its aerodrome was named inside another message's brackets.
 }
 
 pub fn read_reports(words: [Word]) -> List<Report> {
@@ -45,8 +47,13 @@ pub fn read_reports(words: [Word]) -> List<Report> {
     header = header_at(rest)
     if header is some(found) {
       size = found.word_count
-      if found.kind is :closing { draft.awaits_bracket = false }
-      if not draft.is_continued_by(found) { reports.append(replace(edit draft, Draft {}).finish()) }
+      if found.kind is :closing { draft.close() }
+      if not draft.is_continued_by(found) {
+        is_inside = draft.awaits_bracket or draft.interrupts_message
+        next = Draft { interrupts_message: found.kind is :aerodrome and is_inside }
+        reports.append(replace(edit draft, next).finish())
+      }
+
       draft.add_header(found, rest[..size])
     } else if starts_runway(rest) or (follows_header and has_runway_and_group(rest)) {
       size = runway_size(rest)
@@ -73,8 +80,21 @@ fn Draft.is_continued_by(self, header: Header) -> Bool {
     :aerodrome => header.aerodrome == @report.aerodrome
       or (@last_header == :snowtam
         and @report.aerodrome is none
-        and @report.runway_lines.is_empty())
+        and @report.runway_lines.is_empty()
+        and @report.remarks.is_empty())
   }
+}
+
+fn Draft.close(edit self) {
+  @awaits_bracket = false
+
+  // The bracket may be that of the message before, and then the name was only one of its words.
+  if @interrupts_message { @add_finding(:aerodrome_or_text, @header_lines) }
+}
+
+// Outside brackets, text that we didn't understand may have named another airport.
+fn Draft.may_have_left_aerodrome(self) -> Bool {
+  @report.aerodrome is not none and not @awaits_bracket and @has_other_text
 }
 
 fn Draft.add_header(edit self, header: Header, words: [Word]) {
@@ -103,13 +123,13 @@ fn Draft.add_runway_line(edit self, words: [Word]) {
   quoted = lines_of(words)
   var runway = read_runway(words) catch damage {
     @report.runway_lines.push(RunwayLine { outcome: :damaged(damage), quoted })
+
+    // What stands in place of the time or the runway may be an aerodrome's name.
+    if damage is :runway and not is_number(words[0].text) { @has_other_text = true }
     return
   }
 
-  // Outside brackets, text that we didn't understand may have named another airport.
-  if @report.aerodrome is not none and not @awaits_bracket and not @report.free_text.is_empty() {
-    runway.concerns.push(:after_other_text)
-  }
+  if @may_have_left_aerodrome() { runway.concerns.push(:after_other_text) }
 
   last_slash = words.find_last_where(word => word.text.has('/')) else 0
   if words[last_slash + 1..].any(word => word.follows_blank_line) {
@@ -125,21 +145,26 @@ fn Draft.add_sentence(edit self, words: [Word]) {
 
   if decode_sentence(words) is some(remarks) {
     @report.remarks.append(remarks)
+    if @may_have_left_aerodrome() { @add_finding(:after_other_text, lines_of(words)) }
     return
   }
 
-  if words.any(word => is_like_codes(word.text)) {
-    // Several sentences on one line get one flag, so that the line is quoted once.
-    finding = Finding { concern: :codes_in_text, quoted: lines_of(words) }
-    if @report.findings.last() != finding { @report.findings.push(finding) }
-  }
-
+  if words.any(word => is_like_codes(word.text)) { @add_finding(:codes_in_text, lines_of(words)) }
+  @has_other_text = true
   written = words.map(word => word.written).join(" ")
   @report.free_text.push(FreeText {
     line_number: words[0].line.number,
     written,
     subjects: subjects_named(words),
   })
+}
+
+// Several sentences on one line get one flag of each kind, so that the line isn't quoted for each.
+fn Draft.add_finding(edit self, concern: Concern, take quoted: List<Line>) {
+  from quoted
+
+  finding = Finding { concern, quoted }
+  if not @report.findings.last_items(2).has(finding) { @report.findings.push(finding) }
 }
 
 // Returns the report, or nothing if the draft is empty.

@@ -37,6 +37,34 @@ test "a runway never falls under the airport before it" {
   expect outline("EADD {wet}\nStockholm:\n{icy}") == ["EADD 09 01L after_other_text <Stockholm:>"]
 }
 
+test "what follows a name that we missed is flagged" {
+  name = each("Stockholm:", "E5SA", "ESSA.", "ESSA")
+  expect outline("EADD {wet}\n{name}\nRWY 09 LOOSE SAND. APRON 2 POOR.")
+    == ["EADD 09 after_other_text <{name}>"]
+  expect outline("(SNOWTAM 0149 EADD {wet}\n{name}\nRWY 09 LOOSE SAND.)") == ["EADD 09 <{name}>"]
+}
+
+test "a damaged line may hide the next airport's name" {
+  expect outline("EADD {wet}\n{each("ESSA O1R", "E5SA 01R")} 1/1/1 ICE/ICE/ICE\n{icy}")
+    == ["EADD 09 damaged 01L after_other_text"]
+}
+
+test "a remark never falls under the airport after it" {
+  expect outline("SNOWTAM 0149\nAPRON 2 POOR\nESSA {icy}") == ["? no_runways", "ESSA 01L"]
+}
+
+test "a word inside a message's brackets isn't taken for an aerodrome unflagged" {
+  expect outline("(SNOWTAM 0149 EADD {wet}\nRUTS IN THE\nAREA\n{icy})")
+    == ["EADD 09 unclosed <RUTS IN THE>", "AREA 01L aerodrome_or_text"]
+  expect outline("(SNOWTAM 0149 EADD {wet}\n(SNOWTAM 0007 ESSA {icy})")
+    == ["EADD 09 unclosed", "ESSA 01L"]
+}
+
+test "a line of many sentences is quoted once for each kind of flag" {
+  expect outline("EADD {wet}\nIT WAS ONCE 5/5/5. TWY B POOR. NOW 1/1/1. TWY C POOR.")
+    == ["EADD 09 codes_in_text after_other_text <IT WAS ONCE 5/5/5.> <NOW 1/1/1.>"]
+}
+
 test "an aerodrome may be repeated on each line" {
   expect outline("(SNOWTAM 0149\nEADD {wet}\nEADD {icy})") == ["EADD 09 01L"]
 }
