@@ -2,7 +2,8 @@
 // feeds drop line breaks altogether, so a line break alone doesn't say.
 import ./designator { Designator }
 import ./landmarks {
-  first_line, has_runway_and_group, has_time_and_runway, header_at, starts_remark, starts_runway,
+  first_line, has_runway_and_group, has_time_and_runway, header_at, is_like_time, starts_remark,
+  starts_runway,
 }
 import ./remark { decode_sentence, offset_meaning }
 import ./runway { is_width }
@@ -38,7 +39,7 @@ pub fn runway_size(words: [Word]) -> Int {
 
 fn continues_over_break(last_word: Word, line: [Word], has_description: Bool) -> Bool {
   (previous, first) = (last_word.text[..], line[0].text[..])
-  if starts_remark(first) { return false }
+  if starts_remark(first) or is_like_time(first) { return false }
   if previous.ends_with("/") or first.starts_with("/") { return true }
   if not has_description {
     return line.any(word => word.text.has('/') and not names_both_ends(word.text))

@@ -99,6 +99,7 @@ test "descriptions that are all NR may end a runway line" {
     "02170055 09L 5/5/5 NR/NR/NR" + each(
       "|\n\nSNOW CLEARING",
       "|\nRUTS NEAR 09L/27R",
+      "|\n02170055 02170055 04 5/5/5",
       "\nTHIN ICE/WET/WET|",
       "\n45|",
       "\nWET\nSNOW/WET/WET|",

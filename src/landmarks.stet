@@ -114,13 +114,13 @@ fn aerodrome_at(words: [Word]) -> Header? {
 }
 
 // The format's own four-letter words can end up alone on a line when a long line is wrapped.
-fn is_aerodrome(text: Str) -> Bool {
+pub fn is_aerodrome(text: Str) -> Bool {
   is_letters(text, 4) and text is not "SNOW" | "POOR" | "SAND" | "BANK" | "TWYS" | "NNNN"
 }
 
 // This is generous, so that a damaged runway line is flagged, and doesn't pass for a remark.
 pub fn starts_runway(words: [Word]) -> Bool {
-  if has_time_and_runway(words) { return true }
+  if has_time_and_runway(words) or has_damaged_start(words) { return true }
   first = words.first() else return false
   if not first.starts_line { return false }
 
@@ -134,6 +134,17 @@ pub fn has_time_and_runway(words: [Word]) -> Bool {
   if not is_digits(text_at(words, 0), 8) { return false }
   if text_at(words, 1) == "RWY" { return has_runway_and_group(words[2..]) }
   Designator.parse(text_at(words, 1)) is not none
+}
+
+// Condition codes soon after something like a time show a runway line, even in the middle of a
+// line.
+fn has_damaged_start(words: [Word]) -> Bool {
+  is_like_time(text_at(words, 0))
+    and words.first_items(3).any(word => is_like_codes(word.text) or word.text == "NR/NR/NR")
+}
+
+pub fn is_like_time(text: Str) -> Bool {
+  text.size >= 6 and text.bytes.count(byte => byte.is_digit()) >= 6 and not text.has('/')
 }
 
 pub fn has_runway_and_group(words: [Word]) -> Bool {

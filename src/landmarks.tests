@@ -43,6 +43,7 @@ test "damaged runway lines are still runway lines" {
     "02170055 RWY 09L 5/5/5",
     "0217OO55 O9L 5/5/5",
     "02170055 9L 5/55",
+    "02Z70055 09L NR/NR/NR",
   )
   expect starts_runway(split_words(line))
 }

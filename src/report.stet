@@ -2,7 +2,7 @@
 import ./concern { Concern }
 import ./extent { runway_size, sentence_size }
 import ./landmarks {
-  Header, HeaderKind, has_runway_and_group, header_at, is_like_codes, starts_runway,
+  Header, HeaderKind, has_runway_and_group, header_at, is_aerodrome, is_like_codes, starts_runway,
 }
 import ./remark { Remark, Subject, decode_sentence, subjects_named }
 import ./runway { Runway, read_runway }
@@ -121,6 +121,8 @@ fn Draft.add_runway_line(edit self, words: [Word]) {
   from words
 
   quoted = lines_of(words)
+  may_be_elsewhere = @may_have_left_aerodrome()
+  if words.any(word => is_aerodrome(word.text)) { @has_other_text = true }
   var runway = read_runway(words) catch damage {
     @report.runway_lines.push(RunwayLine { outcome: :damaged(damage), quoted })
 
@@ -129,7 +131,7 @@ fn Draft.add_runway_line(edit self, words: [Word]) {
     return
   }
 
-  if @may_have_left_aerodrome() { runway.concerns.push(:after_other_text) }
+  if may_be_elsewhere { runway.concerns.push(:after_other_text) }
 
   last_slash = words.find_last_where(word => word.text.has('/')) else 0
   if words[last_slash + 1..].any(word => word.follows_blank_line) {

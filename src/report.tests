@@ -47,6 +47,9 @@ test "what follows a name that we missed is flagged" {
 test "a damaged line may hide the next airport's name" {
   expect outline("EADD {wet}\n{each("ESSA O1R", "E5SA 01R")} 1/1/1 ICE/ICE/ICE\n{icy}")
     == ["EADD 09 damaged 01L after_other_text"]
+  expect outline("EADD {wet} ESSA 01R 1/1/1 ICE/ICE/ICE {icy}")
+    == ["EADD damaged 01L after_other_text"]
+  expect outline("EADD {wet} ESSA\n{icy}") == ["EADD 09 description_or_remark 01L after_other_text"]
 }
 
 test "a remark never falls under the airport after it" {
@@ -73,6 +76,18 @@ test "a damaged line leaves the others alone" {
   expect outline("EADD\n02170055 18 5/5 WET/WET\n{wet}\n02170055 99 5/5/5\n{icy}")
     == ["EADD damaged 09 damaged 01L"]
   expect outline("EADD 02170055 18\n09 5/5/5 WET/WET/WET") == ["EADD damaged 09"]
+  expect outline("EADD {wet} 0217005 81 5/5/5 {icy}") == ["EADD 09 damaged 01L"]
+  expect outline("EADD\n02170055 18 5/5/5 WET/\nRWY 18 LOOSE SAND.") == ["EADD damaged"]
+}
+
+test "a line that's cut off at four letters seems to name an aerodrome" {
+  expect outline("(SNOWTAM 0149 EADD 02170055 18 5/5/5 SLUS {wet})")
+    == ["EADD 18 no_descriptions unclosed", "SLUS 09 aerodrome_or_text"]
+}
+
+test "a stray bracket leaves the other runways decoded" {
+  expect outline("(SNOWTAM 0149 EADD\n02170055 18 5(5/5\n{wet})") == ["EADD damaged 09"]
+  expect outline("(SNOWTAM 0149 EADD\n02170055 18 5/)\n{wet}") == ["EADD damaged", "? 09"]
 }
 
 test "concerns about a message" {

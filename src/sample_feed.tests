@@ -23,13 +23,22 @@ pub type Messages = List<SampleMessage> where 1 <= it.size <= 4
 pub type Layout = wrapped(Width) | double_spaced(Width) | no_breaks
 
 // A message's place in the feed decides its aerodrome and its serial number.
-const aerodromes = ["EADD", "ESSA", "SWKO", "EFHK"]
+pub const aerodromes = ["EADD", "ESSA", "SWKO", "EFHK"]
 
-pub fn write_feed(messages: [SampleMessage], layout: Layout) -> Text {
+// A further line for the message at `place`, which goes ahead of its runway at `index`, or after
+// all of them.
+pub data ExtraLine { place: Int, index: Int, text: Text }
+
+pub fn write_feed(messages: [SampleMessage], layout: Layout, extra: ExtraLine? = none) -> Text {
   var texts = List<Text>()
   for place, message in messages {
     frame = layout.wrap(envelope_text(message.envelope, place))
-    texts.push(frame.replace(body_marker, message.body(layout)))
+    texts.push(
+      frame.replace(
+        body_marker,
+        message.body(layout, if extra?.place == place { extra } else { none }),
+      )
+    )
   }
 
   line_break = match layout {
@@ -49,9 +58,10 @@ fn Layout.wrap(self, text: Str) -> Text {
   }
 }
 
-fn SampleMessage.body(self, layout: Layout) -> Text {
+fn SampleMessage.body(self, layout: Layout, extra: ExtraLine?) -> Text {
   var lines = List<Text>()
   for index, runway in @runways { lines.push(layout.wrap(runway.line(runway_ends[index].0))) }
+  if extra is some(line) { lines.insert(line.index, layout.wrap(line.text)) }
   remarks = @remarks.map(remark => remark.example().written)
 
   // Only a full stop or a line break can part DRIFTING SNOW from the remark before it.

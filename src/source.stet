@@ -34,7 +34,9 @@ pub fn split_words(normalized: Str) -> List<Word> {
       line = Line { number: index + 1, text: text.trim(), has_blank_above }
       line_words = text.words().list()
       for position, written in line_words {
-        open_brackets = if is_snowtam(written) { 0 } else { open_brackets + written.count("(") }
+        // A stray bracket on one runway's line mustn't pair up with the one after the last runway.
+        starts_afresh = is_snowtam(written) or (position == 0 and is_digits(written, 8))
+        open_brackets = if starts_afresh { 0 } else { open_brackets + written.count("(") }
         var body = written
         closes = written.count(")") > open_brackets
           and may_close_message(written, line_words[position + 1..])
