@@ -123,7 +123,7 @@ fn starts_paragraph(previous: Word, word: Word) -> Bool {
 fn is_cut_off_by_header(previous: Str, rest: [Word]) -> Bool {
   header = header_at(rest) else return false
 
-  // An envelope is skipped, so it mustn't take the end of TWY FF SLIPPERY with it.
+  // An envelope is skipped, so it mustn't take the end of TWY FF UNUSABLE with it.
   needs_more = previous is "TWY" | "TWYS" | "APRON" | "APN" or is_connective(previous)
   if header.kind is :routing { not needs_more } else { not header.could_be_text(rest) }
 }

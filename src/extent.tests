@@ -79,7 +79,7 @@ test "a wrapped remark keeps the words that qualify it" {
 }
 
 test "an envelope doesn't take a sentence's last words" {
-  sentence = each("TWY FF SLIPPERY", "UNTIL 170300 EXPECTED")
+  sentence = each("TWY FF SLIPPERY", "TWY GG UNUSABLE", "UNTIL 170300 EXPECTED")
   expect sentence_size(split_words("{sentence}\n(SNOWTAM")) == 3
 }
 

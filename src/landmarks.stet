@@ -79,18 +79,22 @@ fn routing_at(words: [Word]) -> Header? {
   if first is "ZCZC" | "NNNN" { return Header { kind: :routing } }
 
   // A priority or a filing time is followed by eight-letter addresses. These are skipped, so they
-  // have to lead into a message, or the end of TWY FF SLIPPERY would be skipped too.
+  // have to lead into a message, or the end of TWY FF UNUSABLE would be skipped too.
   if not (first is "GG" | "FF" or is_digits(first, 6)) { return none }
   var size = 1
-  while is_letters(text_at(words, size), 8) { size += 1 }
+  while is_address(text_at(words, size)) { size += 1 }
   if size == 1 { return none }
-  if is_digits(text_at(words, size), 6) and is_letters(text_at(words, size + 1), 8) { size += 2 }
+  if is_digits(text_at(words, size), 6) and is_address(text_at(words, size + 1)) { size += 2 }
   next = text_at(words, size)
   if is_heading(next) or next is "(SNOWTAM" | "SNOWTAM" {
     Header { kind: :routing, word_count: size }
   } else {
     none
   }
+}
+
+fn is_address(text: Str) -> Bool {
+  is_letters(text, 8) and text is not "SLIPPERY" | "STANDING" | "DRIFTING" | "PREPARED"
 }
 
 fn aerodrome_at(words: [Word]) -> Header? {

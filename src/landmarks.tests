@@ -30,7 +30,9 @@ test "a remark isn't a header" {
       "WORK IN PROGRESS",
       "170100 EXPECTED",
       "GG SLIPPERY AT TIMES",
+      "GG UNUSABLE AT TIMES",
       "FF SLIPPERY\nAPRON 2 POOR",
+      "GG SLIPPERY\nSWEA0149 EADD",
     )
   ) is none
 }

@@ -1,4 +1,5 @@
 // Writes messages from generated values, and expects those same values in the printed summary.
+import ./sample_remark { SampleRemark }
 import ./sample_runway { SampleRunway, Width, decode, wrap }
 
 fn printed_rows(printed: Str) -> List<Text> {
@@ -83,4 +84,27 @@ test "a word that we don't know is shown, wherever it falls" (
   words =
     before.map(index => vocabulary[index]) + ["CLOSED"] + after.map(index => vocabulary[index])
   expect decode(words.join(" ")).contains("CLOSED")
+}
+
+fn jumble(indexes: [VocabularyIndex]) -> Text { indexes.map(index => vocabulary[index]).join(" ") }
+
+test "a standard remark is shown, decoded or as written, wherever it falls" (
+  before: List<VocabularyIndex>,
+  remark: SampleRemark,
+  after: List<VocabularyIndex>,
+) {
+  example = remark.example()
+  printed = decode("{jumble(before)} {example.written}. {jumble(after)}")
+  expect printed.contains(example.meaning) or printed.contains(example.written)
+}
+
+// Some of these have the shape of an aerodrome, a serial number or a teletype address.
+const unknown_words = ["CLOSED", "RUTS", "SLIPPERY", "1450", "Sanded", "(PATCHY)", "5CM", "ÖL"]
+
+type UnknownIndex = Int where 0 <= it < 8
+
+test "each of several unknown words is shown" (parts: List<(List<VocabularyIndex>, UnknownIndex)>) {
+  printed =
+    decode(parts.map(((known, index)) => "{jumble(known)} {unknown_words[index]}").join(" "))
+  for (_, index) in parts { expect printed.contains(unknown_words[index]) }
 }
