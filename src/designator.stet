@@ -22,6 +22,11 @@ pub fn Designator.name(self) -> Text { "{@number.zero_pad(2)}{@side.letter}" }
 pub fn Designator.is_lower_end(self) -> Bool { @number <= 18 }
 
 pub fn Designator.other_end(self) -> Designator {
+  // The two ends face opposite ways, so what's on the left from one is on the right from the other.
+  claim (result.number - @number).abs() == 18
+  claim (result.side is :left) == (@side is :right) and (result.side is :right) == (@side is :left)
+  claim (result.side is :center) == (@side is :center)
+
   Designator {
     number: if @is_lower_end() { @number + 18 } else { @number - 18 },
     side: match @side {
@@ -35,6 +40,11 @@ pub fn Designator.other_end(self) -> Designator {
 // Both ends of a runway give the same answer.
 pub fn Designator.lower_end(self) -> Designator {
   if @is_lower_end() { self } else { @other_end() }
+}
+
+// The harm: a remark is matched with a parallel runway, or with any other that isn't its own.
+pub proof fn only_its_own_ends_match(a: Designator, b: Designator) {
+  claim (a.lower_end() == b.lower_end()) == (a == b or a == b.other_end())
 }
 
 test "a runway's two ends" {

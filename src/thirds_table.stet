@@ -6,17 +6,27 @@ import ./thirds { Code, Millimeters, Percent, Third, Thirds }
 
 // `start` is the end that the thirds are counted from, if that's known.
 pub fn format_thirds(thirds: Thirds, start: Designator?) -> Text {
-  places: [Text; 3] = match start {
+  unicode.format_table(rows(thirds, place_names(start)), [])
+}
+
+fn place_names(start: Designator?) -> [Text; 3] {
+  // The first third lies at the end that the line names, and no end is named if that's in doubt.
+  claim result[1] == "2 (middle)"
+  claim match start {
+    some(end) =>
+      result[0] == "1 ({end.name()} end)" and result[2] == "3 ({end.other_end().name()} end)"
+    none => result[0] == "1" and result[2] == "3"
+  }
+
+  match start {
     some(end) => ["1 ({end.name()} end)", "2 (middle)", "3 ({end.other_end().name()} end)"]
     none => ["1", "2 (middle)", "3"]
   }
-
-  unicode.format_table(rows(thirds, places), [])
 }
 
 fn rows(thirds: Thirds, places: [Text; 3]) -> List<List<Text>> {
   // The harm: a dispatcher sees a number where the airport gave no depth, or the other way around.
-  claim result.size == 4 and result[0].size == 5 and result[0][3] == "Depth"
+  claim result.size == 4 and result[0] == ["Third", "Code", "Coverage", "Depth", "Surface"]
   claim every index in 0..3 {
     result[index + 1].size == 5
       and (result[index + 1][3] == "not reported") == (thirds[index].depth is none)
@@ -36,7 +46,35 @@ fn rows(thirds: Thirds, places: [Text; 3]) -> List<List<Text>> {
   ]
 }
 
+// The braking action for each code from 0 to 6. This repeats code_meaning, to check it.
+const braking_actions = [
+  "less than poor", "poor", "medium to poor", "medium", "good to medium", "good", "dry",
+]
+
 fn row(place: Str, third: Third) -> List<Text> {
+  // Each cell says what its third holds.
+  claim result.size == 5 and result[0] == place
+  claim match third.code {
+    some(code) => result[1] == "{code} {braking_actions[code]}"
+    none => result[1] == "not reported"
+  }
+
+  claim match third.coverage {
+    some(percent) => result[2] == "{percent}%"
+    none => result[2] == "not reported"
+  }
+
+  claim match third.depth {
+    some(millimeters) => result[3] == "{millimeters} mm"
+    none => result[3] == "not reported"
+  }
+
+  claim match third.surface {
+    :standard(condition) => result[4] == condition.words.lower_ascii()
+    :nonstandard(description) => result[4] == "\"{description}\""
+    :not_reported => result[4] == "not reported"
+  }
+
   [
     place,
     code_text(third.code),
