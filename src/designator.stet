@@ -12,6 +12,8 @@ pub table Side | letter: Str {
 pub data Designator { number: Number, side: Side }
 
 pub fn Designator.parse(word: Str) -> Designator? {
+  claim if result is some(end) { end.name() == word }
+
   number = try Number.of(try (try word.slice(0, 2)).parse_digits(10))
   letter = try word.slice(2, word.size)
   Designator { number, side: try Side.all.first_where(side => side.letter == letter) }

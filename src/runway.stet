@@ -32,6 +32,7 @@ pub fn read_runway(words: [Word]) -> Runway {
   claim if succeeds {
     cut = cut_items(words)
     result.designator == cut.designator
+      and result.cleared_width == cut.cleared_width
       and result.conditions == read_conditions(
         cut.codes,
         cut.groups.map(group => group[..]),
@@ -64,8 +65,90 @@ pub fn read_runway(words: [Word]) -> Runway {
 
 fn cut_items(words: [Word]) -> Items {
   line = words.map(word => word.text).join(" ").replace(" /", "/").replace("/ ", "/")
-  all_items = line.words().list()
-  var rest = all_items[..], time: Text? = none
+  name_items(line.words().list())
+}
+
+spec fn is_numeral(text: [u8]) -> Bool {
+  text.size > 0 and every byte in text { '0' <= byte <= '9' }
+}
+
+// A code, a coverage or a depth, for one third.
+spec fn is_figure(text: [u8]) -> Bool { text == "NR" or is_numeral(text) }
+
+spec fn are_figures(text: [u8]) -> Bool {
+  text.has('/') and every part in text.parts('/') { is_figure(part) }
+}
+
+spec fn has_time(line: [Str]) -> Bool {
+  line.size > 0 and line[0].size > 3 and is_numeral(line[0].bytes)
+}
+
+// Returns where the runway's number should be, which is after any time and the word RWY.
+spec fn runway_position(line: [Str]) -> Int {
+  after_time = if has_time(line) { 1 } else { 0 }
+  if line.get(after_time) == "RWY" { after_time + 1 } else { after_time }
+}
+
+// Returns where the descriptions should end, which is before any width.
+spec fn descriptions_end(line: [Str]) -> Int {
+  has_width = line.size > runway_position(line) + 2
+    and line[line.size - 1].size == 2
+    and is_numeral(line[line.size - 1].bytes)
+  if has_width { line.size - 1 } else { line.size }
+}
+
+// `line` holds the line's words, with no spaces left around a slash.
+fn name_items(line: [Str]) -> Items {
+  // Each word goes to just one item, in the order in which they were written.
+  claim if succeeds {
+    at = runway_position(line)
+    (start, end) = (at + 2 + result.groups.size, descriptions_end(line))
+    start <= end <= line.size
+      and Designator.parse(line[at]) == result.designator
+      and result.codes == line[at + 1]
+      and every index, group in result.groups { group == line[at + 2 + index] }
+      and match result.descriptions {
+        some(descriptions) => start < end and descriptions == line[start..end].join(" ")
+        none => start == end
+      }
+      and result.cleared_width == if end < line.size { line[end].to_int() } else { none }
+  }
+
+  // The harm: a description is taken for a group of numbers, or a group for the descriptions.
+  claim if succeeds {
+    every group in result.groups { are_figures(group.bytes) }
+  }
+
+  claim if succeeds and result.descriptions is some(descriptions) {
+    descriptions == "NR/NR/NR"
+      or not are_figures(line[runway_position(line) + 2 + result.groups.size].bytes)
+  }
+
+  // The harm: a value that has lost its slash hides in a description, and the thirds shift.
+  claim if succeeds and result.descriptions is some(descriptions) {
+    is_free_of_figures(descriptions.bytes)
+  }
+
+  // The time is the line's first word, if that's a long number.
+  claim if succeeds {
+    result.time == if has_time(line) { some(line[0]) } else { none }
+  }
+
+  // A line that's in good order is accepted, with any number of groups and words of description.
+  claim if Designator.parse(line.get(runway_position(line)) else "") is not none {
+    (first, end) = (runway_position(line) + 2, descriptions_end(line))
+    every start in first..end {
+      if every index in first..start {
+        are_figures(line[index].bytes) and line[index].count("/") == 2
+      }
+          and not are_figures(line[start].bytes)
+          and is_free_of_figures(line[start..end].join(" ").bytes) {
+        succeeds
+      }
+    }
+  }
+
+  var rest = line, time: Text? = none
   if rest is [first, ..] and first.size > 3 and is_number(first) {
     time = first
     rest = rest[1..]
@@ -100,16 +183,32 @@ fn cut_items(words: [Word]) -> Items {
 
 pub fn is_width(text: Str) -> Bool { is_digits(text, 2) }
 
-fn is_value(text: Str) -> Bool { text == "NR" or is_number(text) }
+fn is_value(text: Str) -> Bool {
+  claim result == is_figure(text.bytes)
+
+  text == "NR" or is_number(text)
+}
 
 pub fn is_group(text: Str) -> Bool {
+  claim result == are_figures(text.bytes)
+
   text.has('/') and text.split('/').all(part => is_value(part))
+}
+
+spec fn is_free_of_figures(descriptions: [u8]) -> Bool {
+  every index, description in descriptions.parts('/') {
+    description == "NR" or every position, word in description.word_list() {
+      not is_figure(word) or (index >= 2 and position > 0)
+    }
+  }
 }
 
 // A number or an NR among the words of a description belongs to another item that has lost a slash,
 // and then we can't tell which third anything is for. Only the last description may run on into a
 // width or a remark.
 fn has_stray_value(descriptions: Str) -> Bool {
+  claim result == not is_free_of_figures(descriptions.bytes)
+
   for index, description in descriptions.split('/').list() {
     if description == "NR" { continue }
     for position, word in description.words().list() {
