@@ -12,6 +12,18 @@ data Options { file: cli.FileOrDash? }
 Options is cli.Cli { file as "FILE" }
 
 fn main() -> u8 {
+  // The harm: a script that looks only at the exit code takes a doubtful summary for a clean one.
+  // Unless the output fails, the whole summary is printed, and the code says whether it's clean.
+  claim every summarize(shown) returned whole {
+    is_clean = shown.all(report => not report.has_flag())
+      and shown.any(report => report.runway_lines.size > 0)
+    result == 3 or (io.printed() == whole.bytes and result == if is_clean { 0 } else { 1 })
+  }
+
+  claim before summarize(shown) {
+    any read_reports(_) returned found { found == shown }
+  }
+
   options = cli.read<Options>("snowtam") catch e { return cli.report(e) }
   input = io.reader_or_stdin(options.file?.path()).read_all() catch e {
     return io.report(2, "snowtam: {e}")
@@ -20,7 +32,8 @@ fn main() -> u8 {
   text = normalize(input)
   words = split_words(text)
   reports = read_reports(words)
-  io.with_stdout(print => print(summarize(reports))) catch e {
+  summary = summarize(reports)
+  io.with_stdout(print => print(summary)) catch e {
     return io.report(3, "snowtam: the output is incomplete: {e}")
   }
 

@@ -1,5 +1,6 @@
 // These tests run the real main on a simulated machine.
 import server/scenarios { CommandResult, run_command, start_command }
+import ./concern { Concern }
 
 const message = """
   (SNOWTAM 0149
@@ -81,6 +82,51 @@ test "doubtful lines are flagged and quoted in full" with scenarios {
   })
 }
 
+const wet = "02170055 09 5/5/5 WET/WET/WET"
+
+// Returns an input that raises this concern, as its first lines and then those that must be quoted.
+fn example_of(concern: Concern) -> (Text, Text) {
+  match concern {
+    :coverage_or_depth => ("", "09 2/2/2 25/25/50 Slush/Slush/Slush")
+    :which_end => ("", "27 5/5/1 WET/WET/ICE")
+    :description_or_remark => ("", "09 5/5/5 WET/WET/WET\nSNOW BANKS AT EDGE")
+    :odd_description => ("", "09 5/5/5 MUD/WET/WET")
+    :odd_coverage => ("", "09 5/5/5 12/12/12 NR/NR/NR WET/WET/WET")
+    :odd_depth => ("", "09 5/5/5 NR/NR/NR 04/04/04 WET/WET/WET")
+    :no_descriptions => ("", "09 5/5/5 25/25/25 03/03/03")
+    :impossible_time => ("", "02300055 09 5/5/5 WET/WET/WET")
+    :after_blank_line => ("", "{wet}\n\nSNOW")
+    :which_aerodrome => ("", "SWEA0149 EADD 02170055\n(SNOWTAM 0149 ESSA {wet})")
+    :aerodrome_or_text => ("(SNOWTAM 0149 EADD {wet}\n", "AREA {wet})")
+    :after_other_text => ("EADD {wet}\nStockholm.\n", "TWY B\nPOOR.")
+    :repeated_runway => ("", "{wet}\n{wet.replace("09", "27")}")
+    :codes_in_text => ("{wet}\n", "IT WAS ONCE 1/1/1. CALL OPS.")
+    :no_runways => ("EADD {wet}\n", "(SNOWTAM 0007\nESSA)")
+    :unclosed => ("(SNOWTAM 0149\nEADD\n{wet}\n", "TWY B POOR. APRON")
+    :wrapped => ("", "{wet}\nSNOW")
+    :read_as_coverage => ("", "09 5/5/5 100/100/100 WET/WET/WET")
+    :read_as_depth => ("", "09 2/2/2 06/06/06 SLUSH/SLUSH/SLUSH")
+  }
+}
+
+test "each concern is printed with its whole lines, and each flag sets the exit code"
+    with scenarios {
+  concern = each(Concern.all)
+  (lead, doubtful) = example_of(concern)
+  with_tool(() => {
+    CommandResult { exit_code, stdout, .. } = run_command("", input: lead + doubtful)
+    is_note = concern is :wrapped | :read_as_coverage | :read_as_depth
+    expect exit_code == if is_note { 0 } else { 1 }
+    expect stdout.contains("!!") == not is_note
+
+    sections = stdout.split_text("\n\n").filter(section => section.contains(concern.message))
+    for index, line in doubtful.lines() {
+      quotation = "line {lead.lines().size + index + 1}: {line}\n"
+      expect line.is_empty() or sections.any(section => "{section}\n".contains(quotation))
+    }
+  })
+}
+
 test "each remark is shown with what it's about" with scenarios {
   input = """
     (SNOWTAM 0151 EADD
@@ -138,6 +184,7 @@ test "no input, a missing file and help" with scenarios {
       == CommandResult { exit_code: 1, stderr: "snowtam: the input has no runway line\n" }
     expect run_command("x")
       == CommandResult { exit_code: 2, stderr: "snowtam: \"x\": no such file or folder\n" }
+    expect run_command("--fast").exit_code == 2
     expect run_command("--help").stdout.contains("usage")
   })
 }

@@ -120,6 +120,21 @@ fn Draft.add_header(edit self, header: Header, words: [Word]) {
 fn Draft.add_runway_line(edit self, words: [Word]) {
   from words
 
+  // The line is kept whether or not it's damaged, and the lines before it are left alone.
+  claim @report.runway_lines.size == (old @report.runway_lines).size + 1
+  claim (old @report.runway_lines).is_prefix_of(@report.runway_lines)
+  claim @report.aerodrome == old @report.aerodrome
+
+  // It's kept with its own words' values, and with their lines to quote.
+  claim @report.runway_lines.last() is some(line)
+    and line.quoted == lines_of(words)
+    and match line.outcome {
+      :decoded(runway) => read_runway(words) returns read_alone
+        and runway.designator == read_alone.designator
+        and runway.conditions == read_alone.conditions
+      :damaged(_) => not (read_runway(words) returns _)
+    }
+
   quoted = lines_of(words)
   may_be_elsewhere = @may_have_left_aerodrome()
   if words.any(word => is_aerodrome(word.text)) { @has_other_text = true }
@@ -131,14 +146,14 @@ fn Draft.add_runway_line(edit self, words: [Word]) {
     return
   }
 
-  if may_be_elsewhere { runway.concerns.push(:after_other_text) }
+  if may_be_elsewhere { runway.add_concern(:after_other_text) }
 
   last_slash = words.find_last_where(word => word.text.has('/')) else 0
   if words[last_slash + 1..].any(word => word.follows_blank_line) {
-    runway.concerns.push(:after_blank_line)
+    runway.add_concern(:after_blank_line)
   }
 
-  if quoted.size > 1 { runway.concerns.push(:wrapped) }
+  if quoted.size > 1 { runway.add_concern(:wrapped) }
   @report.runway_lines.push(RunwayLine { outcome: :decoded(runway), quoted })
 }
 
@@ -194,12 +209,25 @@ fn flag_repeats(edit runway_lines: List<RunwayLine>) {
   for edit line in runway_lines {
     if edit line.outcome is :decoded(runway)
         and counts.get(runway.designator.lower_end().name()) != 1 {
-      runway.concerns.push(:repeated_runway)
+      runway.add_concern(:repeated_runway)
+    }
+  }
+}
+
+// Says that a line of the report is damaged, or that something has a concern that's more than a
+// note.
+pub spec fn Report.has_flag(self) -> Bool {
+  (any finding in @findings { finding.concern.level != :note }) or any line in @runway_lines {
+    match line.outcome {
+      :decoded(runway) => any concern in runway.concerns { concern.level != :note }
+      :damaged(_) => true
     }
   }
 }
 
 pub fn Report.flag_count(self) -> Int {
+  claim (result > 0) == @has_flag()
+
   @findings.count(finding => finding.concern.level.is_flag)
     + @runway_lines.count(line => line.is_flagged())
 }

@@ -9,13 +9,29 @@ import ./source { Word, is_digits, is_number }
 import ./surface { Condition, Surface }
 import ./thirds { Damage, not_reported }
 
-pub data Runway {
-  designator: Designator,
-  assessed: Assessed?,
-  conditions: Conditions,
-  cleared_width: Int?,
-  concerns: List<Concern>,
+// Other modules can add a concern, but can't drop one or change what was read.
+pub type Runway {
+  pub readonly designator: Designator,
+  pub readonly assessed: Assessed?,
+  pub readonly conditions: Conditions,
+  pub readonly cleared_width: Int?,
+  pub readonly concerns: List<Concern>,
 }
+  // Whenever there are two readings, the line is flagged.
+  claim if @conditions is :two_ways(_, _) { @concerns.has(:coverage_or_depth) }
+
+  // So is a line whose thirds would differ if they were counted from the other end.
+  claim if @conditions is :certain(thirds) and @designator.number > 18 and thirds[0] != thirds[2] {
+    @concerns.has(:which_end)
+  }
+
+  // So is a line with a description that we don't know, which may have taken in other words.
+  claim if @conditions is :certain(thirds)
+      and thirds.any(third => third.surface is :nonstandard(_)) {
+        @concerns.has(:odd_description) or @concerns.has(:description_or_remark)
+      }
+
+pub fn Runway.add_concern(edit self, concern: Concern) { @concerns.push(concern) }
 
 // A runway line, cut into its items.
 data Items {
@@ -38,11 +54,6 @@ pub fn read_runway(words: [Word]) -> Runway {
         cut.groups.map(group => group[..]),
         cut.descriptions else "NR/NR/NR",
       )
-  }
-
-  // Whenever there are two readings, the line is flagged.
-  claim if succeeds and result.conditions is :two_ways(_, _) {
-    result.concerns.has(:coverage_or_depth)
   }
 
   items = cut_items(words)
