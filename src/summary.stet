@@ -2,8 +2,8 @@
 import printf
 import ./concern { Concern, Level }
 import ./designator { Designator }
-import ./remark { Subject }
-import ./report { Report }
+import ./remark { Remark, Subject }
+import ./report { Report, RunwayLine }
 import ./runway { Runway }
 import ./source { Line }
 import ./thirds_table { format_thirds }
@@ -12,21 +12,58 @@ import ./thirds_table { format_thirds }
 type Section = List<Text>
 
 pub fn summarize(reports: [Report]) -> Text {
+  // No report is left out, and each is printed in one piece.
+  claim every report in reports { result.contains(format_sections(sections(report))) }
+
   var output = ""
   for report in reports {
     if not output.is_empty() { output.add("\n") }
-    for index, section in sections(report) {
-      if index > 0 { output.add("\n") }
-
-      // All of the input's text passes through here, so none of it can drive the terminal.
-      for line in section { output.add("{printf.replace_control_chars(line)}\n") }
-    }
+    output.add(format_sections(sections(report)))
   }
 
   output
 }
 
+fn format_sections(all_sections: [Section]) -> Text {
+  claim every section in all_sections {
+    every line in section { result.contains(format_line(line)) }
+  }
+
+  var output = ""
+  for index, section in all_sections {
+    if index > 0 { output.add("\n") }
+    for line in section { output.add(format_line(line)) }
+  }
+
+  output
+}
+
+// All of the input's text passes through here, so none of it can drive the terminal.
+fn format_line(line: Str) -> Text { "{printf.replace_control_chars(line)}\n" }
+
+spec fn shows(section: [Text], line: [u8]) -> Bool {
+  any shown in section { shown.bytes == "  ".bytes + line }
+}
+
+// Says that a section gives each of a runway line's concerns, and then quotes all of its lines.
+spec fn explains(section: [Text], line: RunwayLine) -> Bool {
+  is_quoted = every quoted in line.quoted {
+    shows(section, "line {quoted.number}: {quoted.text}".bytes)
+  }
+
+  match line.outcome {
+    :decoded(runway) => every concern in runway.concerns {
+      shows(section, "{concern.level.label}: {concern.message}.".bytes) and is_quoted
+    }
+    :damaged(damage) => shows(section, "!! NOT DECODED: {damage.message}.".bytes) and is_quoted
+  }
+}
+
 fn sections(report: Report) -> List<Section> {
+  // The title comes first, and then a section for each runway line, with its flags and quotation.
+  claim result.size > report.runway_lines.size and result[0] == title_section(report)
+  claim every index, line in report.runway_lines { explains(result[index + 1], line) }
+
   var all_sections: List<Section> = [title_section(report)]
   all_sections.append(runway_sections(report))
 
@@ -53,6 +90,9 @@ fn sections(report: Report) -> List<Section> {
 
 // A runway's remarks go below its first line, or in a section of their own if it has none.
 fn runway_sections(report: Report) -> List<Section> {
+  claim result.size >= report.runway_lines.size
+  claim every index, line in report.runway_lines { explains(result[index], line) }
+
   var all_sections = List<Section>(), shown = List<Designator>()
   for line in report.runway_lines {
     match line.outcome {
@@ -104,12 +144,26 @@ fn free_text_about(report: Report, subject: Subject) -> List<Text> {
 }
 
 fn section(heading: Str, body: [Text]) -> Section {
+  claim result.size == body.size + 1 and result[0] == heading
+  claim every index, line in body { result[index + 1] == "  {line}" }
+  claim every line in body { shows(result, line.bytes) }
+
   var lines: Section = [heading]
   for line in body { lines.push("  {line}") }
   lines
 }
 
 fn title_section(report: Report) -> Section {
+  claim result.size > 0
+  claim if report.aerodrome is some(name) { result[0].starts_with("=== {name}") }
+  claim if report.has_flag() { result[0].ends_with(" (!!) ===") }
+
+  // Each concern about the whole message is given, and its lines are quoted.
+  claim every finding in report.findings {
+    result.has("{finding.concern.level.label}: {finding.concern.message}.")
+      and every quoted in finding.quoted { result.has("line {quoted.number}: {quoted.text}") }
+  }
+
   is_only_text =
     report.serial is none and report.runway_lines.is_empty() and report.remarks.is_empty()
   var title: Text = report.aerodrome
