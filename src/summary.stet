@@ -59,10 +59,53 @@ spec fn explains(section: [Text], line: RunwayLine) -> Bool {
   }
 }
 
+spec fn is_headed_by(section: [Text], end: Designator) -> Bool {
+  section.size > 0 and section[0].starts_with("Runway {end.name()}, ")
+}
+
+spec fn has_under(all_sections: [Section], heading: Str, line: [u8]) -> Bool {
+  any section in all_sections {
+    section.size > 0 and section[0] == heading and shows(section, line)
+  }
+}
+
+// Says that a remark about `end` is shown under that end, or under the other with its own named.
+spec fn has_under_runway(all_sections: [Section], end: Designator, meaning: Str) -> Bool {
+  any section in all_sections {
+    (is_headed_by(section, end) and shows(section, meaning.bytes))
+      or (is_headed_by(section, end.other_end())
+        and shows(section, "For {end.name()}: {meaning}".bytes))
+  }
+}
+
 fn sections(report: Report) -> List<Section> {
   // The title comes first, and then a section for each runway line, with its flags and quotation.
   claim result.size > report.runway_lines.size and result[0] == title_section(report)
   claim every index, line in report.runway_lines { explains(result[index + 1], line) }
+  claim every index, line in report.runway_lines {
+    if line.outcome is :decoded(runway) {
+      is_headed_by(result[index + 1], runway.designator)
+        and every row in runway_body(runway) { shows(result[index + 1], row.bytes) }
+    }
+  }
+
+  // No remark vanishes. Each is shown under what it's about, or else as written.
+  claim every remark in report.remarks {
+    match remark.subject {
+      :runway(end) => has_under_runway(result, end, remark.meaning)
+      :apron => has_under(result, "Aprons", remark.meaning.bytes)
+      :taxiway => has_under(result, "Taxiways", remark.meaning.bytes)
+      :aerodrome => has_under(result, "Whole aerodrome", remark.meaning.bytes)
+    }
+  }
+
+  claim every text in report.free_text {
+    has_under(
+      result,
+      "Not decoded, shown as written",
+      "line {text.line_number}: {text.written}".bytes,
+    )
+  }
 
   var all_sections: List<Section> = [title_section(report)]
   all_sections.append(runway_sections(report))
@@ -88,13 +131,33 @@ fn sections(report: Report) -> List<Section> {
   all_sections
 }
 
+spec fn has_remarks_of(runways: [Designator], all_sections: [Section], remarks: [Remark]) -> Bool {
+  every remark in remarks {
+    if remark.subject is :runway(end) and runways.has(end.lower_end()) {
+      has_under_runway(all_sections, end, remark.meaning)
+    }
+  }
+}
+
 // A runway's remarks go below its first line, or in a section of their own if it has none.
 fn runway_sections(report: Report) -> List<Section> {
   claim result.size >= report.runway_lines.size
   claim every index, line in report.runway_lines { explains(result[index], line) }
+  claim every index, line in report.runway_lines {
+    if line.outcome is :decoded(runway) {
+      is_headed_by(result[index], runway.designator)
+        and every row in runway_body(runway) { shows(result[index], row.bytes) }
+    }
+  }
+
+  claim every remark in report.remarks {
+    if remark.subject is :runway(end) { has_under_runway(result, end, remark.meaning) }
+  }
 
   var all_sections = List<Section>(), shown = List<Designator>()
   for line in report.runway_lines {
+    invariant has_remarks_of(shown, all_sections, report.remarks)
+
     match line.outcome {
       :decoded(runway) => {
         var body = explain(runway.concerns, line.quoted) + runway_body(runway)
@@ -112,7 +175,12 @@ fn runway_sections(report: Report) -> List<Section> {
     }
   }
 
-  for remark in report.remarks {
+  for at, remark in report.remarks {
+    invariant has_remarks_of(shown, all_sections, report.remarks)
+    invariant every done in report.remarks[..at] {
+      if done.subject is :runway(end) { shown.has(end.lower_end()) }
+    }
+
     if remark.subject is :runway(end) and not shown.has(end.lower_end()) {
       shown.push(end.lower_end())
       all_sections.push(
@@ -127,6 +195,24 @@ fn runway_sections(report: Report) -> List<Section> {
 // Left, right and landing distance depend on the direction, so a remark about the other end says
 // so.
 fn runway_remarks(report: Report, end: Designator) -> List<Text> {
+  claim every remark in report.remarks {
+    if remark.subject is :runway(named) and named.lower_end() == end.lower_end() {
+      result.has(if named == end { remark.meaning } else { "For {named.name()}: {remark.meaning}" })
+    }
+  }
+
+  // The harm: a runway is given a remark that was made about another.
+  claim every line in result {
+    (any remark in report.remarks {
+      remark.subject is :runway(named)
+        and ((named == end and line == remark.meaning)
+          or (named == end.other_end() and line == "For {named.name()}: {remark.meaning}"))
+    })
+      or any text in report.free_text {
+        text.subjects.has(:runway(end.lower_end())) and line == "Not decoded: {text.written}"
+      }
+  }
+
   other_end = end.other_end()
   remarks_about(report, :runway(end))
     + remarks_about(report, :runway(other_end)).map(meaning => "For {other_end.name()}: {meaning}")
