@@ -132,6 +132,7 @@ fn Draft.add_runway_line(edit self, words: [Word]) {
       :decoded(runway) => read_runway(words) returns read_alone
         and runway.designator == read_alone.designator
         and runway.conditions == read_alone.conditions
+        and read_alone.concerns.is_prefix_of(runway.concerns)
       :damaged(_) => not (read_runway(words) returns _)
     }
 
@@ -160,6 +161,17 @@ fn Draft.add_runway_line(edit self, words: [Word]) {
 fn Draft.add_sentence(edit self, words: [Word]) {
   from words
 
+  // A sentence is kept as its remarks or else word for word, and nothing before it is lost.
+  claim @report.runway_lines == old @report.runway_lines
+  claim match decode_sentence(words) {
+    some(remarks) => @report.remarks == old @report.remarks + remarks
+      and @report.free_text == old @report.free_text
+    none => @report.remarks == old @report.remarks
+      and @report.free_text.last() is some(text)
+      and @report.free_text == old @report.free_text + [text]
+      and text.written == words.map(word => word.written).join(" ")
+  }
+
   if decode_sentence(words) is some(remarks) {
     @report.remarks.append(remarks)
     if @may_have_left_aerodrome() { @add_finding(:after_other_text, lines_of(words)) }
@@ -186,6 +198,17 @@ fn Draft.add_finding(edit self, concern: Concern, take quoted: List<Line>) {
 
 // Returns the report, or nothing if the draft is empty.
 fn Draft.finish(take self) -> List<Report> {
+  // Nothing that was read is dropped, or moved to another aerodrome.
+  claim match result {
+    [] => old @report == Report {}
+    [finished] => finished.aerodrome == old @report.aerodrome
+      and finished.remarks == old @report.remarks
+      and finished.free_text == old @report.free_text
+      and (old @report.findings).is_prefix_of(finished.findings)
+      and are_kept(old @report.runway_lines, finished.runway_lines)
+    else => false
+  }
+
   var report = take @report
   if @last_header is none and report == Report {} { return [] }
   if @last_header is not none and report.runway_lines.is_empty() {
@@ -200,7 +223,22 @@ fn Draft.finish(take self) -> List<Report> {
   [report]
 }
 
+// Says that the lines are the same, apart from any concerns that were added.
+spec fn are_kept(before: [RunwayLine], after: [RunwayLine]) -> Bool {
+  before.size == after.size and every index, line in before {
+    after[index].quoted == line.quoted and match line.outcome {
+      :decoded(runway) => after[index].outcome is :decoded(kept)
+        and kept.designator == runway.designator
+        and kept.conditions == runway.conditions
+        and runway.concerns.is_prefix_of(kept.concerns)
+      :damaged(_) => after[index].outcome == line.outcome
+    }
+  }
+}
+
 fn flag_repeats(edit runway_lines: List<RunwayLine>) {
+  claim are_kept(old runway_lines, runway_lines)
+
   var counts = Map<Text, Int>()
   for line in runway_lines {
     if line.outcome is :decoded(runway) { counts.increment(runway.designator.lower_end().name()) }

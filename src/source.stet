@@ -25,15 +25,31 @@ pub fn normalize(input: [u8]) -> Text {
   text.replace("\t", " ").replace("\u{a0}", " ")
 }
 
+// Says that each word lies on the line of the word before it, unless it's marked as starting one.
+pub spec fn marks_each_line(words: [Word]) -> Bool {
+  every index in 1..words.size {
+    words[index].starts_line or words[index].line == words[index - 1].line
+  }
+}
+
 pub fn split_words(normalized: Str) -> List<Word> {
+  claim marks_each_line(result)
+
   var words = List<Word>(), follows_blank_line = false
   var open_brackets = 0  // This counts those in remarks, and not the message's own.
   for index, whole_line in normalized.lines() {
+    invariant marks_each_line(words)
+
     has_blank_above = follows_blank_line
     for text in split_run_on(whole_line) {
+      invariant marks_each_line(words)
+
       line = Line { number: index + 1, text: text.trim(), has_blank_above }
       line_words = text.words().list()
       for position, written in line_words {
+        invariant marks_each_line(words)
+        invariant position == 0 or words.last()?.line == line
+
         // A stray bracket on one runway's line mustn't pair up with the one after the last runway.
         starts_afresh = is_snowtam(written) or (position == 0 and is_digits(written, 8))
         open_brackets = if starts_afresh { 0 } else { open_brackets + written.count("(") }
@@ -136,6 +152,10 @@ fn part_begun(word: Str, at: Int, time_start: Int?) -> (Part, Int)? {
 
 // Returns, in full, every line that holds one of the words.
 pub fn lines_of(words: [Word]) -> List<Line> {
+  claim if marks_each_line(words) {
+    every word in words { result.has(word.line) }
+  }
+
   var lines = List<Line>()
   for index, word in words {
     if index == 0 or word.starts_line { lines.push(word.line) }

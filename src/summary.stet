@@ -6,6 +6,7 @@ import ./remark { Remark, Subject }
 import ./report { Report, RunwayLine }
 import ./runway { Runway }
 import ./source { Line }
+import ./thirds { Thirds }
 import ./thirds_table { format_thirds }
 
 // A heading and the lines below it.
@@ -276,20 +277,33 @@ fn runway_heading(runway: Runway) -> Text {
 }
 
 fn runway_body(runway: Runway) -> List<Text> {
-  start: Designator? = if runway.concerns.has(:which_end) { none } else { runway.designator }
+  // The harm: one of two readings is shown as fact, or under the other's label.
+  claim if runway.conditions is :two_ways(as_coverage, as_depth) {
+    first = section("If the numbers are coverage:", table_lines(runway, as_coverage))
+    second = section("If the numbers are depth:", table_lines(runway, as_depth))
+    (first + second).is_prefix_of(result)
+  }
+
+  claim if runway.conditions is :certain(thirds) {
+    table_lines(runway, thirds).is_prefix_of(result)
+  }
+
   var lines = match runway.conditions {
-    :certain(thirds) => owned_lines(format_thirds(thirds, start))
+    :certain(thirds) => table_lines(runway, thirds)
     :two_ways(as_coverage, as_depth) => section(
       "If the numbers are coverage:",
-      owned_lines(format_thirds(as_coverage, start)),
-    ) + section("If the numbers are depth:", owned_lines(format_thirds(as_depth, start)))
+      table_lines(runway, as_coverage),
+    ) + section("If the numbers are depth:", table_lines(runway, as_depth))
   }
 
   if runway.cleared_width is some(meters) { lines.push("The codes apply to a width of {meters} m") }
   lines
 }
 
-fn owned_lines(text: Str) -> List<Text> { text.lines().map(line => copy line) }
+fn table_lines(runway: Runway, thirds: Thirds) -> List<Text> {
+  start: Designator? = if runway.concerns.has(:which_end) { none } else { runway.designator }
+  format_thirds(thirds, start).lines().map(line => copy line)
+}
 
 // Lists the concerns, and then quotes the lines that they're about.
 fn explain(concerns: [Concern], quoted: [Line]) -> List<Text> {
