@@ -70,7 +70,7 @@ fn continues_description(previous: Str, next: Str) -> Bool {
 }
 
 // These words join the layers of a description, even one that the format doesn't list.
-fn is_link(word: Str) -> Bool { word is "ON" | "TOP" | "OF" | "OVER" }
+fn is_link(word: Str) -> Bool { word is "ON" | "TOP" | "OF" | "OVER" | "AND" | "WITH" }
 
 fn is_description_word(word: Str) -> Bool {
   Condition.all.any(known => known.words.words().has(word))

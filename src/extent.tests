@@ -34,6 +34,8 @@ test "where a runway line ends" {
       "\nWET|",
       "WET\nSNOW|\n02170135 09R",
       "SLUSH\nON TOP OF ICE|",
+      "SLUSH\nAND ICE|",
+      "SLUSH\nWITH ICE PATCHES|",
     )
   )
 }
