@@ -12,6 +12,8 @@ test "only the message's own bracket closes it" {
   expect texts("(SNOWTAM SNOW)") == "(SNOWTAM|SNOW|)"
   expect texts("(SNOWTAM POOR.) (SNOWTAM") == "(SNOWTAM|POOR|)|(SNOWTAM"
   expect texts("(SNOWTAM (SEE\nNOTAM)\n)") == "(SNOWTAM|(SEE|NOTAM)|)"
+  expect texts("(SNOWTAM (UNTIL\n02170300 UTC)\n)") == "(SNOWTAM|(UNTIL|02170300|UTC)|)"
+  expect texts("(SNOWTAM 5(5/5\n02170300 09l WET)") == "(SNOWTAM|5(5/5|02170300|09L|WET|)"
   expect texts("(SNOWTAM (NOTAM))") == "(SNOWTAM|(NOTAM)|)"
   expect texts("(SNOWTAM A) EADD") == "(SNOWTAM|A)|EADD"
   expect texts("(SNOWTAM SEE) WORK PLAN") == "(SNOWTAM|SEE)|WORK|PLAN"
