@@ -22,3 +22,9 @@ expect read_thirds("5/5/5", "06/06/06", "25/25/25", not_reported) fails Damage.c
 expect read_thirds("5/5/5", not_reported, "1000/03/03", not_reported) fails Damage.depth
 expect read_thirds("5/5/5", not_reported, "-1/03/03", not_reported) fails Damage.depth
 expect read_thirds("5/5/5", not_reported, not_reported, "WET//WET") fails Damage.descriptions
+
+test "a coverage or a depth needs exactly three values" {
+  item = each("25/25", "25/25/25/25", "25//25", "25/X/25")
+  expect read_thirds("5/5/5", item, not_reported, not_reported) fails Damage.coverage
+  expect read_thirds("5/5/5", not_reported, item, not_reported) fails Damage.depth
+}

@@ -27,6 +27,12 @@ expect_exit 1 "$PROGRAM" < ambiguous
 expect_text out '!! AMBIGUOUS'
 expect_text out "line 1: $(cat ambiguous)"
 
+# A summary that can't be written mustn't pass for a clean one.
+if [ -w /dev/full ]; then
+  expect_exit 3 sh -c '"$PROGRAM" clear > /dev/full'
+  expect_text err 'the output is incomplete'
+fi
+
 expect_exit 2 "$PROGRAM" missing
 expect_text err 'no such file or folder'
 
