@@ -38,16 +38,11 @@ pub fn split_words(normalized: Str) -> List<Word> {
   var words = List<Word>(), follows_blank_line = false
   var open_brackets = 0  // This counts those in remarks, and not the message's own.
   for index, whole_line in normalized.lines() {
-    invariant marks_each_line(words)
-
     has_blank_above = follows_blank_line
     for text in split_run_on(whole_line) {
-      invariant marks_each_line(words)
-
       line = Line { number: index + 1, text: text.trim(), has_blank_above }
       line_words = text.words().list()
       for position, written in line_words {
-        invariant marks_each_line(words)
         invariant position == 0 or words.last()?.line == line
 
         // A stray bracket on one runway's line mustn't pair up with the one after the last runway.

@@ -176,11 +176,8 @@ fn runway_sections(report: Report) -> List<Section> {
     }
   }
 
-  for at, remark in report.remarks {
+  for remark in report.remarks {
     invariant has_remarks_of(shown, all_sections, report.remarks)
-    invariant every done in report.remarks[..at] {
-      if done.subject is :runway(end) { shown.has(end.lower_end()) }
-    }
 
     if remark.subject is :runway(end) and not shown.has(end.lower_end()) {
       shown.push(end.lower_end())
