@@ -20,6 +20,8 @@ fn main() -> u8 {
     result == 3 or (io.printed() == whole.bytes and result == if is_clean { 0 } else { 1 })
   }
 
+  // Once the input has been read, the reports that were found in it are what's summarized.
+  claim after io.Reader.read_all(_, _) returned _ { summarize returned _ }
   claim before summarize(shown) {
     any read_reports(_) returned found { found == shown }
   }
