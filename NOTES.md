@@ -9,7 +9,16 @@
   format always uses the lower one. We flag the line, unless its first and last thirds are the same.
 - **Is a description that's split by a line break ambiguous?** `WET` and then `ICE` on the next line
   could be a description and a one-word remark. Teletypes wrap lines, so we read WET ICE, and add a
-  note that quotes both lines. It's flagged if more words follow ICE, or if a blank line comes between.
+  note that quotes both lines. It's flagged if more words follow ICE on its line, or if a blank line
+  comes between. So a double-spaced message gets a flag wherever a runway's last third or its width
+  is wrapped.
+- **Is a standard remark on a line of its own complete without a full stop?** Some airports write
+  them so, and we take it to be, unless a word such as NO, FT or EXC ties the lines together. So
+  `TWY B POOR` and then `LIGHTING.` on the next line shows a poor taxiway, with LIGHTING as written
+  and no flag.
+- **How far does an aerodrome's name reach in a message with no brackets?** Text that we don't
+  understand may have named another airport, so we flag each runway line and standard remark that
+  comes after such text. That flags `PLOWING UNTIL 0300. TWY B POOR.` too. Is that too cautious?
 
 ## Rules that must always hold
 1. Each third of a runway keeps its own code, coverage, depth and contaminant, even when optional
@@ -32,5 +41,13 @@
 - A sentence of remarks is decoded only if all of it is understood. Free text isn't flagged, unless
   it seems to hold condition codes.
 - A remark about a runway's other end is shown with that runway, and names the end.
+- A blank line ends a sentence or a runway line only after two lines with none between them.
+  Otherwise the message may be double-spaced, and the blank line counts as a plain line break.
+- A word of four letters names an aerodrome if a runway line follows it, or if it stands alone after
+  a blank line and isn't in the middle of a sentence. Inside another message's brackets, it's flagged.
+- A damaged line whose time and runway can't be found may be read as part of the runway line before
+  it, mostly in a feed with no line breaks. One whose end can't be found may take in the sentence after
+  it. Either way, those words are quoted. A stray `(` after the last runway's time hides the closing
+  bracket, and a stray `)` at the end of a line closes the message.
 - A message that opens a bracket and doesn't close it is flagged as perhaps cut short.
 - Small letters are read as capitals. Control characters are shown as U+FFFD.

@@ -73,17 +73,49 @@ arguments or the file can't be read, and 3 if the output can't be written.
   heading's time aren't shown.
 
 ## What's proved and what's tested
-These are proved for every runway line that's decoded, from the point where it's been cut into items:
-- Each third holds the code, coverage, depth and description at its own position, whichever optional
-  items are missing. It has no number where the line has NR or leaves the item out.
-- A lone group of numbers is never settled as coverage where one of them may be a depth, going by the
-  table of surfaces in src/surface.stet. Nor is it settled as depth if it's all valid coverage. A line
-  that gets both readings carries the flag for that.
-- Each row of a table is made from its own third. Its depth says "not reported" exactly when the third
-  has none, and otherwise gives that third's millimeters.
+The proofs cover the steps below, for every input on which they finish. Between the steps lies the
+job of finding where each message, runway line and sentence begins and ends, and which aerodrome it
+belongs to. That's only tested.
 
-The rest is only tested: finding messages and lines, cutting a line into items, that valid lines are
-accepted, the other flags, the remarks, the wording of a row's other cells, and printing. One test
-writes generated messages, wraps them at any width, and compares each printed row with the values
-that it began with. The samples were written from knowledge of the format, and no real feed has been
-tried.
+**Reading a runway line,** from the point where it's a list of words with no spaces around its slashes:
+- Each word goes to just one item, in order, whichever optional items are missing and however long
+  the descriptions are. Only numbers and NR are taken for coverage or depth, and no number or NR
+  hides among the words of the first two descriptions. A line in good order can always be cut into
+  items. That its values are then accepted is only tested.
+- Each third holds the code, coverage, depth and description at its own position. It has no number
+  where the line has NR or leaves the item out.
+- A lone group of numbers is never settled as coverage where one of them may be a depth, going by the
+  table of surfaces in src/surface.stet. Nor is it settled as depth if it's all valid coverage.
+- A line with two readings is flagged. So is a line with one reading that has an unknown description,
+  or that names the higher runway number and has different first and last thirds. Raising the other
+  flags is only tested.
+
+**Keeping what was read:**
+- Adding a runway line to a report keeps it, damaged or not, and leaves the earlier ones alone. The
+  input lines that are kept for quoting include the line of each of its words. That such a line's
+  text is the whole of what was written is only tested.
+- A sentence is kept either as its decoded remarks or word for word. What a remark means, and which
+  runway or apron it's about, is only tested.
+- Finishing a report drops none of that, and doesn't change its aerodrome.
+
+**Printing:**
+- Every cell of a row says what its own third holds, so a depth says "not reported" exactly when the
+  third has none. Lining up the columns, and choosing whether to name the ends, are only tested.
+- Each runway line's table is shown under its own runway, and two readings each have their own label.
+- Every flag and note is printed in its section, with all the lines that were kept for quoting.
+- Every decoded remark is shown under its runway, or with the aprons, the taxiways or the whole
+  aerodrome, and all free text is shown as written. The remarks that are gathered for a runway were
+  all made about one of its two ends. That a section holds nothing more is only tested.
+- Every report is printed in one piece, below a title that names its aerodrome.
+- Once the input has been read, the whole summary is printed, or else the exit code is 3. If it's
+  printed, the code is 0 exactly when there's a runway line and nothing is flagged, and otherwise 1.
+
+**The tests** write feeds from generated values, and compare the summary with those values:
+- src/feed.tests has up to four messages, with six kinds of header, standard remarks and free text.
+  They're wrapped at any width, double-spaced, or run together with no line breaks.
+- src/damage.tests puts a damaged runway line into such a feed, and expects the rest to be decoded,
+  apart from the cases in NOTES.md where a line's start or end can't be found.
+- src/summary.tests puts remarks and unknown words among jumbled words, and expects each to be shown.
+
+src/main.tests also takes an example of each flag through the whole command. The samples were
+written from knowledge of the format, and no real feed has been tried.
