@@ -29,3 +29,10 @@ pub table Concern       | level: Level | message: Str {
   read_as_coverage      | :note        | "the one group of numbers is read as coverage, since these surfaces have no depth"
   read_as_depth         | :note        | "the one group of numbers is read as depth, since it isn't a standard coverage"
 }
+
+// The harm: a doubt about a line is demoted to a note, which neither shows !! nor sets the exit
+// code.
+pub proof fn only_explanations_are_notes(concern: Concern) {
+  claim (concern.level == :note) == (concern is :wrapped | :read_as_coverage | :read_as_depth)
+  claim concern.level.label.starts_with("!! ") == (concern.level != :note)
+}

@@ -25,17 +25,37 @@ pub fn summarize(reports: [Report]) -> Text {
   output
 }
 
+spec fn printed_form(section: [Text]) -> [u8] { section.flat_map(line => format_line(line).bytes) }
+
 fn format_sections(all_sections: [Section]) -> Text {
+  // Each heading comes out with its own lines below it, and the first section comes first.
+  claim every section in all_sections { result.bytes.contains(printed_form(section)) }
+  claim if all_sections.first() is some(title) { result.bytes.starts_with(printed_form(title)) }
   claim every section in all_sections {
     every line in section { result.contains(format_line(line)) }
   }
 
   var output = ""
   for index, section in all_sections {
+    invariant if index == 0 {
+      output == ""
+    } else {
+      output.bytes.starts_with(printed_form(all_sections[0]))
+    }
+
     if index > 0 { output.add("\n") }
-    for line in section { output.add(format_line(line)) }
+    output.add(format_section(section))
   }
 
+  output
+}
+
+fn format_section(section: Section) -> Text {
+  claim result.bytes == printed_form(section)
+  claim every line in section { result.contains(format_line(line)) }
+
+  var output = ""
+  for line in section { output.add(format_line(line)) }
   output
 }
 
