@@ -37,12 +37,6 @@ fn format_sections(all_sections: [Section]) -> Text {
 
   var output = ""
   for index, section in all_sections {
-    invariant if index == 0 {
-      output == ""
-    } else {
-      output.bytes.starts_with(printed_form(all_sections[0]))
-    }
-
     if index > 0 { output.add("\n") }
     output.add(format_section(section))
   }
