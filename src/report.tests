@@ -111,3 +111,8 @@ test "a blank line sets off the remarks only if the message is single-spaced" {
   expect outline("EADD{each(" ", "\n\n")}{wet}\n\nSNOW CLEARING")
     == ["EADD 09 description_or_remark after_blank_line wrapped"]
 }
+
+test "the wrapped end of a description stays with its third, whatever is stuck to it" {
+  ending = each("SNOW, RWY 09 LOOSE SAND.", "SNOW.RWY 09 LOOSE SAND.", "COMPACTED SNOW 35")
+  expect outline("EADD {wet}\n{ending}") == ["EADD 09 description_or_remark wrapped"]
+}
