@@ -28,3 +28,41 @@ test "a message that's wrapped as one paragraph never has a description cut shor
       or "{section}\n".contains("  {description.lower_ascii()}\n")
   }
 }
+
+const description_words = ["WET", "DRY", "SNOW", "ICE", "SLUSH", "COMPACTED", "WATER", "FROST"]
+
+type WordIndex = Int where 0 <= it < 8
+type Phrase = List<WordIndex> where 1 <= it.size <= 3
+
+const endings = [
+  "",
+  ".",
+  ")",
+  ",",
+  ";",
+  "=",
+  "35",
+  " 35",
+  ")NNNN",
+  ".TWY B POOR",
+  ", TWY B POOR",
+  " TWY B POOR",
+  " 02170135 09R 6/6/6 DRY/DRY/DRY",
+  " ESSA 02170135 09R 6/6/6 DRY/DRY/DRY",
+]
+
+type EndingIndex = Int where 0 <= it < 14
+
+fn write_phrase(phrase: Phrase) -> Text { phrase.map(index => description_words[index]).join(" ") }
+
+test "the last third has all of its words, standard or not, or else it's flagged" (
+  before: Phrase,
+  after: Phrase,
+  ending: EndingIndex,
+) {
+  (head, tail) = (write_phrase(before), write_phrase(after))
+  printed = decode("EADD 02170055 09L 1/1/1 ICE/ICE/{head}\n{tail}{endings[ending]}")
+  section = printed.split_text("\n\n")[1]
+  is_whole = "{section}\n".contains("  {head} {tail}\n".lower_ascii())
+  expect is_whole or (section.contains("!! ") and section.contains("line 2: {tail}"))
+}
