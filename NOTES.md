@@ -36,7 +36,8 @@
 - NR is accepted as a condition code, and a runway line may leave out its time.
 - Two digits after the last description are the width in meters.
 - A description that isn't standard stays with its third, in quotes, and is flagged. It's never
-  shortened to a standard one.
+  shortened to a standard one. It takes in the next line if that begins with description words and no
+  sentence goes on from them, as with `WET` and then `COMPACTED SNOW`.
 - Two lines for one runway in one message are both shown, and both flagged.
 - A sentence of remarks is decoded only if all of it is understood. Free text isn't flagged, unless
   it seems to hold condition codes.

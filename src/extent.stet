@@ -26,7 +26,7 @@ pub fn runway_size(words: [Word]) -> Int {
     if has_time_and_runway(rest) or (has_codes and starts_runway(rest)) { return next }
     if Designator.parse(previous.text) is not none and has_runway_and_group(rest) { return next }
     if rest[0].starts_line {
-      if not continues_over_break(previous, first_line(rest), has_description) { return next }
+      if not continues_over_break(previous, rest, has_description) { return next }
     } else if starts_remark(rest[0].text) and line_has_slash and may_end_runway(previous.text) {
       // On a line with no slash, as in SNOW TWY B, the first word may be the remark's own. Then the
       // line is kept whole, and gets flagged.
@@ -37,7 +37,8 @@ pub fn runway_size(words: [Word]) -> Int {
   words.size
 }
 
-fn continues_over_break(last_word: Word, line: [Word], has_description: Bool) -> Bool {
+fn continues_over_break(last_word: Word, rest: [Word], has_description: Bool) -> Bool {
+  line = first_line(rest)
   (previous, first) = (last_word.text[..], line[0].text[..])
   if starts_remark(first) or is_like_time(first) { return false }
   if previous.ends_with("/") or first.starts_with("/") { return true }
@@ -54,7 +55,35 @@ fn continues_over_break(last_word: Word, line: [Word], has_description: Bool) ->
     return false
   }
 
-  is_width(first) or continues_description(last_part(previous), first.cut('/').0)
+  is_width(first)
+    or continues_description(last_part(previous), leading_letters(first))
+    or opens_with_bare_description(rest)
+}
+
+// Says that a line begins with a description's words, and that no sentence goes on from them. They
+// can hardly be a remark, even if they make no standard description with the line before.
+fn opens_with_bare_description(words: [Word]) -> Bool {
+  for index, word in first_line(words) {
+    if not is_description_word(leading_letters(word.text)) {
+      return index > 0
+        and not is_link(words[index - 1].text)
+        and may_follow_description(words[index..])
+    }
+
+    if word.written.has('.') { return true }
+  }
+
+  true
+}
+
+fn may_follow_description(words: [Word]) -> Bool {
+  first = words[0].text
+  is_width(first) or starts_remark(first) or starts_runway(words) or header_at(words) is not none
+}
+
+// Leaves out whatever is stuck to the end of a word, such as a comma or the next third.
+fn leading_letters(text: Str) -> Str {
+  text[..(text.bytes.find_where(byte => not byte.is_letter()) else text.size)]
 }
 
 // Recognizes a runway's full name, such as 09L/27R, whose slash doesn't divide thirds.
