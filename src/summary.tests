@@ -108,3 +108,11 @@ test "each of several unknown words is shown" (parts: List<(List<VocabularyIndex
     decode(parts.map(((known, index)) => "{jumble(known)} {unknown_words[index]}").join(" "))
   for (_, index) in parts { expect printed.contains(unknown_words[index]) }
 }
+
+test "a length in feet isn't shown as meters when its unit is wrapped" {
+  printed = decode("EADD 02170055 09L 5/5/5 WET/WET/WET\nRWY 09L REDUCED TO 4500\nFEET.")
+  expect not printed.contains("4500 m")
+  expect printed.contains("Not decoded: RWY 09L REDUCED TO 4500 FEET.")
+  expect printed.contains("!! AMBIGUOUS")
+  expect printed.contains("line 2: RWY 09L REDUCED TO 4500\nline 3: FEET.\n")
+}
