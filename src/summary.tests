@@ -116,3 +116,24 @@ test "a length in feet isn't shown as meters when its unit is wrapped" {
   expect printed.contains("!! AMBIGUOUS")
   expect printed.contains("line 2: RWY 09L REDUCED TO 4500\nline 3: FEET.\n")
 }
+
+type Letter = u8 where 'A' <= it <= 'Z'
+
+// No word that opens a message or its remarks has five.
+type Letters = List<Letter> where it.size == 5
+
+// Any word that we don't know may deny, limit or delay what a remark says.
+test "a line break never parts a standard remark from a word that we don't know" (
+  remark: SampleRemark,
+  letters: Letters,
+  is_before: Bool,
+  is_double_spaced: Bool,
+) {
+  example = remark.example()
+  word = letters.map(letter => "{Char(letter)}").join("")
+  (first, second) = if is_before { (word, example.written) } else { (example.written, word) }
+  message = "(SNOWTAM 0001 EADD\n02170055 09L 5/5/5 WET/WET/WET.\n{first}\n{second}.)"
+  printed = decode(if is_double_spaced { message.replace("\n", "\n\n") } else { message })
+  expect not printed.contains(example.meaning)
+  expect printed.contains("{first} {second}.")
+}
