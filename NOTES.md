@@ -13,9 +13,10 @@
   comes between. So a double-spaced message gets a flag wherever a runway's last third or its width
   is wrapped.
 - **Is a standard remark on a line of its own complete without a full stop?** Some airports write
-  them so, and we take it to be, unless a word such as NO, FT or EXC ties the lines together. So
-  `TWY B POOR` and then `LIGHTING.` on the next line shows a poor taxiway, with LIGHTING as written
-  and no flag.
+  them so. We take it to be if another standard remark, RMK or a blank line comes next. If other text
+  is on the line before or after it, both are shown as written, and flagged unless a word such as NO,
+  FT or EXC ties them together. That flags `APRON 1 POOR` and then `APRON 2 CLSD` too. Is that too
+  cautious?
 - **How far does an aerodrome's name reach in a message with no brackets?** Text that we don't
   understand may have named another airport, so we flag each runway line and standard remark that
   comes after such text. That flags `PLOWING UNTIL 0300. TWY B POOR.` too. Is that too cautious?

@@ -18,6 +18,7 @@ pub table Concern       | level: Level | message: Str {
   no_descriptions       | :check       | "the descriptions are missing, so the line may be cut short"
   impossible_time       | :check       | "the time of assessment isn't a valid date and time"
   after_blank_line      | :ambiguous   | "the words after the blank line could end the runway line or be a remark"
+  one_remark_or_two     | :ambiguous   | "these lines could be one remark, or a standard remark and other text"
   which_aerodrome       | :ambiguous   | "the heading and the message name different aerodromes"
   aerodrome_or_text     | :ambiguous   | "the name could be an aerodrome's, or a word of the message before"
   after_other_text      | :check       | "other text lies between this line and the aerodrome's name, so it may be another's"

@@ -134,7 +134,7 @@ pub fn sentence_size(words: [Word]) -> Int {
     if words[next - 1].ends_sentence or starts_paragraph(words[next - 1], rest[0]) { return next }
     if is_cut_off_by_header(words[next - 1].text, rest) or starts_runway(rest) { return next }
     if rest[0].starts_line {
-      if is_break_between_remarks(words[line_start..next], first_line(rest)) { return next }
+      if break_between(words[line_start..next], first_line(rest)) is :parts { return next }
       line_start = next
     }
   }
@@ -157,19 +157,42 @@ fn is_cut_off_by_header(previous: Str, rest: [Word]) -> Bool {
   if header.kind is :routing { not needs_more } else { not header.could_be_text(rest) }
 }
 
-// Some airports give each remark a line, and no full stop. So a line break ends a sentence if a
-// standard remark lies on one side of it, unless a word beside the break ties the lines together.
-fn is_break_between_remarks(line: [Word], next_line: [Word]) -> Bool {
-  last = line[line.size - 1].text[..]
-  if is_connective(last) or is_connective(next_line[0].text) { return false }
-  if offset_meaning(next_line[0].text) is not none { return false }
-  if decode_sentence(line) is not none { return true }
+// What a line break does to the words on either side, if no full stop comes before it.
+type LineBreak = joins | parts | unclear
 
-  // This remark names no place, so the words before it may say where, or how likely it is.
-  if next_line[0].text == "DRIFTING" { return false }
+// Some airports give each remark a line, and no full stop. But words that we don't understand may
+// deny or limit a standard remark next to them, so a line break never parts those two.
+fn break_between(line: [Word], next_line: [Word]) -> LineBreak {
+  (last, first) = (line[line.size - 1].text[..], next_line[0].text[..])
+  if is_connective(last) or is_connective(first) or offset_meaning(first) is not none {
+    return :joins
+  }
 
   next_size = (next_line.find_where(word => word.ends_sentence) else next_line.size - 1) + 1
-  Designator.parse(last) is none and decode_sentence(next_line[..next_size]) is not none
+  precedes_remark = decode_sentence(next_line[..next_size]) is not none
+  if decode_sentence(line) is not none {
+    opens_free_text = leading_letters(first) is "RMK" | "REMARK" | "REMARKS"
+    return if precedes_remark or opens_free_text { :parts } else { :unclear }
+  }
+
+  // DRIFTING SNOW names no place, so the words before it would say where, or how likely it is.
+  if precedes_remark and first != "DRIFTING" and Designator.parse(last) is none {
+    :unclear
+  } else {
+    :joins
+  }
+}
+
+// Says whether one of a sentence's lines could also be a standard remark that lacks its full stop.
+pub fn has_unclear_break(sentence: [Word]) -> Bool {
+  var line = first_line(sentence), rest = sentence[line.size..]
+  while not rest.is_empty() {
+    next_line = first_line(rest)
+    if break_between(line, next_line) is :unclear { return true }
+    (line, rest) = (next_line, rest[next_line.size..])
+  }
+
+  false
 }
 
 const connectives =

@@ -61,8 +61,14 @@ test "a sentence runs over line breaks" {
 }
 
 test "a standard remark on its own line needs no full stop" {
-  expect sentence_size(split_words("APRON 2 POOR\nCALL OPS")) == 3
-  expect sentence_size(split_words("CALL OPS\nAPRON 2 POOR. SANDING")) == 2
+  next = each("TWY B POOR", "DRIFTING SNOW. SANDING", "RMK/ CALL OPS", "REMARKS: CALL OPS")
+  expect sentence_size(split_words("APRON 2 POOR\n{next}")) == 3
+}
+
+test "a standard remark and the text on the line next to it are kept together, to be flagged" {
+  words = split_words(each("APRON 2 POOR\nCALL OPS. SANDING", "CALL OPS\nAPRON 2 POOR. SANDING"))
+  expect sentence_size(words) == 5
+  expect has_unclear_break(words[..5])
 }
 
 test "a wrapped remark keeps the words that qualify it" {

@@ -1,6 +1,6 @@
 // Sorts the input's words into reports, one for each message or aerodrome.
 import ./concern { Concern }
-import ./extent { runway_size, sentence_size }
+import ./extent { has_unclear_break, runway_size, sentence_size }
 import ./landmarks {
   Header, HeaderKind, has_runway_and_group, header_at, is_aerodrome, is_like_codes, starts_runway,
 }
@@ -179,6 +179,7 @@ fn Draft.add_sentence(edit self, words: [Word]) {
   }
 
   if words.any(word => is_like_codes(word.text)) { @add_finding(:codes_in_text, lines_of(words)) }
+  if has_unclear_break(words) { @add_finding(:one_remark_or_two, lines_of(words)) }
   @has_other_text = true
   written = words.map(word => word.written).join(" ")
   @report.free_text.push(FreeText {

@@ -38,10 +38,14 @@ test "a runway never falls under the airport before it" {
 }
 
 test "what follows a name that we missed is flagged" {
-  name = each("Stockholm:", "E5SA", "ESSA.", "ESSA")
+  name = each("Stockholm:", "E5SA", "ESSA")
   expect outline("EADD {wet}\n{name}\nRWY 09 LOOSE SAND. APRON 2 POOR.")
-    == ["EADD 09 after_other_text <{name}>"]
-  expect outline("(SNOWTAM 0149 EADD {wet}\n{name}\nRWY 09 LOOSE SAND.)") == ["EADD 09 <{name}>"]
+    == ["EADD 09 one_remark_or_two after_other_text <{name} RWY 09 LOOSE SAND.>"]
+  expect outline("(SNOWTAM 0149 EADD {wet}\n{name}\nRWY 09 LOOSE SAND.)")
+    == ["EADD 09 one_remark_or_two <{name} RWY 09 LOOSE SAND.>"]
+  expect outline("EADD {wet}\n{name}.\nRWY 09 LOOSE SAND. APRON 2 POOR.")
+    == ["EADD 09 after_other_text <{name}.>"]
+  expect outline("(SNOWTAM 0149 EADD {wet}\n{name}.\nRWY 09 LOOSE SAND.)") == ["EADD 09 <{name}.>"]
 }
 
 test "a damaged line may hide the next airport's name" {
