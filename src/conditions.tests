@@ -34,3 +34,8 @@ test "a lone group that fits both has two readings" {
 
 expect numbers(["30/30/30"], "ICE/ICE/ICE") fails Damage.lone_group
 expect numbers(["25/25/25", "03/03/03", "03/03/03"], slush) fails Damage.extra_group
+
+test "a lone group with a plain 0 in it may be the coverage of a bare third" {
+  expect numbers(["0/0/50"], "DRY/DRY/SLUSH") == ["0,0,50 -,-,-", "-,-,- 0,0,50"]
+  expect numbers(["0/0/0"], "DRY/DRY/DRY") == ["0,0,0 -,-,-", "-,-,- 0,0,0"]
+}
