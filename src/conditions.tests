@@ -39,3 +39,13 @@ test "a lone group with a plain 0 in it may be the coverage of a bare third" {
   expect numbers(["0/0/50"], "DRY/DRY/SLUSH") == ["0,0,50 -,-,-", "-,-,- 0,0,50"]
   expect numbers(["0/0/0"], "DRY/DRY/DRY") == ["0,0,0 -,-,-", "-,-,- 0,0,0"]
 }
+
+type AnyPercent = Int where 0 <= it <= 100
+
+// The sender here leaves the depth out, and doesn't round the coverage to quarters.
+test "a depth that was left out is never settled as zero" (percents: [AnyPercent?; 3]) {
+  group = percents.map(percent => percent.map(number => "{number}") else "NR").join("/")
+  descriptions = each(slush, "DRY/WET/ICE", "DRY/DRY/WET SNOW", "NR/NR/NR")
+  conditions = read_conditions("3/3/3", [group], descriptions) catch _ { return }
+  if conditions is :certain(thirds) { expect thirds.all(third => third.depth != 0) }
+}
