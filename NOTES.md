@@ -33,6 +33,8 @@
 ## Other rules
 - A lone group with a number that isn't a standard coverage, such as `30/30/30`, is read as depth,
   with a note. If that would put more than 3 mm on a surface that has no depth, the line isn't decoded.
+  But a lone group that has a plain `0` and could be percentages, such as `0/0/50`, is flagged with both
+  readings.
 - NR and an item that's left out both show as "not reported". A depth written as 00 shows as 0 mm.
 - NR is accepted as a condition code, and a runway line may leave out its time.
 - Two digits after the last description are the width in meters.

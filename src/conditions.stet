@@ -1,6 +1,8 @@
 // Decides which of a runway line's groups of numbers is the coverage and which is the depth. Either
 // may be left out, and nothing but position and value tells them apart.
-import ./thirds { Damage, Third, Thirds, has_own_values, not_reported, read_thirds }
+import ./thirds {
+  Damage, Third, Thirds, has_own_values, is_written_as_coverage, not_reported, read_thirds,
+}
 
 pub type Conditions = certain(Thirds) | two_ways(as_coverage: Thirds, as_depth: Thirds)
 
@@ -53,6 +55,12 @@ pub fn read_conditions(codes: Str, groups: [Str], descriptions: Str) -> Conditio
 fn read_lone_group(codes: Str, group: Str, descriptions: Str) -> Conditions {
   as_depth = read_thirds(codes, not_reported, group, descriptions)
   if as_depth.all(third => third.depth is none) { return :certain(as_depth) }
+
+  // The format has no use for 0 as either item, but a sender may write it for a bare third's
+  // coverage.
+  if as_depth.any(third => third.depth == 0) and is_written_as_coverage(group) {
+    return :two_ways(read_thirds(codes, group, not_reported, descriptions), as_depth)
+  }
 
   could_be_coverage = as_depth.all(third => is_standard_coverage(third.depth))
   could_be_depth = as_depth.any(third => third.depth is not none and third.surface.may_have_depth())

@@ -38,6 +38,7 @@ expect numbers(["25/25/25", "03/03/03", "03/03/03"], slush) fails Damage.extra_g
 test "a lone group with a plain 0 in it may be the coverage of a bare third" {
   expect numbers(["0/0/50"], "DRY/DRY/SLUSH") == ["0,0,50 -,-,-", "-,-,- 0,0,50"]
   expect numbers(["0/0/0"], "DRY/DRY/DRY") == ["0,0,0 -,-,-", "-,-,- 0,0,0"]
+  expect numbers(["00/00/50"], "DRY/DRY/SLUSH") == ["-,-,- 0,0,50"]
 }
 
 type AnyPercent = Int where 0 <= it <= 100

@@ -100,6 +100,14 @@ fn read_coverage(written: Str) -> Percent? {
   some(Percent.of(number) else fail Damage.coverage)
 }
 
+pub fn is_written_as_coverage(item: Str) -> Bool {
+  for written in item.split('/') {
+    _ = read_coverage(written) catch _ { return false }
+  }
+
+  true
+}
+
 fn read_depth(written: Str) -> Millimeters? {
   if written == "NR" { return none }
   number = written.parse_digits(10) else fail Damage.depth
