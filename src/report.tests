@@ -120,3 +120,23 @@ test "the wrapped end of a description stays with its third, whatever is stuck t
   ending = each("SNOW, RWY 09 LOOSE SAND.", "SNOW.RWY 09 LOOSE SAND.", "COMPACTED SNOW 35")
   expect outline("EADD {wet}\n{ending}") == ["EADD 09 description_or_remark wrapped"]
 }
+
+test "two airports whose names we missed aren't shown as one, unflagged" {
+  expect outline("EADD:\n{wet}\nESSA:\n{icy}") == ["? 09 01L after_other_text <EADD:> <ESSA:>"]
+}
+
+test "a remark's last word isn't taken for an aerodrome unflagged" {
+  expect outline("EADD {wet} RWY 09 CLSD {icy}")
+    == ["EADD 09 <RWY 09>", "CLSD 01L aerodrome_or_text"]
+}
+
+test "a remark's own bracket doesn't move the rest of a message away from its airport unflagged" {
+  expect outline("(SNOWTAM 0149 EADD {wet}\nPLOWING (SEE SNOWTAM 0148)\n{icy})")
+    == ["EADD 09 01L <PLOWING (SEE SNOWTAM 0148)>"]
+  expect outline("(SNOWTAM 0149 EADD {wet}\nPLOWING 1)\nAPRON 2 POOR.)")
+    == ["EADD 09 <PLOWING 1>", "? after_bracket"]
+}
+
+test "a line right after its aerodrome's name isn't said to be another's" {
+  expect outline("EADD {wet}\nPLOWING.\nEADD {icy}") == ["EADD 09 01L <PLOWING.>"]
+}
