@@ -140,3 +140,47 @@ test "a remark's own bracket doesn't move the rest of a message away from its ai
 test "a line right after its aerodrome's name isn't said to be another's" {
   expect outline("EADD {wet}\nPLOWING.\nEADD {icy}") == ["EADD 09 01L <PLOWING.>"]
 }
+
+// Ways to begin and end a message. Only the first three are understood.
+table Frame | opening: Str         | closing: Str {
+  brackets  | "(SNOWTAM 0001 NAME" | ")"
+  keyword   | "SNOWTAM 0001 NAME"  | ""
+  name      | "NAME"               | ""
+  colon     | "NAME:"              | ""
+  starred   | "*** NAME ***"       | ""
+  titled    | "NAME AIRPORT"       | ""
+}
+
+const asides = ["CLSD", "RUTTED", "1)", "(SEE SNOWTAM 0148)", "(PATCHY)", "\n"]
+
+type AsideIndex = Int where 0 <= it < 6
+
+// A message of two runway lines, which may have a remark between them.
+data Sent { frame: Frame, aside: List<AsideIndex> }
+
+fn Sent.write(self, name: Str, runways: [Str; 2], line_break: Str) -> Text {
+  var lines: List<Text> = [@frame.opening.replace("NAME", name)]
+  lines.push(wet.replace("09", runways[0]))
+  if not @aside.is_empty() {
+    words = @aside.map(index => asides[index]).join(" ")
+    lines.push("RWY {runways[0]} {words}".lines().filter(line => not line.is_blank()).join("\n"))
+  }
+
+  lines.push(wet.replace("09", runways[1]) + @frame.closing)
+  lines.join(line_break)
+}
+
+test "each airport's runways are shown together, and apart from another's, or there's a flag" (
+  first: Sent,
+  second: Sent,
+) {
+  line_break = each("\n", " ")
+  input = [
+    first.write("EADD", ["01", "02"], line_break),
+    second.write("ESSA", ["03", "04"], line_break),
+  ].join("\n")
+  reports = read_reports(split_words(input))
+  if reports.any(report => report.flag_count() > 0) { return }
+  sizes = reports.map(report => report.runway_lines.size).filter(size => size > 0)
+  expect sizes == [2, 2]
+}
