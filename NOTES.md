@@ -19,7 +19,7 @@
   cautious?
 - **How far does an aerodrome's name reach in a message with no brackets?** Text that we don't
   understand may have named another airport, so we flag each runway line and standard remark that
-  comes after such text. That flags `PLOWING UNTIL 0300. TWY B POOR.` too. Is that too cautious?
+  comes after such text, until the name is given again. That flags `PLOWING UNTIL 0300. TWY B POOR.` too. Is that too cautious?
 
 ## Rules that must always hold
 1. Each third of a runway keeps its own code, coverage, depth and contaminant, even when optional
@@ -48,10 +48,12 @@
 - A blank line ends a sentence or a runway line only after two lines with none between them.
   Otherwise the message may be double-spaced, and the blank line counts as a plain line break.
 - A word of four letters names an aerodrome if a runway line follows it, or if it stands alone after
-  a blank line and isn't in the middle of a sentence. Inside another message's brackets, it's flagged.
+  a blank line and isn't in the middle of a sentence. It's flagged inside another message's
+  brackets, and where it could be the last word of that message's free text.
 - A damaged line whose time and runway can't be found may be read as part of the runway line before
   it, mostly in a feed with no line breaks. One whose end can't be found may take in the sentence after
   it. Either way, those words are quoted. A stray `(` after the last runway's time hides the closing
   bracket, and a stray `)` at the end of a line closes the message.
-- A message that opens a bracket and doesn't close it is flagged as perhaps cut short.
+- A message that opens a bracket and doesn't close it is flagged as perhaps cut short. One that
+  closes a bracket without opening it is flagged too.
 - Small letters are read as capitals. Control characters are shown as U+FFFD.

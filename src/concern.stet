@@ -21,11 +21,12 @@ pub table Concern       | level: Level | message: Str {
   one_remark_or_two     | :ambiguous   | "these lines could be one remark, or a standard remark and other text"
   which_aerodrome       | :ambiguous   | "the heading and the message name different aerodromes"
   aerodrome_or_text     | :ambiguous   | "the name could be an aerodrome's, or a word of the message before"
-  after_other_text      | :check       | "other text lies between this line and the aerodrome's name, so it may be another's"
+  after_other_text      | :check       | "text that isn't understood comes before this line, and may name another aerodrome"
   repeated_runway       | :check       | "this message has more than one line for this runway"
   codes_in_text         | :check       | "text that isn't decoded seems to hold runway condition codes"
   no_runways            | :check       | "this message has no runway line"
   unclosed              | :check       | "the closing bracket is missing, so the message may be cut short"
+  unopened              | :check       | "a bracket closes a message that opened none, so a remark's bracket may have split a message"
   wrapped               | :note        | "these lines are read as one"
   read_as_coverage      | :note        | "the one group of numbers is read as coverage, since these surfaces have no depth"
   read_as_depth         | :note        | "the one group of numbers is read as depth, since it isn't a standard coverage"

@@ -144,7 +144,7 @@ pub fn sentence_size(words: [Word]) -> Int {
 
 // In a double-spaced message, a blank line means no more than a line break. So it counts for more
 // only after two lines that have none between them.
-fn starts_paragraph(previous: Word, word: Word) -> Bool {
+pub fn starts_paragraph(previous: Word, word: Word) -> Bool {
   word.follows_blank_line and previous.line.number > 1 and not previous.line.has_blank_above
 }
 

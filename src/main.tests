@@ -104,6 +104,7 @@ fn example_of(concern: Concern) -> (Text, Text) {
     :codes_in_text => ("{wet}\n", "IT WAS ONCE 1/1/1. CALL OPS.")
     :no_runways => ("EADD {wet}\n", "(SNOWTAM 0007\nESSA)")
     :unclosed => ("(SNOWTAM 0149\nEADD\n{wet}\n", "TWY B POOR. APRON")
+    :unopened => ("(SNOWTAM 0149 EADD {wet})\n", "APRON 2 POOR.)")
     :wrapped => ("", "{wet}\nSNOW")
     :read_as_coverage => ("", "09 5/5/5 100/100/100 WET/WET/WET")
     :read_as_depth => ("", "09 2/2/2 06/06/06 SLUSH/SLUSH/SLUSH")

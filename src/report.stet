@@ -1,6 +1,6 @@
 // Sorts the input's words into reports, one for each message or aerodrome.
 import ./concern { Concern }
-import ./extent { has_unclear_break, runway_size, sentence_size }
+import ./extent { has_unclear_break, runway_size, sentence_size, starts_paragraph }
 import ./landmarks {
   Header, HeaderKind, has_runway_and_group, header_at, is_aerodrome, is_like_codes, starts_runway,
 }
@@ -36,21 +36,21 @@ data Draft {
   header_lines: List<Line> = [],
   last_line: Line? = none,
   awaits_bracket: Bool = false,
-  has_other_text: Bool = false,      // Some words weren't understood.
+  has_other_text: Bool = false,      // Some words since its last name weren't understood.
   interrupts_message: Bool = false,  // Its aerodrome was named inside another message's brackets.
 }
 
 pub fn read_reports(words: [Word]) -> List<Report> {
   var reports = List<Report>(), draft = Draft {}, rest = words, follows_header = false
+  var follows_open_text = false
   while not rest.is_empty() {
-    var size = 0
+    var size = 0, is_free_text = false
     header = header_at(rest)
     if header is some(found) {
       size = found.word_count
-      if found.kind is :closing { draft.close() }
+      if found.kind is :closing { draft.close(rest[0]) }
       if not draft.is_continued_by(found) {
-        is_inside = draft.awaits_bracket or draft.interrupts_message
-        next = Draft { interrupts_message: found.kind is :aerodrome and is_inside }
+        next = draft.successor(found, rest[..size], follows_open_text)
         reports.append(replace(edit draft, next).finish())
       }
 
@@ -61,11 +61,17 @@ pub fn read_reports(words: [Word]) -> List<Report> {
     } else {
       size = sentence_size(rest)
       draft.add_sentence(rest[..size])
+      is_free_text = decode_sentence(rest[..size]) is none
     }
 
-    draft.last_line = rest[size - 1].line
-    follows_header = header is not none
+    last = rest[size - 1]
     rest = rest[size..]
+    draft.last_line = last.line
+    follows_header = header is not none
+    follows_open_text = is_free_text
+      and not last.ends_sentence
+      and rest.first() is some(next)
+      and not starts_paragraph(last, next)
   }
 
   reports + draft.finish()
@@ -85,22 +91,42 @@ fn Draft.is_continued_by(self, header: Header) -> Bool {
   }
 }
 
-fn Draft.close(edit self) {
-  @awaits_bracket = false
+// Begins the draft that `header` opens. Open text is a sentence that may not have ended yet.
+fn Draft.successor(self, header: Header, words: [Word], follows_open_text: Bool) -> Draft {
+  from words
 
-  // The bracket may be that of the message before, and then the name was only one of its words.
-  if @interrupts_message { @add_finding(:aerodrome_or_text, @header_lines) }
+  var next = Draft {}
+  if header.kind is not :aerodrome { return next }
+  if @awaits_bracket or @interrupts_message {
+    next.interrupts_message = true
+  } else if follows_open_text and not @report.runway_lines.is_empty() {
+    next.add_finding(:aerodrome_or_text, lines_of(words))
+  }
+
+  next
+}
+
+fn Draft.close(edit self, bracket: Word) {
+  from bracket
+
+  if @interrupts_message {
+    // The bracket may be that of the message before, and then the name was only one of its words.
+    @add_finding(:aerodrome_or_text, @header_lines)
+  } else if not @awaits_bracket and @report != Report {} {
+    @add_finding(:unopened, [bracket.line])
+  }
+
+  @awaits_bracket = false
 }
 
 // Outside brackets, text that we didn't understand may have named another airport.
-fn Draft.may_have_left_aerodrome(self) -> Bool {
-  @report.aerodrome is not none and not @awaits_bracket and @has_other_text
-}
+fn Draft.may_have_left_aerodrome(self) -> Bool { @has_other_text and not @awaits_bracket }
 
 fn Draft.add_header(edit self, header: Header, words: [Word]) {
   from words
 
   if header.kind is :routing | :closing { return }
+  if header.aerodrome is not none { @has_other_text = false }
   if header.kind is :aerodrome and header.aerodrome == @report.aerodrome { return }
   @last_header = header.kind
   for line in lines_of(words) { @header_lines.push_unique(line) }
@@ -180,7 +206,12 @@ fn Draft.add_sentence(edit self, words: [Word]) {
 
   if words.any(word => is_like_codes(word.text)) { @add_finding(:codes_in_text, lines_of(words)) }
   if has_unclear_break(words) { @add_finding(:one_remark_or_two, lines_of(words)) }
-  @has_other_text = true
+
+  // Text at the top of a nameless report can't come between two airports.
+  is_at_top =
+    @report.aerodrome is none and @report.runway_lines.is_empty() and @report.remarks.is_empty()
+  if not is_at_top { @has_other_text = true }
+
   written = words.map(word => word.written).join(" ")
   @report.free_text.push(FreeText {
     line_number: words[0].line.number,

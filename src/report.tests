@@ -134,7 +134,9 @@ test "a remark's own bracket doesn't move the rest of a message away from its ai
   expect outline("(SNOWTAM 0149 EADD {wet}\nPLOWING (SEE SNOWTAM 0148)\n{icy})")
     == ["EADD 09 01L <PLOWING (SEE SNOWTAM 0148)>"]
   expect outline("(SNOWTAM 0149 EADD {wet}\nPLOWING 1)\nAPRON 2 POOR.)")
-    == ["EADD 09 <PLOWING 1>", "? after_bracket"]
+    == ["EADD 09 <PLOWING 1>", "? unopened"]
+  expect outline("SNOWTAM 0149 EADD {wet}\nRWY 09 1)\nCLSD\n{icy}")
+    == ["EADD 09 unopened <RWY 09 1>", "CLSD 01L"]
 }
 
 test "a line right after its aerodrome's name isn't said to be another's" {

@@ -48,7 +48,7 @@ pub fn split_words(normalized: Str) -> List<Word> {
         // A stray bracket on one runway's line mustn't pair up with the one after the last runway.
         starts_runway = is_digits(written, 8)
           and Designator.parse((line_words.get(position + 1) else "").upper_ascii()) is not none
-        starts_afresh = starts_runway or is_snowtam(written)
+        starts_afresh = starts_runway or written.equals_no_case_ascii("(SNOWTAM")
         open_brackets = if starts_afresh { 0 } else { open_brackets + written.count("(") }
         var body = written
         closes = written.count(")") > open_brackets
