@@ -186,3 +186,8 @@ test "each airport's runways are shown together, and apart from another's, or th
   sizes = reports.map(report => report.runway_lines.size).filter(size => size > 0)
   expect sizes == [2, 2]
 }
+
+test "a remark's last words aren't skipped as a teletype address" {
+  expect outline("EADD {wet}\nSTANDS EE, FF UNUSABLE\nSWES0007 ESSA 02170055\n{icy}")
+    == ["EADD 09 <STANDS EE, FF UNUSABLE>", "ESSA 01L"]
+}
