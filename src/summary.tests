@@ -137,3 +137,13 @@ test "a line break never parts a standard remark from a word that we don't know"
   expect not printed.contains(example.meaning)
   expect printed.contains("{first} {second}.")
 }
+
+// An envelope is the one thing that's skipped, and it has a priority or a time, and eight letters.
+test "no plain word is skipped as an envelope, even just before a message" (
+  before: List<VocabularyIndex>,
+) {
+  lead = each("GG", "FF", "170300")
+  word = each("UNUSABLE", "EXPECTED", "ANALYSIS", "BLOCKING", "SLIPPERY")
+  next = each("SWES0007 ESSA", "(SNOWTAM 0007 ESSA", "GG EADBZQZX\nSWES0007 ESSA")
+  expect decode("{jumble(before)} {lead} {word}\n{next}").contains("{lead} {word}")
+}
