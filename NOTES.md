@@ -56,4 +56,6 @@
   bracket, and a stray `)` at the end of a line closes the message.
 - A message that opens a bracket and doesn't close it is flagged as perhaps cut short. One that
   closes a bracket without opening it is flagged too.
+- A teletype envelope is skipped only if its first address ends in X or has an office's code, such as
+  YNYN. Any other is shown as written.
 - Small letters are read as capitals. Control characters are shown as U+FFFD.

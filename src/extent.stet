@@ -132,7 +132,7 @@ pub fn sentence_size(words: [Word]) -> Int {
   for next in 1..words.size {
     rest = words[next..]
     if words[next - 1].ends_sentence or starts_paragraph(words[next - 1], rest[0]) { return next }
-    if is_cut_off_by_header(words[next - 1].text, rest) or starts_runway(rest) { return next }
+    if is_cut_off_by_header(rest) or starts_runway(rest) { return next }
     if rest[0].starts_line {
       if break_between(words[line_start..next], first_line(rest)) is :parts { return next }
       line_start = next
@@ -149,12 +149,8 @@ pub fn starts_paragraph(previous: Word, word: Word) -> Bool {
 }
 
 // Says whether a header begins at `rest`, although the sentence before it has had no full stop.
-fn is_cut_off_by_header(previous: Str, rest: [Word]) -> Bool {
-  header = header_at(rest) else return false
-
-  // An envelope is skipped, so it mustn't take the end of TWY FF UNUSABLE with it.
-  needs_more = previous is "TWY" | "TWYS" | "APRON" | "APN" or is_connective(previous)
-  if header.kind is :routing { not needs_more } else { not header.could_be_text(rest) }
+fn is_cut_off_by_header(rest: [Word]) -> Bool {
+  header_at(rest) is some(header) and not header.could_be_text(rest)
 }
 
 // What a line break does to the words on either side, if no full stop comes before it.

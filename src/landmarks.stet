@@ -78,12 +78,12 @@ fn routing_at(words: [Word]) -> Header? {
   first = words[0].text
   if first is "ZCZC" | "NNNN" { return Header { kind: :routing } }
 
-  // A priority or a filing time is followed by eight-letter addresses. These are skipped, so they
-  // have to lead into a message, or the end of TWY FF UNUSABLE would be skipped too.
+  // A priority or a filing time is followed by eight-letter addresses. These are skipped, so the
+  // first mustn't be a plain word, as in TWY FF UNUSABLE, and they have to lead into a message.
   if not (first is "GG" | "FF" or is_digits(first, 6)) { return none }
-  var size = 1
+  if not is_sure_address(text_at(words, 1)) { return none }
+  var size = 2
   while is_address(text_at(words, size)) { size += 1 }
-  if size == 1 { return none }
   if is_digits(text_at(words, size), 6) and is_address(text_at(words, size + 1)) { size += 2 }
   next = text_at(words, size)
   if is_heading(next) or next is "(SNOWTAM" | "SNOWTAM" {
@@ -93,8 +93,11 @@ fn routing_at(words: [Word]) -> Header? {
   }
 }
 
-fn is_address(text: Str) -> Bool {
-  is_letters(text, 8) and text is not "SLIPPERY" | "STANDING" | "DRIFTING" | "PREPARED"
+fn is_address(text: Str) -> Bool { is_letters(text, 8) }
+
+// Most addresses end in the filler X, or in an office's code such as YNYN, as hardly any word does.
+fn is_sure_address(text: Str) -> Bool {
+  is_address(text) and (text[7] == 'X' or (text[4] is 'Y' | 'Z' and text[6] is 'Y' | 'Z'))
 }
 
 fn aerodrome_at(words: [Word]) -> Header? {

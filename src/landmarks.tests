@@ -5,6 +5,7 @@ fn header(input: Str) -> Header? { header_at(split_words(input)) }
 test "the headers of a message" {
   expect header("GG EADBZQZX EADNZQZX\n170100 EADDYNYX\nSWEA0149")
     == Header { kind: :routing, word_count: 5 }
+  expect header("GG EUECYIYN EDDFDLHO\nSWEA0149") == Header { kind: :routing, word_count: 3 }
   expect header("170100 EADDYNYX\nSWEA0149") == Header { kind: :routing, word_count: 2 }
   expect header("SWEA0149 EADD 02170055 COR (SNOWTAM") == Header {
     kind: :heading,
