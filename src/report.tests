@@ -191,3 +191,8 @@ test "a remark's last words aren't skipped as a teletype address" {
   expect outline("EADD {wet}\nSTANDS EE, FF UNUSABLE\nSWES0007 ESSA 02170055\n{icy}")
     == ["EADD 09 <STANDS EE, FF UNUSABLE>", "ESSA 01L"]
 }
+
+test "codes that aren't decoded are flagged, even with a comma or spaces" {
+  text = each("RWY 09 RWYCC NOW 1/1/1, CALL OPS.", "09R 1 / 1 / 1 ICE / ICE / ICE")
+  expect outline("EADD {wet}\n{text}") == ["EADD 09 codes_in_text <{text}>"]
+}
