@@ -196,3 +196,13 @@ test "codes that aren't decoded are flagged, even with a comma or spaces" {
   text = each("RWY 09 RWYCC NOW 1/1/1, CALL OPS.", "09R 1 / 1 / 1 ICE / ICE / ICE")
   expect outline("EADD {wet}\n{text}") == ["EADD 09 codes_in_text <{text}>"]
 }
+
+type AnyCode = Int where 0 <= it <= 6
+
+test "three codes in free text are flagged, however they're punctuated" (codes: [AnyCode; 3]) {
+  (before, after) = each(("", ""), ("", ","), ("(", ")"), (":", ";"), ("=", "!"), ("\"", "\""))
+  written = codes.map(code => "{code}").join(each("/", " / ", "/ ", "/\n"))
+  [report] = read_reports(split_words("EADD {wet}.\nIT WAS ONCE {before}{written}{after} I THINK."))
+    else panic("the input has one aerodrome")
+  expect report.findings.any(finding => finding.concern == :codes_in_text)
+}
