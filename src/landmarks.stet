@@ -158,12 +158,20 @@ pub fn has_runway_and_group(words: [Word]) -> Bool {
   Designator.parse(text_at(words, 0)) is not none and is_group(text_at(words, 1))
 }
 
-pub fn is_like_codes(text: Str) -> Bool {
+fn is_like_codes(text: Str) -> Bool {
   is_group(text)
     and text != "NR/NR/NR"
     and text.count("/") == 2
     and text.split('/').all(part => part.size == 1 or part == "NR")
 }
+
+// Looks for condition codes anywhere in a sentence, whatever spaces or punctuation surround them.
+pub fn holds_codes(sentence: [Word]) -> Bool {
+  text = sentence.map(word => word.text).join(" ").replace(" /", "/").replace("/ ", "/")
+  text.split_in(separators).any(part => is_like_codes(part.trim_chars("/")))
+}
+
+const separators = ascii_set_where(byte => not (byte.is_letter() or byte.is_digit() or byte == '/'))
 
 // Returns the words up to the first line break.
 pub fn first_line(words: [Word]) -> [Word] {

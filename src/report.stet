@@ -2,7 +2,7 @@
 import ./concern { Concern }
 import ./extent { has_unclear_break, runway_size, sentence_size, starts_paragraph }
 import ./landmarks {
-  Header, HeaderKind, has_runway_and_group, header_at, is_aerodrome, is_like_codes, starts_runway,
+  Header, HeaderKind, has_runway_and_group, header_at, holds_codes, is_aerodrome, starts_runway,
 }
 import ./remark { Remark, Subject, decode_sentence, subjects_named }
 import ./runway { Runway, read_runway }
@@ -204,7 +204,7 @@ fn Draft.add_sentence(edit self, words: [Word]) {
     return
   }
 
-  if words.any(word => is_like_codes(word.text)) { @add_finding(:codes_in_text, lines_of(words)) }
+  if holds_codes(words) { @add_finding(:codes_in_text, lines_of(words)) }
   if has_unclear_break(words) { @add_finding(:one_remark_or_two, lines_of(words)) }
 
   // Text at the top of a nameless report can't come between two airports.
