@@ -147,3 +147,14 @@ test "no plain word is skipped as an envelope, even just before a message" (
   next = each("SWES0007 ESSA", "(SNOWTAM 0007 ESSA", "GG EADBZQZX\nSWES0007 ESSA")
   expect decode("{jumble(before)} {lead} {word}\n{next}").contains("{lead} {word}")
 }
+
+test "a remark that closes two runways is repeated under both" {
+  printed = decode("""
+    EADD 02170055 09L 5/5/5 WET/WET/WET
+    02170055 09R 5/5/5 WET/WET/WET
+    RWY 09L AND 09R CLSD.
+    """)
+  for runway in printed.split_text("\n\n")[1..3] {
+    expect runway.contains("Not decoded: RWY 09L AND 09R CLSD.")
+  }
+}
