@@ -1,7 +1,7 @@
 // Decodes the standard remarks, which are items I to R of a SNOWTAM.
 import ./designator { Designator }
 import ./landmarks { starts_remark }
-import ./source { Word, is_number, text_at }
+import ./source { Word, is_number }
 
 pub type Subject = runway(Designator) | apron | taxiway | aerodrome
 
@@ -9,20 +9,30 @@ pub data Remark { subject: Subject, meaning: Text }
 
 // Returns the runways and aprons that a sentence mentions, whether or not we understand it.
 pub fn subjects_named(words: [Word]) -> List<Subject> {
-  var subjects = List<Subject>()
-  for index, word in words {
-    if word.text.contains("APRON") or word.text.starts_with("APN") { subjects.push_unique(:apron) }
-    after_keyword = word.text.strip_prefix("RWY") else continue
-    names = if after_keyword is "" | "S" { text_at(words, index + 1) } else { after_keyword }
-    for name in names.trim_chars(punctuation).split('/') {
-      if Designator.parse(name) is some(end) { subjects.push_unique(:runway(end.lower_end())) }
-    }
+  text = words
+    .map(word => word.text)
+    .join(" ")
+    .replace(",", " AND ")
+    .replace("/", " AND ")
+    .replace("&", " AND ")
+  var subjects = List<Subject>(), awaits_name = false, follows_name = false
+  for word in text.split_in(punctuation).filter(part => not part.is_empty()) {
+    if word.contains("APRON") or word.starts_with("APN") { subjects.push_unique(:apron) }
+
+    // A runway's name comes after a keyword, or goes on with a list, as in RWY 09L AND 09R.
+    after_keyword = runway_keywords.filter_map(keyword => word.strip_prefix(keyword)).first()
+    name = after_keyword else if awaits_name { word } else { "" }
+    end = Designator.parse(name)
+    if end is some(named) { subjects.push_unique(:runway(named.lower_end())) }
+    awaits_name = after_keyword == "" or (word == "AND" and (follows_name or awaits_name))
+    follows_name = end is not none
   }
 
   subjects
 }
 
-const punctuation = ascii_set(",:;")
+const runway_keywords = ["RWYS", "RWY", "RUNWAYS", "RUNWAY"]
+const punctuation = ascii_set_where(byte => not (byte.is_letter() or byte.is_digit()))
 
 // A sentence holds several remarks if full stops were left out. Returns none unless all of it is
 // understood, because the other words might limit or deny what we do understand.
