@@ -49,3 +49,8 @@ test "messages that share a line are quoted apart" {
     13,
   ) == ["1: SWEA0001 EADD (SNOWTAM 0001)", "1: SWEA0002 EADD (SNOWTAM 0002)", "1: (SNOWTAM 0003)"]
 }
+
+test "runways that share a line are quoted apart, even if their numbers aren't written right" {
+  expect quotation("02170055 9L 5/5/5 02170135 9R 2/2/2", 0, 6)
+    == ["1: 02170055 9L 5/5/5", "1: 02170135 9R 2/2/2"]
+}
