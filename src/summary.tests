@@ -158,3 +158,12 @@ test "a remark that closes two runways is repeated under both" {
     expect runway.contains("Not decoded: RWY 09L AND 09R CLSD.")
   }
 }
+
+test "twice as many flagged messages on one line print about twice as much" {
+  opening = each("", "EADD ", "ZCZC EADD ", "SNOWTAM 0001 EADD ")
+  time = each("02170055", "0217OO55", "2702170055")
+  runway = each("09L", "9L", "RWY 09L", "09L/27R", "O9L")
+  line = "{opening}{time} {runway} 2/2/2 25/25/25 SLUSH/SLUSH/SLUSH "
+  message = each(line, "ZCZC BOS RWY 09 FICON 5/5/5 WET NNNN ")
+  expect decode(message.repeat(40)).size < decode(message.repeat(20)).size * 5 / 2
+}
