@@ -158,7 +158,7 @@ pub fn has_runway_and_group(words: [Word]) -> Bool {
   Designator.parse(text_at(words, 0)) is not none and is_group(text_at(words, 1))
 }
 
-fn is_like_codes(text: Str) -> Bool {
+pub fn is_like_codes(text: Str) -> Bool {
   is_group(text)
     and text != "NR/NR/NR"
     and text.count("/") == 2

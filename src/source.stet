@@ -1,5 +1,6 @@
 // Splits the input into words, each of which knows the line that it came from.
 import ./designator { Designator }
+import ./landmarks { is_like_codes, is_like_time }
 
 pub data Line { number: Int, text: Str, has_blank_above: Bool }
 
@@ -110,41 +111,45 @@ fn may_close_message(written: Str, rest_of_line: [Str]) -> Bool {
 }
 
 // The parts of a message, in the order in which they come.
-type Part = heading | snowtam | runway
+type Part = envelope | heading | snowtam | runway
 
 // Some feeds drop the line breaks. This gives each message and each further runway its own line
 // again, so that a quotation holds one runway and not the whole feed.
 fn split_run_on(line: Str) -> List<Str> {
   var pieces = List<Str>(), piece_start = 0, last_part: Part? = none
-  var at = 0, time_start: Int? = none
+  var starts = List<Int>(), texts = List<Text>(), at = 0
   for spaced in line.split_inclusive(' ') {
-    word = spaced.trim().upper_ascii()
-    if part_begun(word, at, time_start) is some((part, start)) {
-      if last_part is some(last) and Int(part) <= Int(last) {
-        pieces.push(line[piece_start..start])
-        piece_start = start
-      }
-
-      last_part = part
-    }
-
-    if not word.is_empty() {
-      time_start = if is_digits(word, 8) { at } else { none }
+    if not spaced.is_blank() {
+      starts.push(at)
+      texts.push(spaced.trim().upper_ascii())
     }
 
     at += spaced.size
+  }
+
+  for index, start in starts {
+    part = part_begun(texts[index..]) else continue
+    if last_part is some(last) and Int(part) <= Int(last) {
+      pieces.push(line[piece_start..start])
+      piece_start = start
+    }
+
+    last_part = part
   }
 
   pieces.push(line[piece_start..])
   pieces
 }
 
-// Returns the part that `word` shows to have begun, and where. A runway began at the time before
-// it.
-fn part_begun(word: Str, at: Int, time_start: Int?) -> (Part, Int)? {
-  if is_heading(word) { return (:heading, at) }
-  if word == "(SNOWTAM" { return (:snowtam, at) }
-  if Designator.parse(word) is not none { (:runway, try time_start) } else { none }
+// Returns the part that begins with the first of these words. A runway line may be damaged.
+fn part_begun(texts: [Text]) -> Part? {
+  first = try texts.first()
+  if first is "ZCZC" | "NNNN" { return :envelope }
+  if is_heading(first) { return :heading }
+  if first == "(SNOWTAM" { return :snowtam }
+  has_runway = is_digits(first, 8) and Designator.parse(try texts.get(1)) is not none
+  has_codes = is_like_time(first) and texts.first_items(4).any(text => is_like_codes(text))
+  if has_runway or has_codes { :runway } else { none }
 }
 
 // Returns, in full, every line that holds one of the words.
