@@ -206,3 +206,8 @@ test "three codes in free text are flagged, however they're punctuated" (codes: 
     else panic("the input has one aerodrome")
   expect report.findings.any(finding => finding.concern == :codes_in_text)
 }
+
+test "files that lack a last line break may be joined" {
+  expect outline("(SNOWTAM 0149 EADD {wet}\nAPRON 2 POOR.)(SNOWTAM 0007\nESSA\n{icy})")
+    == ["EADD 09", "ESSA 01L"]
+}
