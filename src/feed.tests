@@ -1,5 +1,5 @@
 // Decodes whole feeds, to see that everything lands under its own aerodrome and runway.
-import ./sample_feed { Layout, Messages, expected_outline, outline, write_feed }
+import ./sample_feed { Layout, Messages, aerodromes, expected_outline, outline, write_feed }
 import ./sample_runway { decode, descriptions, wrap }
 
 test "everything in a feed is shown under its own aerodrome and runway" (
@@ -7,6 +7,18 @@ test "everything in a feed is shown under its own aerodrome and runway" (
   layout: Layout,
 ) {
   expect outline(decode(write_feed(messages, layout))) == expected_outline(messages, layout)
+}
+
+test "a message may begin right at the closing bracket of the one before" (
+  messages: Messages,
+  layout: Layout,
+) {
+  var feed = write_feed(messages, layout)
+  for opening in ["(SNOWTAM", "SNOWTAM", "SWEA", "ZCZC", "NNNN", "FF"][..] + aerodromes[..] {
+    for gap in [" ", "\n", "\n\n"] { feed = feed.replace("){gap}{opening}", "){opening}") }
+  }
+
+  expect outline(decode(feed)) == expected_outline(messages, layout)
 }
 
 // Here a line break may fall anywhere, even between a runway's last word and what follows it.
