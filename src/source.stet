@@ -40,7 +40,7 @@ pub fn split_words(normalized: Str) -> List<Word> {
   var open_brackets = 0  // This counts those in remarks, and not the message's own.
   for index, whole_line in normalized.lines() {
     has_blank_above = follows_blank_line
-    for text in split_run_on(whole_line) {
+    for text in split_joined(whole_line).flat_map(joined => split_run_on(joined)) {
       line = Line { number: index + 1, text: text.trim(), has_blank_above }
       line_words = text.words().list()
       for position, written in line_words {
@@ -108,6 +108,28 @@ fn may_close_message(written: Str, rest_of_line: [Str]) -> Bool {
   is_item_label = written.size == 2
   leads_to_time = rest_of_line.size == 1 or is_digits(rest_of_line[1], 8)
   is_letters(next, 4) and leads_to_time and not is_item_label
+}
+
+// Cuts a line where one message touches the next, as happens when files are joined end to end.
+fn split_joined(line: Str) -> List<Str> {
+  var pieces = List<Str>(), piece_start = 0, at = 0
+  spaced_words = line.split_inclusive(' ').list()
+  for index, spaced in spaced_words {
+    if spaced.trim_end().cut_last(')') is (before, some(after)) and not after.is_empty() {
+      var following: List<Str> = [after]
+      following.extend((spaced_words.get(index + 1) else "").words().list())
+      if may_close_message(spaced[..=before.size], following) {
+        cut = at + before.size + 1
+        pieces.push(line[piece_start..cut])
+        piece_start = cut
+      }
+    }
+
+    at += spaced.size
+  }
+
+  pieces.push(line[piece_start..])
+  pieces
 }
 
 // The parts of a message, in the order in which they come.
