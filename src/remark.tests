@@ -64,3 +64,7 @@ test "free text is about each runway that it lists, and no other" (numbers: Runw
   named = subjects.filter_map(subject => if subject is :runway(end) { end.name() } else { none })
   expect Set.of(named) == Set.of(numbers.map(number => "{number.zero_pad(2)}L"))
 }
+
+test "a word about the taxiways isn't taken for one taxiway's name" {
+  expect meanings(each("TWY NO SNOWBANKS", "TWY NIL SNOWBANKS", "TWY LIGHTING POOR")) is none
+}
