@@ -44,6 +44,8 @@
 - Two lines for one runway in one message are both shown, and both flagged.
 - A sentence of remarks is decoded only if all of it is understood. Free text isn't flagged, unless
   it seems to hold condition codes.
+- A taxiway's name has one or two letters, a digit, or a word such as ALPHA or NORTH. A remark with any
+  other name is shown as written. An apron's name may be almost any one word.
 - A remark about a runway's other end is shown with that runway, and names the end.
 - A blank line ends a sentence or a runway line only after two lines with none between them.
   Otherwise the message may be double-spaced, and the blank line counts as a plain line break.

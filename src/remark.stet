@@ -89,9 +89,9 @@ fn runway_meaning(words: [Str]) -> Text? {
 }
 
 fn taxiway_meaning(words: [Str]) -> Text? {
-  if words.strip_suffix(["POOR"]) is some(name) { return "Taxiway {try place_name(name)}: poor" }
+  if words.strip_suffix(["POOR"]) is some(name) { return "Taxiway {try taxiway_name(name)}: poor" }
   name_size = try words.find_where(word => word.starts_with("SNOW"))
-  name = try place_name(words[..name_size])
+  name = try taxiway_name(words[..name_size])
   position = try after_snowbank(words[name_size..])
   if position.is_empty() { return "Taxiway {name}: snowbank" }
   "Taxiway {name}: snowbank {try snowbank_position(position)}"
@@ -136,9 +136,29 @@ fn place_name(words: [Str]) -> Text? {
   if is_name { words.join(" ") } else { none }
 }
 
+// An apron may be called anything, but a taxiway has a short name. So any other word is about the
+// taxiways, as in TWY NO SNOWBANKS or TWY LIGHTING POOR.
+fn taxiway_name(words: [Str]) -> Text? {
+  if words is [word] and not word.split_in(punctuation).all(part => is_taxiway(part)) {
+    return none
+  }
+
+  place_name(words)
+}
+
+fn is_taxiway(word: Str) -> Bool { (word.size <= 2 and word != "NO") or is_name_word(word) }
+
+const spelled_letters = """
+  ALFA ALPHA BRAVO CHARLIE DELTA ECHO FOXTROT GOLF HOTEL INDIA JULIET JULIETT KILO LIMA MIKE NOVEMBER
+  OSCAR PAPA QUEBEC ROMEO SIERRA TANGO UNIFORM VICTOR WHISKEY XRAY YANKEE ZULU
+  """
+
 const name_words =
   "AND NORTH SOUTH EAST WEST NE NW SE SW CENTRAL MAIN CARGO TERMINAL REMOTE GA MIL DEICING DE-ICING"
 
 fn is_name_word(word: Str) -> Bool {
-  word.size == 1 or word.bytes.any(byte => byte.is_digit()) or name_words.words().has(word)
+  word.size == 1
+    or word.bytes.any(byte => byte.is_digit())
+    or name_words.words().has(word)
+    or spelled_letters.words().has(word)
 }

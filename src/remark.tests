@@ -23,6 +23,8 @@ test "each standard remark" {
     ("TWY A SNOW BANK", "Taxiway A: snowbank"),
     ("TWY A SNOWBANKS LR15 FM CL", "Taxiway A: snowbank 15 m left and right of the centerline"),
     ("TWY A1, B AND C POOR", "Taxiway A1, B AND C: poor"),
+    ("TWY AB/C-1 POOR", "Taxiway AB/C-1: poor"),
+    ("TWY ALPHA POOR", "Taxiway ALPHA: poor"),
     ("ALL TWYS POOR", "All taxiways: poor"),
     ("APRON NORTH POOR", "Apron NORTH: poor"),
     ("APRON CARGO WEST 2 POOR", "Apron CARGO WEST 2: poor"),
