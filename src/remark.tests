@@ -58,9 +58,16 @@ test "a sentence with any other words isn't decoded" {
 type RunwayNumber = Int where 1 <= it <= 18
 type RunwayNumbers = List<RunwayNumber> where 1 <= it.size <= 3
 
-test "free text is about each runway that it lists, and no other" (numbers: RunwayNumbers) {
-  keyword = each("RWY ", "RWY", "RWYS ", "RUNWAY ", "RMK/RWY ", "(RWY ", "RWY: ")
-  names = numbers.map(number => "{number.zero_pad(2)}L").join(each(" AND ", ", ", ",", "/", " & "))
+const keywords = ["RWY ", "RWY", "RWYS ", "RUNWAY ", "RMK/RWY ", "(RWY ", "RWY: "]
+const separators = [" AND ", ", ", ",", "/", " & "]
+
+test "free text is about each runway that it lists, and no other" (
+  numbers: RunwayNumbers,
+  choice: (u8, u8),
+) {
+  keyword = keywords[Int(choice.0) % keywords.size]
+  separator = separators[Int(choice.1) % separators.size]
+  names = numbers.map(number => "{number.zero_pad(2)}L").join(separator)
   ending = each(" CLSD.", ") CLSD", " 35/30/28 SFH", " CLSD AND 12 STANDS")
   subjects = subjects_named(split_words("{keyword}{names}{ending}"))
   named = subjects.filter_map(subject => if subject is :runway(end) { end.name() } else { none })
