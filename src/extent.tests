@@ -31,6 +31,8 @@ test "where a runway line ends" {
       "\nWET|\n\nSNOW CLEARING",
       "WET|\nWET SNOW ON STANDS",
       "SLUSH|\nSNOW/ICE ON STANDS",
+      "SLUSH|\nICE ON APRON 2",
+      "SLUSH|\nRUNWAY 09 CLOSED",
       "\nWET|",
       "WET\nSNOW|\n02170135 09R",
       "SLUSH\nON TOP OF ICE|",
