@@ -116,3 +116,9 @@ test "descriptions that are all NR may end a runway line" {
     )
   )
 }
+
+test "a remark that opens with a runway's name is never part of the line before" {
+  surface = each(Condition.all).words
+  name = "{each("RWY", "RUNWAY")} {each("09", "09L", "18/36")}"
+  expect ends_at_bar("02170055 09L 5/5/5 WET/WET/{surface}|\n{name} CLOSED.")
+}
