@@ -63,6 +63,8 @@ fn continues_over_break(last_word: Word, rest: [Word], has_description: Bool) ->
 // Says that a line begins with a description's words, and that no sentence goes on from them. They
 // can hardly be a remark, even if they make no standard description with the line before.
 fn opens_with_bare_description(words: [Word]) -> Bool {
+  if words[0].text == "RUNWAY" { return false }  // Its number would pass for a width.
+
   for index, word in first_line(words) {
     if not is_description_word(leading_letters(word.text)) {
       return index > 0
