@@ -4,7 +4,8 @@
 - **When does one group of numbers count as readable two ways?** Coverage and depth may each be left
   out, and nothing marks which one remains. We flag the line if the group is valid as coverage (25,
   50, 75, 100 or NR) and any of its numbers falls on a surface that may have a depth. So
-  `100/50/75 WET/SLUSH/SLUSH` is flagged, though 100 mm on a wet third is unlikely. Is that too cautious?
+  `100/50/75 WET/SLUSH/SLUSH` is flagged, though 100 mm on a wet third is unlikely. Is that too
+  cautious?
 - **Which end do the thirds start from if a line names the higher runway number,** such as 27? The
   format always uses the lower one. We flag the line, unless its first and last thirds are the same.
 - **Is a description that's split by a line break ambiguous?** `WET` and then `ICE` on the next line
@@ -19,7 +20,22 @@
   cautious?
 - **How far does an aerodrome's name reach in a message with no brackets?** Text that we don't
   understand may have named another airport, so we flag each runway line and standard remark that
-  comes after such text, until the name is given again. That flags `PLOWING UNTIL 0300. TWY B POOR.` too. Is that too cautious?
+  comes after such text, until the name is given again. That flags `PLOWING UNTIL 0300. TWY B POOR.`
+  too. Is that too cautious?
+- **Should a lone group such as `100/80/100` be flagged?** It isn't a standard coverage, so on slush
+  we show depths of 100, 80 and 100 mm, with a note and no flag. A sender who doesn't round coverage
+  to quarters would have meant percentages. Flagging it would flag `10/10/10` too.
+- **Can any other word on the next line belong to the last third?** We take it for a remark, since
+  remarks start on a new line. So `ICE` and then `PATCHES` shows ice, and `WET` and then `SN` shows
+  wet, each with that word as free text and no flag.
+- **Should a stray four-letter word be able to name an aerodrome?** We have no list of them. Outside
+  brackets, a slip such as `WET SNWO` just before the next runway's time shows a wet third, and puts
+  that runway under SNWO with no flag.
+- **Should free text cast doubt on what's next to it?** A full stop ends a sentence, and so does a
+  blank line in a single-spaced message. So `EXP. DRIFTING SNOW.` shows drifting snow, and `4500`, a
+  blank line and `FT` shows 4500 m. A runway line after `FORECAST FOR`, inside brackets, is shown as
+  assessed. And free text isn't flagged for following a name that we missed, so
+  `Stockholm. APRON 2 CLSD.` stays with the airport before. The other words are all shown as written.
 
 ## Rules that must always hold
 1. Each third of a runway keeps its own code, coverage, depth and contaminant, even when optional
@@ -32,9 +48,9 @@
 
 ## Other rules
 - A lone group with a number that isn't a standard coverage, such as `30/30/30`, is read as depth,
-  with a note. If that would put more than 3 mm on a surface that has no depth, the line isn't decoded.
-  But a lone group that has a plain `0` and could be percentages, such as `0/0/50`, is flagged with both
-  readings.
+  with a note. If that would put more than 3 mm on a surface that has no depth, the line isn't
+  decoded. But a lone group that has a plain `0` and could be percentages, such as `0/0/50`, is
+  flagged with both readings.
 - NR and an item that's left out both show as "not reported". A depth written as 00 shows as 0 mm.
 - NR is accepted as a condition code, and a runway line may leave out its time.
 - Two digits after the last description are the width in meters.
@@ -43,9 +59,9 @@
   sentence goes on from them, as with `WET` and then `COMPACTED SNOW`.
 - Two lines for one runway in one message are both shown, and both flagged.
 - A sentence of remarks is decoded only if all of it is understood. Free text isn't flagged, unless
-  it seems to hold condition codes.
-- A taxiway's name has one or two letters, a digit, or a word such as ALPHA or NORTH. A remark with any
-  other name is shown as written. An apron's name may be almost any one word.
+  it seems to hold condition codes, or one of its lines could be a standard remark.
+- A taxiway's name has one or two letters, a digit, or a word such as ALPHA or NORTH. A remark with
+  any other name is shown as written. An apron's name may be almost any one word.
 - A remark about a runway's other end is shown with that runway, and names the end.
 - A blank line ends a sentence or a runway line only after two lines with none between them.
   Otherwise the message may be double-spaced, and the blank line counts as a plain line break.
@@ -53,11 +69,12 @@
   a blank line and isn't in the middle of a sentence. It's flagged inside another message's
   brackets, and where it could be the last word of that message's free text.
 - A damaged line whose time and runway can't be found may be read as part of the runway line before
-  it, mostly in a feed with no line breaks. One whose end can't be found may take in the sentence after
-  it. Either way, those words are quoted. A stray `(` after the last runway's time hides the closing
-  bracket, and a stray `)` at the end of a line closes the message.
+  it, mostly in a feed with no line breaks. One whose end can't be found may take in the sentence
+  after it. Either way, those words are quoted. A stray `(` after the last runway's time hides the
+  closing bracket, and a stray `)` at the end of a line closes the message.
 - A message that opens a bracket and doesn't close it is flagged as perhaps cut short. One that
   closes a bracket without opening it is flagged too.
 - A teletype envelope is skipped only if its first address ends in X or has an office's code, such as
   YNYN. Any other is shown as written.
-- Small letters are read as capitals. Control characters are shown as U+FFFD.
+- Small letters are read as capitals. A teletype's framing characters are dropped, and other control
+  characters are shown as U+FFFD.

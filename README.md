@@ -54,7 +54,8 @@ A flagged line is always quoted in full:
 | `Note` | This says how a line was read, and isn't a flag. |
 
 The exit code is 0 if nothing is flagged, 1 if something is or if there's no runway line, 2 if the
-arguments or the file can't be read, and 3 if the output can't be written.
+arguments or the file can't be read, and 3 if the output can't be written. A closed pipe, as with
+`| head`, ends the command with 141.
 
 ## What's decoded
 - The aerodrome, the serial number, and whether the message is a correction.
@@ -74,8 +75,9 @@ arguments or the file can't be read, and 3 if the output can't be written.
 
 ## What's proved and what's tested
 The proofs cover the steps below, for every input on which they finish. Between the steps lies the
-job of finding where each message, runway line and sentence begins and ends, and which aerodrome it
-belongs to. That's only tested.
+job of splitting the input into words, and finding where each message, runway line and sentence
+begins and ends, and which aerodrome it belongs to. That's only tested, and so is flagging a doubt
+about it.
 
 **Reading a runway line,** from the point where it's a list of words with no spaces around its slashes:
 - Each word goes to just one item, in order, whichever optional items are missing and however long
@@ -85,10 +87,11 @@ belongs to. That's only tested.
 - Each third holds the code, coverage, depth and description at its own position. It has no number
   where the line has NR or leaves the item out.
 - A lone group of numbers is never settled as coverage where one of them may be a depth, going by the
-  table of surfaces in src/surface.stet. Nor is it settled as depth if it's all valid coverage.
-- A line with two readings is flagged. So is a line with one reading that has an unknown description,
-  or that names the higher runway number and has different first and last thirds. Raising the other
-  flags is only tested.
+  table of surfaces in src/surface.stet. Nor is it settled as depth if it's all 25, 50, 75 or 100.
+  That a coverage of 0 isn't settled as a depth of zero is only tested.
+- A line whose lone group has both readings is flagged. So is a line with one reading that has an
+  unknown description, or that names the higher runway number and has different first and last
+  thirds. Raising the other flags is only tested.
 
 **Keeping what was read:**
 - Adding a runway line to a report keeps it, damaged or not, and leaves the earlier ones alone. The
@@ -100,15 +103,17 @@ belongs to. That's only tested.
 
 **Printing:**
 - Every cell of a row says what its own third holds, so a depth says "not reported" exactly when the
-  third has none. Lining up the columns, and choosing whether to name the ends, are only tested.
+  third has none. Making the printed table from those rows, choosing whether to name the ends, and
+  showing the time and the width are only tested.
 - Each runway line's table is shown under its own runway, and two readings each have their own label.
 - Every flag and note is printed in its section, with all the lines that were kept for quoting.
 - Every decoded remark is shown under its runway, or with the aprons, the taxiways or the whole
   aerodrome, and all free text is shown as written. The remarks that are gathered for a runway were
   all made about one of its two ends. That a section holds nothing more is only tested.
 - Every report is printed in one piece, below a title that names its aerodrome.
-- Once the input has been read, the whole summary is printed, or else the exit code is 3. If it's
-  printed, the code is 0 exactly when there's a runway line and nothing is flagged, and otherwise 1.
+- Once the input has been read, the whole summary is printed, or else the exit code is 3, unless a
+  closed pipe ends the command first. If it's printed, the code is 0 exactly when there's a runway
+  line and nothing is flagged, and otherwise 1.
 
 **The tests** write feeds from generated values, and compare the summary with those values:
 - src/feed.tests has up to four messages, with six kinds of header, standard remarks and free text.
@@ -116,6 +121,9 @@ belongs to. That's only tested.
 - src/damage.tests puts a damaged runway line into such a feed, and expects the rest to be decoded,
   apart from the cases in NOTES.md where a line's start or end can't be found.
 - src/summary.tests puts remarks and unknown words among jumbled words, and expects each to be shown.
+  It also expects that no line break parts a standard remark from a word that may qualify it.
+- src/report.tests writes two airports with odd names and stray brackets, and expects them to be kept
+  apart or flagged.
 
 src/main.tests also takes an example of each flag through the whole command. The samples were
 written from knowledge of the format, and no real feed has been tried.
