@@ -198,3 +198,97 @@ test "a reader that goes away ends the tool with 141" with scenarios {
     expect process.wait_for_exit(1m) == 141
   })
 }
+
+test "a lone group that could be percentages is shown with both readings" with scenarios {
+  input = "EADD 02170055 09 2/2/2 100/80/100 SLUSH/SLUSH/SLUSH\n"
+  stdout = """
+    === EADD, 1 flag (!!) ===
+
+    Runway 09, assessed 17 Feb 00:55 UTC
+      !! AMBIGUOUS: the one group of numbers could be coverage or depth.
+      !! CHECK: a coverage isn't 25, 50, 75 or 100, so the items may be out of order.
+      line 1: EADD 02170055 09 2/2/2 100/80/100 SLUSH/SLUSH/SLUSH
+      If the numbers are coverage:
+        Third       Code              Coverage  Depth         Surface
+        1 (09 end)  2 medium to poor  100%      not reported  slush
+        2 (middle)  2 medium to poor  80%       not reported  slush
+        3 (27 end)  2 medium to poor  100%      not reported  slush
+      If the numbers are depth:
+        Third       Code              Coverage      Depth   Surface
+        1 (09 end)  2 medium to poor  not reported  100 mm  slush
+        2 (middle)  2 medium to poor  not reported  80 mm   slush
+        3 (27 end)  2 medium to poor  not reported  100 mm  slush
+
+    Aprons
+      No apron report found
+
+    """
+  with_tool(() => {
+    expect run_command("", input: input) == CommandResult { exit_code: 1, stdout }
+  })
+}
+
+test "a lone group of small percentages and NR is shown with both readings" with scenarios {
+  input = "ENTC 01060540 18 5/3/3 NR/10/25 WET/WET SNOW/WET SNOW\n"
+  stdout = """
+    === ENTC, 1 flag (!!) ===
+
+    Runway 18, assessed 6 Jan 05:40 UTC
+      !! AMBIGUOUS: the one group of numbers could be coverage or depth.
+      !! CHECK: a coverage isn't 25, 50, 75 or 100, so the items may be out of order.
+      line 1: ENTC 01060540 18 5/3/3 NR/10/25 WET/WET SNOW/WET SNOW
+      If the numbers are coverage:
+        Third       Code      Coverage      Depth         Surface
+        1 (18 end)  5 good    not reported  not reported  wet
+        2 (middle)  3 medium  10%           not reported  wet snow
+        3 (36 end)  3 medium  25%           not reported  wet snow
+      If the numbers are depth:
+        Third       Code      Coverage      Depth         Surface
+        1 (18 end)  5 good    not reported  not reported  wet
+        2 (middle)  3 medium  not reported  10 mm         wet snow
+        3 (36 end)  3 medium  not reported  25 mm         wet snow
+
+    Aprons
+      No apron report found
+
+    """
+  with_tool(() => {
+    expect run_command("", input: input) == CommandResult { exit_code: 1, stdout }
+  })
+}
+
+test "a lone group with a leading zero or a number over 100 is shown as depth" with scenarios {
+  input = """
+    (SNOWTAM 0007
+    EFRO
+    01060500 03 3/3/3 06/12/12 WET SNOW/WET SNOW/WET SNOW
+    01060500 12 3/3/3 120/100/90 DRY SNOW/DRY SNOW/DRY SNOW)
+
+    """
+  stdout = """
+    === EFRO, SNOWTAM 0007 ===
+
+    Runway 03, assessed 6 Jan 05:00 UTC
+      Note: the one group of numbers is read as depth, since it isn't a standard coverage.
+      line 3: 01060500 03 3/3/3 06/12/12 WET SNOW/WET SNOW/WET SNOW
+      Third       Code      Coverage      Depth  Surface
+      1 (03 end)  3 medium  not reported  6 mm   wet snow
+      2 (middle)  3 medium  not reported  12 mm  wet snow
+      3 (21 end)  3 medium  not reported  12 mm  wet snow
+
+    Runway 12, assessed 6 Jan 05:00 UTC
+      Note: the one group of numbers is read as depth, since it isn't a standard coverage.
+      line 4: 01060500 12 3/3/3 120/100/90 DRY SNOW/DRY SNOW/DRY SNOW)
+      Third       Code      Coverage      Depth   Surface
+      1 (12 end)  3 medium  not reported  120 mm  dry snow
+      2 (middle)  3 medium  not reported  100 mm  dry snow
+      3 (30 end)  3 medium  not reported  90 mm   dry snow
+
+    Aprons
+      No apron report found
+
+    """
+  with_tool(() => {
+    expect run_command("", input: input) == CommandResult { stdout }
+  })
+}
