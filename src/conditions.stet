@@ -18,6 +18,14 @@ spec fn is_reading(
   }
 }
 
+// Says that a group has a number that's padded or over 100, as no percentage is.
+spec fn rules_out_percentages(group: Str) -> Bool {
+  any written in group.split('/').list() {
+    written.parse_digits(10) is some(number)
+      and (number > 100 or (written.size > 1 and written.starts_with("0")))
+  }
+}
+
 // `groups` holds the items between the condition codes and the descriptions.
 pub fn read_conditions(codes: Str, groups: [Str], descriptions: Str) -> Conditions {
   // Each third keeps its own values, whichever items are missing.
@@ -42,6 +50,11 @@ pub fn read_conditions(codes: Str, groups: [Str], descriptions: Str) -> Conditio
     every third in thirds { third.coverage is none or not third.surface.may_have_depth() }
       and (thirds.all(third => third.depth is none)
         or thirds.any(third => third.depth is some(depth) and depth is not 25 | 50 | 75 | 100))
+  }
+
+  // The harm: a sender who doesn't round the coverage to quarters has it passed off as a depth.
+  claim if succeeds and groups is [group] and result is :certain(thirds) {
+    thirds.all(third => third.depth is none) or rules_out_percentages(group)
   }
 
   match groups {

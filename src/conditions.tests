@@ -44,9 +44,9 @@ test "a lone group with a plain 0 in it may be the coverage of a bare third" {
 type AnyPercent = Int where 0 <= it <= 100
 
 // The sender here leaves the depth out, and doesn't round the coverage to quarters.
-test "a depth that was left out is never settled as zero" (percents: [AnyPercent?; 3]) {
+test "a depth that was left out is never settled as a number" (percents: [AnyPercent?; 3]) {
   group = percents.map(percent => percent.map(number => "{number}") else "NR").join("/")
   descriptions = each(slush, "DRY/WET/ICE", "DRY/DRY/WET SNOW", "NR/NR/NR")
   conditions = read_conditions("3/3/3", [group], descriptions) catch _ { return }
-  if conditions is :certain(thirds) { expect thirds.all(third => third.depth != 0) }
+  if conditions is :certain(thirds) { expect thirds.all(third => third.depth is none) }
 }

@@ -188,6 +188,9 @@ fn flags_on(runway: SampleRunway, index: Int, layout: Layout) -> List<Text> {
   var flags = List<Text>()
   if runway.is_ambiguous() {
     flags.push("!! AMBIGUOUS: the one group of numbers could be coverage or depth.")
+    if runway.has_odd_percentages() {
+      flags.push("!! CHECK: a coverage isn't 25, 50, 75 or 100, so the items may be out of order.")
+    }
   }
 
   written = layout.wrap(runway.line(runway_ends[index].0))

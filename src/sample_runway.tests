@@ -121,8 +121,16 @@ pub fn SampleRunway.is_ambiguous(self) -> Bool {
     )
   }
 
+  // A depth below 10 is written with a leading zero.
   depths = @thirds.filter_map(third => third.millimeters())
-  not depths.is_empty() and depths.all(depth => [25, 50, 75, 100].has(depth))
+  not depths.is_empty() and depths.all(depth => 10 <= depth <= 100)
+}
+
+// Says whether the line's depths would be an unusual coverage.
+pub fn SampleRunway.has_odd_percentages(self) -> Bool {
+  @thirds
+    .filter_map(third => @sent_millimeters(third))
+    .any(depth => depth is not 25 | 50 | 75 | 100)
 }
 
 // Breaks a line between words, as a teletype does.
