@@ -22,9 +22,6 @@
   understand may have named another airport, so we flag each runway line and standard remark that
   comes after such text, until the name is given again. That flags `PLOWING UNTIL 0300. TWY B POOR.`
   too. Is that too cautious?
-- **Should a lone group such as `100/80/100` be flagged?** It isn't a standard coverage, so on slush
-  we show depths of 100, 80 and 100 mm, with a note and no flag. A sender who doesn't round coverage
-  to quarters would have meant percentages. Flagging it would flag `10/10/10` too.
 - **Can any other word on the next line belong to the last third?** We take it for a remark, since
   remarks start on a new line. So `ICE` and then `PATCHES` shows ice, and `WET` and then `SN` shows
   wet, each with that word as free text and no flag.
@@ -45,12 +42,13 @@
 4. Nothing that the airport said about its pavement vanishes. What isn't decoded is shown as written.
 5. A condition is never shown under the wrong runway or the wrong airport.
 6. A damaged line doesn't stop the other lines from being decoded.
+7. A lone group that could be percentages is never shown as a depth for a fact.
 
 ## Other rules
-- A lone group with a number that isn't a standard coverage, such as `30/30/30`, is read as depth,
-  with a note. If that would put more than 3 mm on a surface that has no depth, the line isn't
-  decoded. But a lone group that has a plain `0` and could be percentages, such as `0/0/50`, is
-  flagged with both readings.
+- A lone group with a number that isn't a standard coverage is read as depth, with a note, only if
+  one of its numbers has a leading zero or is over 100, as in `06/12/12`. Otherwise it's flagged with
+  both readings, as `100/80/100` and `10/10/10` are. But if none of its surfaces has a depth and a
+  number is over 3, the line isn't decoded, unless it could be percentages and has a plain `0`.
 - NR and an item that's left out both show as "not reported". A depth written as 00 shows as 0 mm.
 - NR is accepted as a condition code, and a runway line may leave out its time.
 - Two digits after the last description are the width in meters.

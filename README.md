@@ -87,8 +87,8 @@ about it.
 - Each third holds the code, coverage, depth and description at its own position. It has no number
   where the line has NR or leaves the item out.
 - A lone group of numbers is never settled as coverage where one of them may be a depth, going by the
-  table of surfaces in src/surface.stet. Nor is it settled as depth if it's all 25, 50, 75 or 100.
-  That a coverage of 0 isn't settled as a depth of zero is only tested.
+  table of surfaces in src/surface.stet. Nor is it settled as depth unless one of its numbers has a
+  leading zero or is over 100. That such a group is then read as depth is only tested.
 - A line whose lone group has both readings is flagged. So is a line with one reading that has an
   unknown description, or that names the higher runway number and has different first and last
   thirds. Raising the other flags is only tested.

@@ -75,15 +75,18 @@ fn read_lone_group(codes: Str, group: Str, descriptions: Str) -> Conditions {
     return :two_ways(read_thirds(codes, group, not_reported, descriptions), as_depth)
   }
 
-  could_be_coverage = as_depth.all(third => is_standard_coverage(third.depth))
+  is_in_quarters = as_depth.all(third => is_standard_coverage(third.depth))
   could_be_depth = as_depth.any(third => third.depth is not none and third.surface.may_have_depth())
-  if not could_be_coverage {
+  if not is_in_quarters {
     if not could_be_depth and as_depth.any(third => has_odd_depth(third)) { fail Damage.lone_group }
-    return :certain(as_depth)
+
+    // Not every sender rounds the coverage to quarters.
+    if not is_written_as_coverage(group) { return :certain(as_depth) }
   }
 
   as_coverage = read_thirds(codes, group, not_reported, descriptions)
-  if could_be_depth { :two_ways(as_coverage, as_depth) } else { :certain(as_coverage) }
+  if is_in_quarters and not could_be_depth { return :certain(as_coverage) }
+  :two_ways(as_coverage, as_depth)
 }
 
 pub fn is_standard_coverage(percent: Int?) -> Bool {

@@ -21,6 +21,7 @@ test "with no numbers, nothing is reported" {
 test "a lone group that can't be coverage is the depth" {
   expect numbers(["NR/06/25"], "WET/SLUSH/SLUSH") == ["-,-,- -,6,25"]
   expect numbers(["03/03/NR"], "WET/WET/DRY") == ["-,-,- 3,3,-"]
+  expect numbers(["100/101/100"], slush) == ["-,-,- 100,101,100"]
 }
 
 test "a lone group on surfaces that have no depth is the coverage" {
@@ -30,6 +31,11 @@ test "a lone group on surfaces that have no depth is the coverage" {
 test "a lone group that fits both has two readings" {
   descriptions = each(slush, "ICE/ICE/DRY SNOW", "ICE/ICE/NR", "ICE/ICE/MUD")
   expect numbers(["25/NR/50"], descriptions) == ["25,-,50 -,-,-", "-,-,- 25,-,50"]
+}
+
+test "a lone group that isn't in quarters may still be the coverage" {
+  expect numbers(["10/10/10"], slush) == ["10,10,10 -,-,-", "-,-,- 10,10,10"]
+  expect numbers(["3/3/NR"], "WET/WET/DRY") == ["3,3,- -,-,-", "-,-,- 3,3,-"]
 }
 
 expect numbers(["30/30/30"], "ICE/ICE/ICE") fails Damage.lone_group
