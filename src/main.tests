@@ -292,3 +292,78 @@ test "a lone group with a leading zero or a number over 100 is shown as depth" w
     expect run_command("", input: input) == CommandResult { stdout }
   })
 }
+
+test "one unknown word on the next line joins the last description" with scenarios {
+  input = """
+    (SNOWTAM 0008
+    EFRO
+    01060500 03 5/5/1 100/100/100 NR/NR/NR WET/WET/ICE
+    PATCHES. TWY B POOR.)
+
+    """
+  stdout = """
+    === EFRO, SNOWTAM 0008, 1 flag (!!) ===
+
+    Runway 03, assessed 6 Jan 05:00 UTC
+      !! AMBIGUOUS: the last third's words could be one description, or a description and a remark.
+      Note: these lines are read as one.
+      line 3: 01060500 03 5/5/1 100/100/100 NR/NR/NR WET/WET/ICE
+      line 4: PATCHES. TWY B POOR.)
+      Third       Code    Coverage  Depth         Surface
+      1 (03 end)  5 good  100%      not reported  wet
+      2 (middle)  5 good  100%      not reported  wet
+      3 (21 end)  1 poor  100%      not reported  "ICE PATCHES"
+
+    Aprons
+      No apron report found
+
+    Taxiways
+      Taxiway B: poor
+
+    """
+  with_tool(() => {
+    expect run_command("", input: input) == CommandResult { exit_code: 1, stdout }
+  })
+}
+
+test "one unknown word and a width join the runway line, but RMK doesn't" with scenarios {
+  input = """
+    (SNOWTAM 0009
+    EDDM
+    01060450 08L 5/5/3 100/100/100 NR/NR/NR WET/WET/WET
+    SN 35
+    01060445 08R 5/5/5 100/100/100 NR/NR/NR WET/WET/WET
+    RMK/NIL)
+
+    """
+  stdout = """
+    === EDDM, SNOWTAM 0009, 1 flag (!!) ===
+
+    Runway 08L, assessed 6 Jan 04:50 UTC
+      !! AMBIGUOUS: the last third's words could be one description, or a description and a remark.
+      Note: these lines are read as one.
+      line 3: 01060450 08L 5/5/3 100/100/100 NR/NR/NR WET/WET/WET
+      line 4: SN 35
+      Third        Code      Coverage  Depth         Surface
+      1 (08L end)  5 good    100%      not reported  wet
+      2 (middle)   5 good    100%      not reported  wet
+      3 (26R end)  3 medium  100%      not reported  "WET SN"
+      The codes apply to a width of 35 m
+
+    Runway 08R, assessed 6 Jan 04:45 UTC
+      Third        Code    Coverage  Depth         Surface
+      1 (08R end)  5 good  100%      not reported  wet
+      2 (middle)   5 good  100%      not reported  wet
+      3 (26L end)  5 good  100%      not reported  wet
+
+    Aprons
+      No apron report found
+
+    Not decoded, shown as written
+      line 6: RMK/NIL
+
+    """
+  with_tool(() => {
+    expect run_command("", input: input) == CommandResult { exit_code: 1, stdout }
+  })
+}
