@@ -57,13 +57,14 @@ const endings = [
   " 35",
   ")NNNN",
   ".TWY B POOR",
+  " . CALL OPS",
   ", TWY B POOR",
   " TWY B POOR",
   " 02170135 09R 6/6/6 DRY/DRY/DRY",
   " ESSA 02170135 09R 6/6/6 DRY/DRY/DRY",
 ]
 
-type EndingIndex = Int where 0 <= it < 14
+type EndingIndex = Int where 0 <= it < 15
 
 fn write_phrase(phrase: Phrase) -> Text { phrase.map(index => description_words[index]).join(" ") }
 
@@ -77,4 +78,43 @@ test "the last third has all of its words, standard or not, or else it's flagged
   section = printed.split_text("\n\n")[1]
   is_whole = "{section}\n".contains("  {head} {tail}\n".lower_ascii())
   expect is_whole or (section.contains("!! ") and section.contains("line 2: {tail}"))
+}
+
+type Letter = u8 where 'A' <= it <= 'Z'
+type Letters = List<Letter> where 1 <= it.size <= 9
+type DescriptionIndex = Int where 0 <= it < 18
+
+const known_words = "RWY TWY TWYS APRON APRONS APN ALL DRIFTING SNOWTAM ZCZC NNNN"
+
+fn is_known(word: Str) -> Bool {
+  word.starts_with("RMK")
+    or word.starts_with("REMARK")
+    or known_words.words().has(word)
+    or descriptions.any(description => description.words().has(word))
+}
+
+test "an unknown word that's a sentence of its own is shown with the last third, and flagged" (
+  description: DescriptionIndex,
+  letters: Letters,
+  has_width: Bool,
+) {
+  (head, word) = (descriptions[description], letters.map(letter => "{Char(letter)}").join(""))
+  ending = each(")", ".)", ". TWY B POOR.)", " . CALL OPS.)", "\n02170135 09R 6/6/6 DRY/DRY/DRY)")
+
+  // Four letters ahead of a runway line name an aerodrome.
+  if is_known(word) or (word.size == 4 and ending.starts_with("\n")) { return }
+
+  first = "02170055 09L 1/1/1 ICE/ICE/{head}"
+  second = word + if has_width { " 35" } else { "" }
+  message = "(SNOWTAM 0001 EADD\n{first}\n{second}{ending}"
+  for line_break in ["\n", "\n\n"] {
+    section = decode(message.replace("\n", line_break)).split_text("\n\n")[1]
+    expect section.contains(": {first}\n  line ") and section.contains(": {second}")
+    if head == "NR" {
+      expect section.contains("!! NOT DECODED")
+    } else {
+      expect section.contains("!! AMBIGUOUS") and section.contains("\"{head} {word}\"")
+      expect section.contains("width of 35 m") == has_width
+    }
+  }
 }
