@@ -22,9 +22,6 @@
   understand may have named another airport, so we flag each runway line and standard remark that
   comes after such text, until the name is given again. That flags `PLOWING UNTIL 0300. TWY B POOR.`
   too. Is that too cautious?
-- **Can any other word on the next line belong to the last third?** We take it for a remark, since
-  remarks start on a new line. So `ICE` and then `PATCHES` shows ice, and `WET` and then `SN` shows
-  wet, each with that word as free text and no flag.
 - **Should a stray four-letter word be able to name an aerodrome?** We have no list of them. Outside
   brackets, a slip such as `WET SNWO` just before the next runway's time shows a wet third, and puts
   that runway under SNWO with no flag.
@@ -55,6 +52,12 @@
 - A description that isn't standard stays with its third, in quotes, and is flagged. It's never
   shortened to a standard one. It takes in the next line if that begins with description words and no
   sentence goes on from them, as with `WET` and then `COMPACTED SNOW`.
+- The last description also takes in a sentence of one unknown word that opens the next line, with
+  or without a width, as with `WET` and then `SN 35`. It doesn't after a width, a full stop or a blank
+  line that sets off the remarks. Nor does it take a word that has a slash, opens with RMK or REMARK,
+  begins a message or names an aerodrome. After `WET/WET/NR` such a word leaves the line not decoded,
+  as SLUSH would, and after `NR/NR/NR` it's free text. Outside brackets, a word that was taken in
+  still counts as unknown text for what follows it.
 - Two lines for one runway in one message are both shown, and both flagged.
 - A sentence of remarks is decoded only if all of it is understood. Free text isn't flagged, unless
   it seems to hold condition codes, or one of its lines could be a standard remark.

@@ -72,6 +72,10 @@ arguments or the file can't be read, and 3 if the output can't be written. A clo
 - A code isn't checked against its contaminant, since an airport may raise or lower it.
 - Messages have no year, so nothing is marked as expired or replaced. Teletype addresses and the
   heading's time aren't shown.
+- One unknown word on the line after a runway's last description joins it and is flagged, but a
+  longer sentence is taken for a remark. So `ICE` and then `THIN PATCHES` shows plain ice, with those
+  words as free text and no flag. A sentence with no full stop runs on over line breaks, so the same
+  goes for `ICE`, `PATCHES` and `APRON 2 CLSD` on three lines.
 
 ## What's proved and what's tested
 The proofs cover the steps below, for every input on which they finish. Between the steps lies the
@@ -117,7 +121,8 @@ about it.
 
 **The tests** write feeds from generated values, and compare the summary with those values:
 - src/feed.tests has up to four messages, with six kinds of header, standard remarks and free text.
-  They're wrapped at any width, double-spaced, or run together with no line breaks.
+  They're wrapped at any width, double-spaced, or run together with no line breaks. It also puts an
+  unknown word on the line after each description, and expects it to be flagged with that third.
 - src/damage.tests puts a damaged runway line into such a feed, and expects the rest to be decoded,
   apart from the cases in NOTES.md where a line's start or end can't be found.
 - src/summary.tests puts remarks and unknown words among jumbled words, and expects each to be shown.

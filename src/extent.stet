@@ -58,6 +58,7 @@ fn continues_over_break(last_word: Word, rest: [Word], has_description: Bool) ->
   is_width(first)
     or continues_description(last_part(previous), leading_letters(first))
     or opens_with_bare_description(rest)
+    or opens_with_lone_word(rest)
 }
 
 // Says that a line begins with a description's words, and that no sentence goes on from them. They
@@ -72,10 +73,33 @@ fn opens_with_bare_description(words: [Word]) -> Bool {
         and may_follow_description(words[index..])
     }
 
-    if word.written.has('.') { return true }
+    if word.ends_sentence or word.written.has('.') { return true }
   }
 
   true
+}
+
+// Says that the first sentence is one unknown word, and perhaps a width. That may be the end of a
+// description, unless it has a slash, which would make a fourth third.
+fn opens_with_lone_word(words: [Word]) -> Bool {
+  first = words[0].text
+  if first.is_empty() or first.has('/') or is_width(first) { return false }
+  if is_description_word(leading_letters(first)) { return false }
+  size = sentence_size(words)
+  size == 1 or (size == 2 and is_width(words[1].text))
+}
+
+// Says whether a runway line has taken in such a word, which may have been free text after all.
+pub fn has_lone_word(runway: [Word]) -> Bool {
+  last_slash = runway.find_last_where(word => word.text.has('/')) else return false
+  for next in last_slash + 1..runway.size {
+    (previous, rest) = (runway[next - 1].text[..], runway[next..])
+    has_to_join = previous.ends_with("/")
+      or continues_description(last_part(previous), leading_letters(rest[0].text))
+    if rest[0].starts_line and not has_to_join and opens_with_lone_word(rest) { return true }
+  }
+
+  false
 }
 
 fn may_follow_description(words: [Word]) -> Bool {

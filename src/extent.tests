@@ -122,3 +122,38 @@ test "a remark that opens with a runway's name is never part of the line before"
   name = "{each("RWY", "RUNWAY")} {each("09", "09L", "18/36")}"
   expect ends_at_bar("02170055 09L 5/5/5 WET/WET/{surface}|\n{name} CLOSED.")
 }
+
+test "one unknown word on the next line belongs to the runway line" {
+  expect ends_at_bar(
+    "02170055 09L 5/5/5 WET/WET/" + each(
+      "WET\nSN|",
+      "WET\nSN|)",
+      "WET\nSN.| CALL OPS",
+      "WET\nSN 35|\n02170135 09R",
+      "WET\nSN\n35.| CALL OPS",
+      "WET\nSN|\n\nCALL OPS",
+      "WET\nSNOW\nPATCHES|\n(SNOWTAM",
+    )
+  )
+}
+
+test "a longer sentence doesn't, nor a word that's set off or that begins something else" {
+  expect ends_at_bar(
+    "02170055 09L 5/5/5\nWET/WET/" + each(
+      "ICE|\nTHIN PATCHES.",
+      "ICE|\nPLOWING\nUNTIL 0300.",
+      "ICE|\nPATCHES\nTWY B POOR.",
+      "WET|\nSN 35 CALL OPS.",
+      "WET 35|\nSN.",
+      "WET.|\nSN.",
+      "WET|\n\nSN.",
+      "WET|\n.",
+      "WET|\nN/A.",
+      "WET|\nRMK.",
+      "WET|\nREMARKS:NIL.",
+      "WET|\nNNNN",
+      "WET|\nSNOWTAM",
+      "WET|\nESSA\n02170135 01L",
+    )
+  )
+}

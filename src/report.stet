@@ -1,6 +1,6 @@
 // Sorts the input's words into reports, one for each message or aerodrome.
 import ./concern { Concern }
-import ./extent { has_unclear_break, runway_size, sentence_size, starts_paragraph }
+import ./extent { has_lone_word, has_unclear_break, runway_size, sentence_size, starts_paragraph }
 import ./landmarks {
   Header, HeaderKind, has_runway_and_group, header_at, holds_codes, is_aerodrome, starts_runway,
 }
@@ -44,7 +44,7 @@ pub fn read_reports(words: [Word]) -> List<Report> {
   var reports = List<Report>(), draft = Draft {}, rest = words, follows_header = false
   var follows_open_text = false
   while not rest.is_empty() {
-    var size = 0, is_free_text = false
+    var size = 0, may_be_free_text = false
     header = header_at(rest)
     if header is some(found) {
       size = found.word_count
@@ -58,17 +58,21 @@ pub fn read_reports(words: [Word]) -> List<Report> {
     } else if starts_runway(rest) or (follows_header and has_runway_and_group(rest)) {
       size = runway_size(rest)
       draft.add_runway_line(rest[..size])
+
+      // A word that joined the last description may still have named another airport.
+      may_be_free_text = has_lone_word(rest[..size])
+      if may_be_free_text { draft.has_other_text = true }
     } else {
       size = sentence_size(rest)
       draft.add_sentence(rest[..size])
-      is_free_text = decode_sentence(rest[..size]) is none
+      may_be_free_text = decode_sentence(rest[..size]) is none
     }
 
     last = rest[size - 1]
     rest = rest[size..]
     draft.last_line = last.line
     follows_header = header is not none
-    follows_open_text = is_free_text
+    follows_open_text = may_be_free_text
       and not last.ends_sentence
       and rest.first() is some(next)
       and not starts_paragraph(last, next)

@@ -34,7 +34,16 @@ test "a runway never falls under the airport before it" {
   expect outline("EADD {wet}{each("\n", " ")}ESSA {icy}") == ["EADD 09", "ESSA 01L"]
   expect outline("(SNOWTAM 0149 EADD {wet})\n{icy}") == ["EADD 09", "? 01L"]
   expect outline("(SNOWTAM 0149 EADD {wet}\nESSA\n{icy}") == ["EADD 09 unclosed", "ESSA 01L"]
-  expect outline("EADD {wet}\nStockholm:\n{icy}") == ["EADD 09 01L after_other_text <Stockholm:>"]
+  expect outline("EADD {wet}.\nStockholm:\n{icy}") == ["EADD 09 01L after_other_text <Stockholm:>"]
+}
+
+test "a word that joins the last description still casts doubt on the airport after it" {
+  joined = "EADD 09 description_or_remark wrapped"
+  expect outline("EADD {wet}\nStockholm:\n{icy}") == ["{joined} 01L after_other_text"]
+  expect outline("EADD {wet}\nSTANDS CLSD {icy}") == [joined, "CLSD 01L aerodrome_or_text"]
+  expect outline("EADD {wet}\nSN.\nESSA {icy}") == [joined, "ESSA 01L"]
+  expect outline("EADD {wet}\n{each("SLUSH", "AND\nMUD")}\n{icy}") == ["{joined} 01L"]
+  expect outline("(SNOWTAM 0149 EADD {wet}\nSN\n{icy})") == ["{joined} 01L"]
 }
 
 test "what follows a name that we missed is flagged" {
@@ -44,8 +53,10 @@ test "what follows a name that we missed is flagged" {
   expect outline("(SNOWTAM 0149 EADD {wet}\n{name}\nRWY 09 LOOSE SAND.)")
     == ["EADD 09 one_remark_or_two <{name} RWY 09 LOOSE SAND.>"]
   expect outline("EADD {wet}\n{name}.\nRWY 09 LOOSE SAND. APRON 2 POOR.")
+    == ["EADD 09 description_or_remark wrapped after_other_text"]
+  expect outline("EADD {wet}.\n{name}.\nRWY 09 LOOSE SAND. APRON 2 POOR.")
     == ["EADD 09 after_other_text <{name}.>"]
-  expect outline("(SNOWTAM 0149 EADD {wet}\n{name}.\nRWY 09 LOOSE SAND.)") == ["EADD 09 <{name}.>"]
+  expect outline("(SNOWTAM 0149 EADD {wet}.\n{name}.\nRWY 09 LOOSE SAND.)") == ["EADD 09 <{name}.>"]
 }
 
 test "a damaged line may hide the next airport's name" {
@@ -122,7 +133,9 @@ test "the wrapped end of a description stays with its third, whatever is stuck t
 }
 
 test "two airports whose names we missed aren't shown as one, unflagged" {
-  expect outline("EADD:\n{wet}\nESSA:\n{icy}") == ["? 09 01L after_other_text <EADD:> <ESSA:>"]
+  expect outline("EADD:\n{wet}.\nESSA:\n{icy}") == ["? 09 01L after_other_text <EADD:> <ESSA:>"]
+  expect outline("EADD:\n{wet}\nESSA:\n{icy}")
+    == ["? 09 description_or_remark wrapped 01L after_other_text <EADD:>"]
 }
 
 test "a remark's last word isn't taken for an aerodrome unflagged" {
@@ -140,7 +153,9 @@ test "a remark's own bracket doesn't move the rest of a message away from its ai
 }
 
 test "a line right after its aerodrome's name isn't said to be another's" {
-  expect outline("EADD {wet}\nPLOWING.\nEADD {icy}") == ["EADD 09 01L <PLOWING.>"]
+  expect outline("EADD {wet}.\nPLOWING.\nEADD {icy}") == ["EADD 09 01L <PLOWING.>"]
+  expect outline("EADD {wet}\nPLOWING.\nEADD {icy}")
+    == ["EADD 09 description_or_remark wrapped 01L"]
 }
 
 // Ways to begin and end a message. Only the first three are understood.
