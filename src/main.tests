@@ -367,3 +367,86 @@ test "one unknown word and a width join the runway line, but RMK doesn't" with s
     expect run_command("", input: input) == CommandResult { exit_code: 1, stdout }
   })
 }
+
+test "a standard remark on its own line is complete if the next line names a place" with scenarios {
+  input = """
+    (SNOWTAM 0010
+    EDDM
+    01060450 08L 5/5/5 100/100/100 NR/NR/NR WET/WET/WET
+    RWY 08L REDUCED TO 2800
+    RWY 08L EDGE LIGHTS BURIED.
+    TWY A1 POOR
+    APRON 1 POOR
+    APRON 2 CLSD)
+
+    """
+  stdout = """
+    === EDDM, SNOWTAM 0010 ===
+
+    Runway 08L, assessed 6 Jan 04:50 UTC
+      Third        Code    Coverage  Depth         Surface
+      1 (08L end)  5 good  100%      not reported  wet
+      2 (middle)   5 good  100%      not reported  wet
+      3 (26R end)  5 good  100%      not reported  wet
+      Landing distance available reduced to 2800 m
+      Not decoded: RWY 08L EDGE LIGHTS BURIED.
+
+    Aprons
+      Apron 1: poor
+      Not decoded: APRON 2 CLSD
+
+    Taxiways
+      Taxiway A1: poor
+
+    Not decoded, shown as written
+      line 5: RWY 08L EDGE LIGHTS BURIED.
+      line 8: APRON 2 CLSD
+
+    """
+  with_tool(() => {
+    expect run_command("", input: input) == CommandResult { stdout }
+  })
+}
+
+test "DRIFTING SNOW, and unknown text before a standard remark, are still flagged" with scenarios {
+  input = """
+    (SNOWTAM 0011
+    EDDM
+    01060450 08L 5/5/5 100/100/100 NR/NR/NR WET/WET/WET 45
+    PLOWING.
+    DRIFTING SNOW
+    RWY 08L ONLY.
+    TWY K CLSD
+    APRON 1 POOR)
+
+    """
+  stdout = """
+    === EDDM, SNOWTAM 0011, 2 flags (!!) ===
+    !! AMBIGUOUS: these lines could be one remark, or a standard remark and other text.
+    line 5: DRIFTING SNOW
+    line 6: RWY 08L ONLY.
+    !! AMBIGUOUS: these lines could be one remark, or a standard remark and other text.
+    line 7: TWY K CLSD
+    line 8: APRON 1 POOR)
+
+    Runway 08L, assessed 6 Jan 04:50 UTC
+      Third        Code    Coverage  Depth         Surface
+      1 (08L end)  5 good  100%      not reported  wet
+      2 (middle)   5 good  100%      not reported  wet
+      3 (26R end)  5 good  100%      not reported  wet
+      The codes apply to a width of 45 m
+      Not decoded: DRIFTING SNOW RWY 08L ONLY.
+
+    Aprons
+      Not decoded: TWY K CLSD APRON 1 POOR
+
+    Not decoded, shown as written
+      line 4: PLOWING.
+      line 5: DRIFTING SNOW RWY 08L ONLY.
+      line 7: TWY K CLSD APRON 1 POOR
+
+    """
+  with_tool(() => {
+    expect run_command("", input: input) == CommandResult { exit_code: 1, stdout }
+  })
+}
