@@ -119,7 +119,7 @@ test "a length in feet isn't shown as meters when its unit is wrapped" {
 
 type Letter = u8 where 'A' <= it <= 'Z'
 
-// No word that opens a message or its remarks has five.
+// No word that opens a message or its remarks has five, apart from APRON.
 type Letters = List<Letter> where it.size == 5
 
 // Any word that we don't know may deny, limit or delay what a remark says.
@@ -131,11 +131,37 @@ test "a line break never parts a standard remark from a word that we don't know"
 ) {
   example = remark.example()
   word = letters.map(letter => "{Char(letter)}").join("")
+  if word == "APRON" and not is_before and remark is not :drifting_snow { return }
   (first, second) = if is_before { (word, example.written) } else { (example.written, word) }
   message = "(SNOWTAM 0001 EADD\n02170055 09L 5/5/5 WET/WET/WET.\n{first}\n{second}.)"
   printed = decode(if is_double_spaced { message.replace("\n", "\n\n") } else { message })
   expect not printed.contains(example.meaning)
   expect printed.contains("{first} {second}.")
+}
+
+const place_keywords = ["RWY", "TWY", "TWYS", "APRON", "APRONS"]
+
+type KeywordIndex = Int where 0 <= it < 5
+
+test "a remark that names its place needs no full stop before a line that opens with a place" (
+  remark: SampleRemark,
+  keyword: KeywordIndex,
+  rest: List<UnknownIndex>,
+) {
+  example = remark.example()
+  next = ([place_keywords[keyword]] + rest.map(index => unknown_words[index])).join(" ")
+  message =
+    "(SNOWTAM 0001 EADD\n02170055 09L 5/5/5 WET/WET/WET\n{example.written}|\n{next}.)".replace(
+      "\n",
+      each("\n", "\n\n"),
+    )
+  printed = decode(message.replace("|", ""))
+  if remark is :drifting_snow {
+    expect printed.contains("!! AMBIGUOUS") and not printed.contains(example.meaning)
+  } else {
+    expect printed.contains(example.meaning) and not printed.contains("!!")
+    expect printed == decode(message.replace("|", "."))
+  }
 }
 
 // An envelope is the one thing that's skipped, and it has a priority or a time, and eight letters.
