@@ -13,11 +13,6 @@
   note that quotes both lines. It's flagged if more words follow ICE on its line, or if a blank line
   comes between. So a double-spaced message gets a flag wherever a runway's last third or its width
   is wrapped.
-- **Is a standard remark on a line of its own complete without a full stop?** Some airports write
-  them so. We take it to be if another standard remark, RMK or a blank line comes next. If other text
-  is on the line before or after it, both are shown as written, and flagged unless a word such as NO,
-  FT or EXC ties them together. That flags `APRON 1 POOR` and then `APRON 2 CLSD` too. Is that too
-  cautious?
 - **How far does an aerodrome's name reach in a message with no brackets?** Text that we don't
   understand may have named another airport, so we flag each runway line and standard remark that
   comes after such text, until the name is given again. That flags `PLOWING UNTIL 0300. TWY B POOR.`
@@ -61,6 +56,11 @@
 - Two lines for one runway in one message are both shown, and both flagged.
 - A sentence of remarks is decoded only if all of it is understood. Free text isn't flagged, unless
   it seems to hold condition codes, or one of its lines could be a standard remark.
+- A standard remark at the end of a line needs no full stop if another standard remark, RMK or a
+  blank line comes next. One that fills its line and names its own place, as DRIFTING SNOW doesn't,
+  also needs none before the word RWY, TWY, TWYS, APRON or APRONS. If any other text is on the line
+  before or after it, both are shown as written, and flagged unless a word such as NO, FT or EXC ties
+  them together.
 - A taxiway's name has one or two letters, a digit, or a word such as ALPHA or NORTH. A remark with
   any other name is shown as written. An apron's name may be almost any one word.
 - A remark about a runway's other end is shown with that runway, and names the end.

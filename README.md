@@ -126,7 +126,8 @@ about it.
 - src/damage.tests puts a damaged runway line into such a feed, and expects the rest to be decoded,
   apart from the cases in NOTES.md where a line's start or end can't be found.
 - src/summary.tests puts remarks and unknown words among jumbled words, and expects each to be shown.
-  It also expects that no line break parts a standard remark from a word that may qualify it.
+  It also expects that no line break parts a standard remark from a word that may qualify it, and
+  that one which names its place is complete before a line that opens with a place.
 - src/report.tests writes two airports with odd names and stray brackets, and expects them to be kept
   apart or flagged.
 

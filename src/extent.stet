@@ -183,7 +183,8 @@ fn is_cut_off_by_header(rest: [Word]) -> Bool {
 type LineBreak = joins | parts | unclear
 
 // Some airports give each remark a line, and no full stop. But words that we don't understand may
-// deny or limit a standard remark next to them, so a line break never parts those two.
+// deny or limit a standard remark next to them, so a line break parts those two only if the remark
+// fills its line, and both it and the line after it name their own place.
 fn break_between(line: [Word], next_line: [Word]) -> LineBreak {
   (last, first) = (line[line.size - 1].text[..], next_line[0].text[..])
   if is_connective(last) or is_connective(first) or offset_meaning(first) is not none {
@@ -192,7 +193,10 @@ fn break_between(line: [Word], next_line: [Word]) -> LineBreak {
 
   next_size = (next_line.find_where(word => word.ends_sentence) else next_line.size - 1) + 1
   precedes_remark = decode_sentence(next_line[..next_size]) is not none
-  if decode_sentence(line) is not none {
+  if decode_sentence(line) is some(remarks) {
+    stands_alone = line[0].starts_line and remarks is [remark] and remark.subject is not :aerodrome
+    if stands_alone and first is "RWY" | "TWY" | "TWYS" | "APRON" | "APRONS" { return :parts }
+
     opens_free_text = leading_letters(first) is "RMK" | "REMARK" | "REMARKS"
     return if precedes_remark or opens_free_text { :parts } else { :unclear }
   }

@@ -73,6 +73,19 @@ test "a standard remark and the text on the line next to it are kept together, t
   expect has_unclear_break(words[..5])
 }
 
+test "only a remark that fills its line and names its place is ended by the next line's place" {
+  (before, doubtful) = each(
+    ("", "DRIFTING SNOW\nRWY 09 ONLY"),
+    ("", "TWY K CLSD\nAPRON 1 POOR"),
+    ("", "APRON 1 POOR\nAPN 2 CLSD"),
+    ("", "TWY B POOR APRON 1 POOR\nAPRON 2 CLSD"),
+    ("TWY B POOR. ", "APRON 1 POOR\nAPRON 2 CLSD"),
+  )
+  words = split_words(before + doubtful)
+  sentence = words[split_words(before).size..]
+  expect sentence_size(sentence) == sentence.size and has_unclear_break(sentence)
+}
+
 test "a wrapped remark keeps the words that qualify it" {
   sentence = each(
     "NO\nDRIFTING SNOW",
