@@ -1,31 +1,5 @@
 # Notes
 
-## Open questions about the spec
-- **When does one group of numbers count as readable two ways?** Coverage and depth may each be left
-  out, and nothing marks which one remains. We flag the line if the group is valid as coverage (25,
-  50, 75, 100 or NR) and any of its numbers falls on a surface that may have a depth. So
-  `100/50/75 WET/SLUSH/SLUSH` is flagged, though 100 mm on a wet third is unlikely. Is that too
-  cautious?
-- **Which end do the thirds start from if a line names the higher runway number,** such as 27? The
-  format always uses the lower one. We flag the line, unless its first and last thirds are the same.
-- **Is a description that's split by a line break ambiguous?** `WET` and then `ICE` on the next line
-  could be a description and a one-word remark. Teletypes wrap lines, so we read WET ICE, and add a
-  note that quotes both lines. It's flagged if more words follow ICE on its line, or if a blank line
-  comes between. So a double-spaced message gets a flag wherever a runway's last third or its width
-  is wrapped.
-- **How far does an aerodrome's name reach in a message with no brackets?** Text that we don't
-  understand may have named another airport, so we flag each runway line and standard remark that
-  comes after such text, until the name is given again. That flags `PLOWING UNTIL 0300. TWY B POOR.`
-  too. Is that too cautious?
-- **Should a stray four-letter word be able to name an aerodrome?** We have no list of them. Outside
-  brackets, a slip such as `WET SNWO` just before the next runway's time shows a wet third, and puts
-  that runway under SNWO with no flag.
-- **Should free text cast doubt on what's next to it?** A full stop ends a sentence, and so does a
-  blank line in a single-spaced message. So `EXP. DRIFTING SNOW.` shows drifting snow, and `4500`, a
-  blank line and `FT` shows 4500 m. A runway line after `FORECAST FOR`, inside brackets, is shown as
-  assessed. And free text isn't flagged for following a name that we missed, so
-  `Stockholm. APRON 2 CLSD.` stays with the airport before. The other words are all shown as written.
-
 ## Rules that must always hold
 1. Each third of a runway keeps its own code, coverage, depth and contaminant, even when optional
    items are missing or a description runs to several words or over a line break.
@@ -37,13 +11,21 @@
 7. A lone group that could be percentages is never shown as a depth for a fact.
 
 ## Other rules
+- A lone group of standard coverages (25, 50, 75, 100 or NR) is flagged with both readings if any of
+  its numbers falls on a surface that may have a depth, as in `100/50/75 WET/SLUSH/SLUSH`. Otherwise
+  it's read as coverage, with a note.
 - A lone group with a number that isn't a standard coverage is read as depth, with a note, only if
   one of its numbers has a leading zero or is over 100, as in `06/12/12`. Otherwise it's flagged with
   both readings, as `100/80/100` and `10/10/10` are. But if none of its surfaces has a depth and a
   number is over 3, the line isn't decoded, unless it could be percentages and has a plain `0`.
 - NR and an item that's left out both show as "not reported". A depth written as 00 shows as 0 mm.
 - NR is accepted as a condition code, and a runway line may leave out its time.
+- A line that names the higher runway number, such as 27, is flagged, unless its first and last
+  thirds are the same.
 - Two digits after the last description are the width in meters.
+- A standard description that's split by a line break, as with `WET` and then `ICE`, is joined, with
+  a note that quotes both lines. It's flagged if more words follow on its line, or if a blank line
+  comes between.
 - A description that isn't standard stays with its third, in quotes, and is flagged. It's never
   shortened to a standard one. It takes in the next line if that begins with description words and no
   sentence goes on from them, as with `WET` and then `COMPACTED SNOW`.
@@ -69,6 +51,8 @@
 - A word of four letters names an aerodrome if a runway line follows it, or if it stands alone after
   a blank line and isn't in the middle of a sentence. It's flagged inside another message's
   brackets, and where it could be the last word of that message's free text.
+- Outside brackets, a runway line or standard remark after unknown text is flagged, until the
+  aerodrome's name is given again, since that text may have named another airport.
 - A damaged line whose time and runway can't be found may be read as part of the runway line before
   it, mostly in a feed with no line breaks. One whose end can't be found may take in the sentence
   after it. Either way, those words are quoted. A stray `(` after the last runway's time hides the
