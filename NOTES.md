@@ -41,8 +41,8 @@
 - A standard remark at the end of a line needs no full stop if another standard remark, RMK or a
   blank line comes next. One that fills its line and names its own place, as DRIFTING SNOW doesn't,
   also needs none before the word RWY, TWY, TWYS, APRON or APRONS. If any other text is on the line
-  before or after it, both are shown as written, and flagged unless a word such as NO, FT or EXC ties
-  them together.
+  before or after it, both are shown as written, and flagged unless a word such as NO, FT or EXC, or
+  one that could be a runway's number before the remark, ties them together.
 - A taxiway's name has one or two letters, a digit, or a word such as ALPHA or NORTH. A remark with
   any other name is shown as written. An apron's name may be almost any one word.
 - A remark about a runway's other end is shown with that runway, and names the end.

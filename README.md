@@ -76,11 +76,10 @@ arguments or the file can't be read, and 3 if the output can't be written. A clo
   longer sentence is taken for a remark. So `ICE` and then `THIN PATCHES` shows plain ice, with those
   words as free text and no flag. A sentence with no full stop runs on over line breaks, so the same
   goes for `ICE`, `PATCHES` and `APRON 2 CLSD` on three lines, and for `WET`, `SN 35` and `TWY B POOR`.
-- The input can't settle some slips, so they aren't flagged. Outside brackets, a word such as `SNWO`
-  just before a runway line names an aerodrome. And free text casts no doubt on what's set apart from
-  it, so `EXP. DRIFTING SNOW.` shows drifting snow, a runway line after `FORECAST FOR` in brackets
-  shows as assessed, `Stockholm. APRON 2 CLSD.` stays with the airport before, and a length stays in
-  meters if `FT` follows a blank line.
+- The input can't settle a slip such as `SNWO` just before a runway line, which outside brackets
+  names an aerodrome with no flag. Nor can it settle whether free text such as `EXP.`, `FORECAST FOR`,
+  `Stockholm.` or `FT` after a blank line changes what's next to it, so that's shown as it stands,
+  and `EXP. DRIFTING SNOW.` shows drifting snow.
 
 ## What's proved and what's tested
 The proofs cover the steps below, for every input on which they finish. Between the steps lies the
