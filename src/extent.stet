@@ -94,9 +94,10 @@ pub fn has_lone_word(runway: [Word]) -> Bool {
   last_slash = runway.find_last_where(word => word.text.has('/')) else return false
   for next in last_slash + 1..runway.size {
     (previous, rest) = (runway[next - 1].text[..], runway[next..])
+    if not rest[0].starts_line { continue }
     has_to_join = previous.ends_with("/")
       or continues_description(last_part(previous), leading_letters(rest[0].text))
-    if rest[0].starts_line and not has_to_join and opens_with_lone_word(rest) { return true }
+    if not has_to_join and opens_with_lone_word(rest) { return true }
   }
 
   false
