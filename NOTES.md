@@ -1,14 +1,26 @@
 # Notes
 
+## Open questions
+- Should a copy with the same words still be a `repeat` if its line breaks or full stops make it read
+  differently? Today it is, as the ticket says, so the first copy is printed. If only one of the two
+  is flagged, their order decides whether that flag is seen, which strains rule 10.
+- Should the flag for a bracket that closes a message which opened none make it unplaced? Today it
+  doesn't, since it's about where the message begins or ends. Its rows are still flagged.
+
 ## Rules that must always hold
 1. Each third of a runway keeps its own code, coverage, depth and contaminant, even when optional
    items are missing or a description runs to several words or over a line break.
 2. A depth that wasn't reported never shows up as zero, or as any other number.
 3. A line that could be read two ways is flagged and quoted in full. Neither reading is shown as fact.
 4. Nothing that the airport said about its pavement vanishes. What isn't decoded is shown as written.
+   In a briefing, it's enough to list a message that's set aside.
 5. A condition is never shown under the wrong runway or the wrong airport.
 6. A damaged line doesn't stop the other lines from being decoded.
 7. A lone group that could be percentages is never shown as a depth for a fact.
+8. A briefing prints or lists every message, and sets one aside only for another of the same airport
+   that repeats, corrects or replaces it.
+9. The board never shows a runway as better or fresher than its own line says.
+10. The order of a feed's bracketed messages never decides which is current.
 
 ## Other rules
 - A lone group of standard coverages (25, 50, 75, 100 or NR) is flagged with both readings if any of
@@ -63,3 +75,14 @@
   YNYN. Any other is shown as written.
 - Small letters are read as capitals. A teletype's framing characters are dropped, and other control
   characters are shown as U+FFFD.
+
+## Other rules for a briefing
+- 29 February takes the nearest leap year. A time that's equally near in two years takes the earlier.
+- Three flags doubt the aerodrome: the heading and the message name different ones, the name could be
+  a word of the message before, and text that isn't understood may name another.
+- A repeat may differ in capitals, spacing, line breaks and full stops. The heading and the brackets
+  count as words, so a copy that lacks either isn't a repeat.
+- At the same time, a message with no serial number neither replaces another nor is replaced.
+- Runways are sorted as they're written, so 07C comes before 07L, and 27 isn't moved to 09.
+- A row under `EDDM or EDDF` belongs to neither aerodrome, so it doesn't stop a `!! dropped` row.
+- A board with no rows still has its column headings.
