@@ -1,15 +1,20 @@
-// snowtam [FILE]
+// snowtam [--at TIME] [FILE]
 import cli
 import io
+import ./briefing { brief }
+import ./briefing_time { BriefingTime }
 import ./report { read_reports }
 import ./source { normalize, split_words }
 import ./summary { summarize }
 
 // Decodes SNOWTAM messages from FILE or standard input into runway and apron summaries.
 // Exits with 1 if anything is flagged (!!), or if there's no runway line.
-data Options { file: cli.FileOrDash? }
+data Options {
+  file: cli.FileOrDash?,
+  at: BriefingTime?,  // brief on what's in force at this time in UTC, such as 2027-01-06T06:30
+}
 
-Options is cli.Cli { file as "FILE" }
+Options is cli.Cli { file as "FILE", at as "--at TIME" }
 
 fn main() -> u8 {
   // The harm: a script that looks only at the exit code takes a doubtful summary for a clean one.
@@ -34,7 +39,7 @@ fn main() -> u8 {
   text = normalize(input)
   words = split_words(text)
   reports = read_reports(words)
-  summary = summarize(reports)
+  summary = if options.at is some(at) { brief(reports, at) } else { summarize(reports) }
   io.with_stdout(print => print(summary)) catch e {
     return io.report(3, "snowtam: the output is incomplete: {e}")
   }

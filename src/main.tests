@@ -450,3 +450,16 @@ test "DRIFTING SNOW, and unknown text before a standard remark, are still flagge
     expect run_command("", input: input) == CommandResult { exit_code: 1, stdout }
   })
 }
+
+test "--at takes only a possible time, in its one form" with scenarios {
+  input = "EDDM 01060450 08L 5/5/5 100/100/100 NR/NR/NR WET/WET/WET\n"
+  with_tool(() => {
+    briefed = run_command("--at 2027-01-06T06:30", input: input)
+    expect briefed.stdout.starts_with("=== Briefing for 6 Jan 2027 06:30 UTC ===\n\n")
+
+    for args in ["--at 2027-02-29T06:30", "--at 2027-01-06T06:30Z", "--at"] {
+      CommandResult { exit_code, stdout, stderr } = run_command(args, input: input)
+      expect exit_code == 2 and stdout == "" and stderr.contains("--at")
+    }
+  })
+}
