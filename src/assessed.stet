@@ -1,4 +1,5 @@
 // The time of an assessment, which is written MMDDhhmm in UTC, with no year.
+import time
 
 pub table Month | title: Str | days: Int {
   january       | "Jan"      | 31
@@ -24,6 +25,12 @@ pub fn Assessed.parse(word: Str) -> Assessed? {
   (day, hour, minute) = (digits / 10_000 % 100, digits / 100 % 100, digits % 100)
   if not (1 <= day <= month.days and hour < 24 and minute < 60) { return none }
   Assessed { month, day, hour, minute }
+}
+
+// Returns none for 29 February, unless it's a leap year.
+pub fn Assessed.in_year(self, year: Int) -> Moment? {
+  date = try time.Date.of(year, Int(@month) + 1, @day)
+  date.at(try time.TimeOfDay.of(@hour, @minute, 0))
 }
 
 pub fn Assessed.describe(self) -> Text {

@@ -32,6 +32,10 @@ pub table Concern       | level: Level | message: Str {
   read_as_depth         | :note        | "the one group of numbers is read as depth, since it isn't a standard coverage"
 }
 
+pub fn Concern.doubts_aerodrome(self) -> Bool {
+  self is :which_aerodrome | :aerodrome_or_text | :after_other_text
+}
+
 // The harm: a doubt about a line is demoted to a note, which neither shows !! nor sets the exit
 // code.
 pub proof fn only_explanations_are_notes(concern: Concern) {

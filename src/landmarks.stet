@@ -1,4 +1,5 @@
 // Recognizes where a message, a runway line or a remark begins.
+import ./assessed { Assessed }
 import ./designator { Designator }
 import ./runway { is_group }
 import ./source { Word, closing_bracket, is_digits, is_heading, is_letters, text_at }
@@ -16,6 +17,7 @@ pub data Header {
   word_count: Int = 1,
   aerodrome: Text? = none,
   serial: Text? = none,
+  time: Assessed? = none,
   is_correction: Bool = false,
 }
 
@@ -48,6 +50,7 @@ fn heading_at(words: [Word]) -> Header? {
     word_count: if is_correction { size + 1 } else { size },
     aerodrome: words[1].text,
     serial: words[0].text[4..],
+    time: if has_time { Assessed.parse(words[2].text) } else { none },
     is_correction,
   }
 }

@@ -12,6 +12,7 @@ test "the headers of a message" {
     word_count: 4,
     aerodrome: "EADD",
     serial: "0149",
+    time: Assessed.parse("02170055"),
     is_correction: true,
   }
 

@@ -1,4 +1,5 @@
 // Sorts the input's words into reports, one for each message or aerodrome.
+import ./assessed { Assessed }
 import ./concern { Concern }
 import ./extent { has_lone_word, has_unclear_break, runway_size, sentence_size, starts_paragraph }
 import ./landmarks {
@@ -22,6 +23,7 @@ pub data Finding { concern: Concern, quoted: List<Line> }
 pub data Report {
   aerodrome: Text? = none,
   serial: Text? = none,
+  heading_time: Assessed? = none,
   is_correction: Bool = false,
   runway_lines: List<RunwayLine> = [],
   remarks: List<Remark> = [],
@@ -137,6 +139,7 @@ fn Draft.add_header(edit self, header: Header, words: [Word]) {
   if words[0].text.starts_with("(") { @awaits_bracket = true }
   if header.is_correction { @report.is_correction = true }
   if header.serial is not none { @report.serial = header.serial }
+  if header.time is not none { @report.heading_time = header.time }
 
   named = header.aerodrome else return
   if @report.aerodrome is some(earlier) and earlier != named {
