@@ -1,10 +1,50 @@
 // Writes the briefing on what's in force at a given time.
 import ./briefing_time { BriefingTime }
+import ./placing { Place, place_of }
 import ./report { Report }
-import ./summary { summarize }
+import ./sifting { Message, Reason, sift }
+import ./summary { message_name, summarize }
+
+// A message, and what the briefing makes of it.
+pub data Entry { report: Report, place: Place?, set_aside: Reason? }
 
 pub fn brief(reports: [Report], at: BriefingTime) -> Text {
+  entries = entries_for(reports, at)
+  printed = entries.filter(entry => entry.set_aside is none).map(entry => entry.report)
+  listed = set_aside_lines(entries)
+
   var text = "=== Briefing for {at.describe()} ===\n"
-  if not reports.is_empty() { text.add("\n{summarize(reports)}") }
+  if not printed.is_empty() { text.add("\n{summarize(printed)}") }
+  if not listed.is_empty() { text.add("\n=== Set aside ===\n\n{listed}") }
   text
+}
+
+fn entries_for(reports: [Report], at: BriefingTime) -> List<Entry> {
+  messages = reports.map(report => message_of(report, at))
+  reasons = sift(messages)
+  List.filled_by(reports.size, index => {
+    Entry { report: reports[index], place: messages[index].place, set_aside: reasons[index] }
+  })
+}
+
+fn message_of(report: Report, at: BriefingTime) -> Message {
+  Message {
+    place: place_of(report, at),
+    serial: report.serial?.to_int(),
+    is_correction: report.is_correction,
+    wording: report.words.map(word => word.text[..]).join(" "),
+  }
+}
+
+fn set_aside_lines(entries: [Entry]) -> Text {
+  var lines = ""
+  for entry in entries {
+    if entry.set_aside is some(reason) { lines.add(set_aside_line(entry.report, reason)) }
+  }
+
+  lines
+}
+
+fn set_aside_line(report: Report, reason: Reason) -> Text {
+  "line {report.words[0].line.number}: {message_name(report)}: {reason.name}\n"
 }

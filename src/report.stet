@@ -29,6 +29,7 @@ pub data Report {
   remarks: List<Remark> = [],
   free_text: List<FreeText> = [],
   findings: List<Finding> = [],
+  words: [Word] = [],  // all of the message, apart from its teletype envelope
 }
 
 // A report that's still being read.
@@ -44,7 +45,7 @@ data Draft {
 
 pub fn read_reports(words: [Word]) -> List<Report> {
   var reports = List<Report>(), draft = Draft {}, rest = words, follows_header = false
-  var follows_open_text = false
+  var follows_open_text = false, draft_start = 0
   while not rest.is_empty() {
     var size = 0, may_be_free_text = false
     header = header_at(rest)
@@ -53,7 +54,12 @@ pub fn read_reports(words: [Word]) -> List<Report> {
       if found.kind is :closing { draft.close(rest[0]) }
       if not draft.is_continued_by(found) {
         next = draft.successor(found, rest[..size], follows_open_text)
-        reports.append(replace(edit draft, next).finish())
+
+        // A closing bracket is its message's last word, and an envelope is part of no message.
+        here = words.size - rest.size
+        draft_end = if found.kind is :closing { here + size } else { here }
+        reports.append(replace(edit draft, next).finish(words[draft_start..draft_end]))
+        draft_start = if found.kind is :routing { here + size } else { draft_end }
       }
 
       draft.add_header(found, rest[..size])
@@ -80,7 +86,7 @@ pub fn read_reports(words: [Word]) -> List<Report> {
       and not starts_paragraph(last, next)
   }
 
-  reports + draft.finish()
+  reports + draft.finish(words[draft_start..])
 }
 
 fn Draft.is_continued_by(self, header: Header) -> Bool {
@@ -236,7 +242,7 @@ fn Draft.add_finding(edit self, concern: Concern, take quoted: List<Line>) {
 }
 
 // Returns the report, or nothing if the draft is empty.
-fn Draft.finish(take self) -> List<Report> {
+fn Draft.finish(take self, words: [Word]) -> List<Report> {
   // Nothing that was read is dropped, or moved to another aerodrome.
   claim match result {
     [] => old @report == Report {}
@@ -259,6 +265,7 @@ fn Draft.finish(take self) -> List<Report> {
   }
 
   flag_repeats(edit report.runway_lines)
+  report.words = words
   [report]
 }
 
@@ -289,6 +296,10 @@ fn flag_repeats(edit runway_lines: List<RunwayLine>) {
       runway.add_concern(:repeated_runway)
     }
   }
+}
+
+pub fn Report.is_other_text(self) -> Bool {
+  @aerodrome is none and @serial is none and @runway_lines.is_empty() and @remarks.is_empty()
 }
 
 // Says that a line of the report is damaged, or that something has a concern that's more than a

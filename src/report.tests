@@ -226,3 +226,11 @@ test "files that lack a last line break may be joined" {
   expect outline("(SNOWTAM 0149 EADD {wet}\nAPRON 2 POOR.)(SNOWTAM 0007\nESSA\n{icy})")
     == ["EADD 09", "ESSA 01L"]
 }
+
+test "a report keeps its own words, and none of the envelope" {
+  first = "SWEA0149 EADD 02170055 (SNOWTAM 0149 EADD {wet} )"
+  input = "ZCZC\nGG EADBZQZX\n170100 EADDYNYX\n{first}\nNNNN\nESSA {icy}\nEFHK {wet}\nNNNN\nBYE"
+  expect read_reports(split_words(input))
+      .map(report => report.words.map(word => word.text).join(" "))
+    == [first, "ESSA {icy}", "EFHK {wet}", "BYE"]
+}

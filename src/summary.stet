@@ -262,11 +262,7 @@ fn title_section(report: Report) -> Section {
       and every quoted in finding.quoted { result.has("line {quoted.number}: {quoted.text}") }
   }
 
-  is_only_text =
-    report.serial is none and report.runway_lines.is_empty() and report.remarks.is_empty()
-  var title: Text = report.aerodrome
-    else if is_only_text { "Other text" } else { "Aerodrome not given" }
-  if report.serial is some(serial) { title.add(", SNOWTAM {serial}") }
+  var title = message_name(report)
   if report.is_correction { title.add(" (correction)") }
   if report.flag_count() > 0 {
     title.add(", {report.flag_count().with_noun("flag", "flags")} (!!)")
@@ -275,6 +271,13 @@ fn title_section(report: Report) -> Section {
   var lines: Section = ["=== {title} ==="]
   for finding in report.findings { lines.append(explain([finding.concern], finding.quoted)) }
   lines
+}
+
+pub fn message_name(report: Report) -> Text {
+  var name: Text = report.aerodrome
+    else if report.is_other_text() { "Other text" } else { "Aerodrome not given" }
+  if report.serial is some(serial) { name.add(", SNOWTAM {serial}") }
+  name
 }
 
 fn runway_heading(runway: Runway) -> Text {

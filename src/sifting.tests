@@ -1,0 +1,42 @@
+fn sent(age: Int, serial: Int?, wording: Str = "", aerodrome: Str = "EFHK") -> Message {
+  Message {
+    place: Place { aerodrome, age },
+    serial,
+    is_correction: false,
+    wording: "{age} {serial else 0} {wording}",
+  }
+}
+
+fn correction(age: Int, serial: Int) -> Message {
+  Message { ..sent(age, serial, "COR"), is_correction: true }
+}
+
+fn outcome(messages: [Message]) -> Text {
+  sift(messages).map(reason => reason?.name else "printed").join(" ")
+}
+
+test "the later copy is the repeat, whatever becomes of the first" {
+  expect outcome([sent(5, 1), sent(5, 1)]) == "printed repeat"
+  expect outcome([sent(9, 1), sent(5, 2), sent(9, 1)]) == "replaced printed repeat"
+}
+
+test "a correction sets aside only its own serial number, whatever the times" {
+  expect outcome([correction(9, 1), sent(5, 1)]) == "printed corrected"
+  expect outcome([correction(9, 1), sent(5, 2)]) == "replaced printed"
+  expect outcome([correction(5, 1), correction(9, 1)]) == "printed replaced"
+  expect outcome([sent(1, 2), correction(9, 2), sent(5, 1)]) == "corrected replaced printed"
+}
+
+test "serial numbers only break ties" {
+  expect outcome([sent(5, 1), sent(9, 950)]) == "printed replaced"
+  expect outcome([sent(5, 2), sent(5, 1)]) == "printed replaced"
+  expect outcome([sent(5, 1, "WET"), sent(5, 1, "ICE")]) == "printed printed"
+  expect outcome([sent(5, none), sent(5, 1), sent(5, 2)]) == "printed replaced printed"
+  expect outcome([sent(5, 2), sent(5, none), sent(5, 1)]) == "printed printed replaced"
+}
+
+test "neither an unplaced message nor another airport's sets anything aside" {
+  unplaced = Message { ..each(sent(5, 1), correction(1, 1)), place: none }
+  expect outcome([unplaced, sent(5, 1), unplaced]) == "printed printed printed"
+  expect outcome([correction(1, 1), sent(5, 1, aerodrome: "ESSA")]) == "printed printed"
+}
