@@ -1,4 +1,5 @@
 // Writes the briefing on what's in force at a given time.
+import ./board { board_rows, format_board }
 import ./briefing_time { BriefingTime }
 import ./placing { Place, place_of }
 import ./report { Report }
@@ -8,15 +9,23 @@ import ./summary { message_name, summarize }
 // A message, and what the briefing makes of it.
 pub data Entry { report: Report, place: Place?, set_aside: Reason? }
 
-pub fn brief(reports: [Report], at: BriefingTime) -> Text {
+// A clean briefing has a row on its board, and no flag there or in a summary.
+pub data Briefing { text: Text, is_clean: Bool }
+
+pub fn brief(reports: [Report], at: BriefingTime) -> Briefing {
   entries = entries_for(reports, at)
+  rows = board_rows(entries, at)
   printed = entries.filter(entry => entry.set_aside is none).map(entry => entry.report)
   listed = set_aside_lines(entries)
 
-  var text = "=== Briefing for {at.describe()} ===\n"
+  var text = "=== Briefing for {at.describe()} ===\n\n{format_board(rows)}"
   if not printed.is_empty() { text.add("\n{summarize(printed)}") }
   if not listed.is_empty() { text.add("\n=== Set aside ===\n\n{listed}") }
-  text
+
+  is_clean = not rows.is_empty()
+    and rows.all(row => row.status is :current)
+    and printed.all(report => report.flag_count() == 0)
+  Briefing { text, is_clean }
 }
 
 fn entries_for(reports: [Report], at: BriefingTime) -> List<Entry> {

@@ -3,7 +3,7 @@ import ./source { split_words }
 
 fn briefing_of(input: Str) -> Text {
   at = BriefingTime.read("2027-01-06T06:30") else panic("the time is valid")
-  brief(read_reports(split_words(input)), at)
+  brief(read_reports(split_words(input)), at).text
 }
 
 fn listed(input: Str) -> List<Text> {

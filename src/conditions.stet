@@ -1,7 +1,7 @@
 // Decides which of a runway line's groups of numbers is the coverage and which is the depth. Either
 // may be left out, and nothing but position and value tells them apart.
 import ./thirds {
-  Damage, Third, Thirds, has_own_values, is_written_as_coverage, not_reported, read_thirds,
+  Code, Damage, Third, Thirds, has_own_values, is_written_as_coverage, not_reported, read_thirds,
 }
 
 pub type Conditions = certain(Thirds) | two_ways(as_coverage: Thirds, as_depth: Thirds)
@@ -106,4 +106,14 @@ pub fn Conditions.readings(self) -> List<Thirds> {
     :certain(thirds) => [thirds]
     :two_ways(as_coverage, as_depth) => [as_coverage, as_depth]
   }
+}
+
+// Two readings differ only in their coverage and depth.
+pub fn Conditions.codes(self) -> [Code?; 3] {
+  thirds = match self {
+    :certain(only) => only
+    :two_ways(as_coverage, _) => as_coverage
+  }
+
+  [thirds[0].code, thirds[1].code, thirds[2].code]
 }

@@ -39,13 +39,18 @@ fn main() -> u8 {
   text = normalize(input)
   words = split_words(text)
   reports = read_reports(words)
-  summary = if options.at is some(at) { brief(reports, at) } else { summarize(reports) }
-  io.with_stdout(print => print(summary)) catch e {
+  briefing = options.at.map(at => brief(reports, at))
+  output = briefing?.text else summarize(reports)
+  io.with_stdout(print => print(output)) catch e {
     return io.report(3, "snowtam: the output is incomplete: {e}")
   }
 
   if reports.all(report => report.runway_lines.is_empty()) {
     return io.report(1, "snowtam: the input has no runway line")
+  }
+
+  if briefing is some(given) {
+    return if given.is_clean { 0 } else { 1 }
   }
 
   if reports.any(report => report.flag_count() > 0) { 1 } else { 0 }

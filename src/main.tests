@@ -463,3 +463,32 @@ test "--at takes only a possible time, in its one form" with scenarios {
     }
   })
 }
+
+test "a briefing exits with 0 only if it has a row, and nothing that's printed has a flag"
+    with scenarios {
+  clean = "(SNOWTAM 0002 EFHK 01060600 04 5/5/5 WET/WET/WET)\n"
+  (input, exit_code) = each(
+    (clean, 0),
+    ("GOOD MORNING.\n{clean}", 0),
+    ("(SNOWTAM 0001 EFHK 01060500 04 5/5/5 MUD/WET/WET)\n{clean}", 0),
+    ("IT WAS ONCE 1/1/1.\n{clean}", 1),
+    (clean.replace("01060600", "01050600"), 1),
+    ("GOOD MORNING.", 1),
+  )
+  with_tool(() => {
+    expect run_command("--at 2027-01-06T06:30", input: input).exit_code == exit_code
+  })
+}
+
+test "an empty feed has an empty board" with scenarios {
+  stdout = """
+    === Briefing for 6 Jan 2027 06:30 UTC ===
+
+    Aerodrome  Runway  SNOWTAM  Codes  Lowest  Age  Status
+
+    """
+  with_tool(() => {
+    expect run_command("--at 2027-01-06T06:30")
+      == CommandResult { exit_code: 1, stdout, stderr: "snowtam: the input has no runway line\n" }
+  })
+}

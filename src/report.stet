@@ -298,6 +298,11 @@ fn flag_repeats(edit runway_lines: List<RunwayLine>) {
   }
 }
 
+// A message names two if its heading disagrees with it.
+pub fn Report.aerodromes_named(self) -> List<Str> {
+  if @aerodrome is some(names) { names.split_text(" or ") } else { [] }
+}
+
 pub fn Report.is_other_text(self) -> Bool {
   @aerodrome is none and @serial is none and @runway_lines.is_empty() and @remarks.is_empty()
 }

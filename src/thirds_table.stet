@@ -95,7 +95,7 @@ table code_meaning(code: Code) -> Str {
   0 => "less than poor"
 }
 
-fn code_text(code: Code?) -> Text {
+pub fn code_text(code: Code?) -> Text {
   if code is some(number) { "{number} {code_meaning(number)}" } else { "not reported" }
 }
 

@@ -1,0 +1,116 @@
+// Makes the board at the top of a briefing, which has a row for each runway line that's printed.
+import unicode
+import ./briefing { Entry }
+import ./briefing_time { BriefingTime }
+import ./designator { Designator }
+import ./report { Report }
+import ./runway { Runway }
+import ./thirds { Code }
+import ./thirds_table { code_text }
+
+pub table Status | label: Str {
+  unplaced       | "!! unplaced"
+  one_of_several | "!! one of several"
+  over_8_hours   | "!! over 8 hours"
+  see_below      | "!! see below"
+  current        | "current"
+}
+
+// Whatever isn't known is none. The age is in minutes.
+pub data Row {
+  aerodrome: Text?,
+  runway: Designator? = none,
+  serial: Text? = none,
+  codes: [Code?; 3]? = none,
+  age: Int? = none,
+  status: Status,
+}
+
+const max_fresh_age = 8 * 60
+
+pub fn board_rows(entries: [Entry], at: BriefingTime) -> List<Row> {
+  mentions = count_mentions(entries)
+  var rows = List<Row>()
+  for entry in entries {
+    if entry.set_aside is none { rows.append(message_rows(entry, mentions, at)) }
+  }
+
+  rows.sort_by(row => (row.aerodrome else "", row.runway?.name() else ""))
+  rows
+}
+
+// Counts the printed messages that name each aerodrome.
+fn count_mentions(entries: [Entry]) -> Map<Text, Int> {
+  var mentions = Map<Text, Int>()
+  for entry in entries {
+    if entry.set_aside is none {
+      for name in entry.report.aerodromes_named() { mentions.increment(name) }
+    }
+  }
+
+  mentions
+}
+
+fn message_rows(entry: Entry, mentions: Map<Text, Int>, at: BriefingTime) -> List<Row> {
+  report = entry.report
+  if report.is_other_text() { return [] }
+
+  bare = Row {
+    aerodrome: report.aerodrome,
+    serial: report.serial,
+    status: status_of(entry, mentions),
+  }
+
+  if report.runway_lines.is_empty() { return [bare] }
+  report.runway_lines.map(line => match line.outcome {
+    :decoded(runway) => runway_row(bare, runway, at)
+    :damaged(_) => bare
+  })
+}
+
+fn status_of(entry: Entry, mentions: Map<Text, Int>) -> Status {
+  place = entry.place else return :unplaced
+  if mentions.get(place.aerodrome) != 1 { return :one_of_several }
+  if place.age > max_fresh_age { return :over_8_hours }
+  if entry.report.flag_count() > 0 { :see_below } else { :current }
+}
+
+// Fills in its message's row with a line's own values. The line may be older than its message.
+fn runway_row(bare: Row, runway: Runway, at: BriefingTime) -> Row {
+  var row = Row { ..bare, runway: runway.designator, codes: runway.conditions.codes() }
+  if runway.assessed is some(assessed) {
+    age = at.age_of(assessed)
+    if age >= 0 { row.age = age }
+    if age > max_fresh_age and row.status is :see_below | :current { row.status = :over_8_hours }
+  }
+
+  row
+}
+
+pub fn format_board(rows: [Row]) -> Text {
+  headings: List<Text> = ["Aerodrome", "Runway", "SNOWTAM", "Codes", "Lowest", "Age", "Status"]
+  unicode.format_table([headings] + rows.map(row => cells(row)), [])
+}
+
+fn cells(row: Row) -> List<Text> {
+  [
+    row.aerodrome else "?",
+    row.runway?.name() else "?",
+    row.serial else "?",
+    if row.codes is some(codes) { codes_text(codes) } else { "?" },
+    if row.codes is some(codes) and lowest(codes) is some(code) { code_text(code) } else { "?" },
+    if row.age is some(minutes) { "{minutes / 60}:{(minutes % 60).zero_pad(2)}" } else { "?" },
+    row.status.label,
+  ]
+}
+
+fn codes_text(codes: [Code?; 3]) -> Text {
+  "{written(codes[0])}/{written(codes[1])}/{written(codes[2])}"
+}
+
+fn written(code: Code?) -> Text {
+  if code is some(number) { "{number}" } else { "NR" }
+}
+
+// A third that wasn't reported may be the worst.
+fn lowest(codes: [Code?; 3]) -> Code? { min(try codes[0], min(try codes[1], try codes[2])) }

@@ -1,0 +1,66 @@
+import ./briefing { brief }
+import ./report { read_reports }
+import ./source { split_words }
+
+// Returns the board's rows, with bars between their columns.
+fn board(messages: [Text]) -> List<Text> {
+  at = BriefingTime.read("2027-01-06T06:30") else panic("the time is valid")
+  text = brief(read_reports(split_words(messages.join("\n"))), at).text
+  text.split_text("\n\n")[1].lines()[1..].map(line => {
+    line.split_text("  ").map(cell => cell.trim()).filter(cell => not cell.is_empty()).join("|")
+  })
+}
+
+fn sent(time: Str, body: Str, serial: Str = "0001", aerodrome: Str = "EFHK") -> Text {
+  "SWEF{serial} {aerodrome} {time}\n(SNOWTAM {serial} {aerodrome}\n{body})"
+}
+
+const wet = "5/5/5 WET/WET/WET"
+
+test "a row has its own line's codes and age" {
+  body = "01060400 04 6 / 0 / 3 DRY/WET ICE/FROST\n15 NR/5/5 NR/WET/WET\n01052229 18 {wet}"
+  expect board([sent("01060600", body)]) == [
+    "EFHK|04|0001|6/0/3|0 less than poor|2:30|current",
+    "EFHK|15|0001|NR/5/5|?|?|current",
+    "EFHK|18|0001|5/5/5|5 good|8:01|!! over 8 hours",
+  ]
+}
+
+test "a line with no time is as old as its message, for its status" {
+  expect board([sent("01052230", "04 {wet}")]) == ["EFHK|04|0001|5/5/5|5 good|?|current"]
+  expect board([sent("01052229", "04 {wet}")]) == ["EFHK|04|0001|5/5/5|5 good|?|!! over 8 hours"]
+  expect board([sent("01052229", "RWY 04 CLSD")]) == ["EFHK|?|0001|?|?|?|!! over 8 hours"]
+}
+
+test "a flag anywhere in a message marks all of its rows" {
+  expect board([sent("01060600", "01060600 04 {wet}\n01060600 33 5/5/1 WET/WET/ICE")]) == [
+    "EFHK|04|0001|5/5/5|5 good|0:30|!! see below",
+    "EFHK|33|0001|5/5/1|1 poor|0:30|!! see below",
+  ]
+}
+
+test "a message that may be the airport's makes its other one of several, however old" {
+  doubtful = "SWEF0002 {each("EFHK 01060600 (SNOWTAM 0002 EFRO", "EFRO (SNOWTAM 0002 EFHK")})"
+  expect board([sent("01050600", "01050600 04 {wet}"), doubtful])[0]
+    == "EFHK|04|0001|5/5/5|5 good|24:30|!! one of several"
+}
+
+test "rows are sorted by aerodrome and runway, with ? first, and then in input order" {
+  rows = board([
+    sent("01060600", "27 {wet}\n07R {wet}\n07L {wet}\n07C {wet}\n01060600 18 5/5", "0002"),
+    sent("01060700", "07L {wet}", "0001"),
+    sent("01060600", "18 {wet}", "0003", "EDDM"),
+    "(SNOWTAM 0004 01060600 36 {wet})",
+    "THE END.",
+  ])
+  expect rows.map(row => row.split('|').list()[..3].join(" ")) == [
+    "? 36 0004",
+    "EDDM 18 0003",
+    "EFHK ? 0002",
+    "EFHK 07C 0002",
+    "EFHK 07L 0002",
+    "EFHK 07L 0001",
+    "EFHK 07R 0002",
+    "EFHK 27 0002",
+  ]
+}
