@@ -14,6 +14,7 @@ pub table Status | label: Str {
   over_8_hours   | "!! over 8 hours"
   see_below      | "!! see below"
   current        | "current"
+  dropped        | "!! dropped"
 }
 
 // Whatever isn't known is none. The age is in minutes.
@@ -35,6 +36,7 @@ pub fn board_rows(entries: [Entry], at: BriefingTime) -> List<Row> {
     if entry.set_aside is none { rows.append(message_rows(entry, mentions, at)) }
   }
 
+  rows.append(dropped_rows(entries, rows))
   rows.sort_by(row => (row.aerodrome else "", row.runway?.name() else ""))
   rows
 }
@@ -85,6 +87,31 @@ fn runway_row(bare: Row, runway: Runway, at: BriefingTime) -> Row {
   }
 
   row
+}
+
+// A newer message's silence about a runway doesn't mean that it's clear.
+fn dropped_rows(entries: [Entry], rows: [Row]) -> List<Row> {
+  var named = Set<(Text, Designator)>(), dropped = List<Row>()
+  for row in rows {
+    if row.aerodrome is some(aerodrome) and row.runway is some(end) {
+      named.add((aerodrome, end.lower_end()))
+    }
+  }
+
+  for entry in entries {
+    place = entry.place else continue
+    if entry.set_aside != :replaced or place.age > max_fresh_age { continue }
+    for line in entry.report.runway_lines {
+      :decoded(runway) = line.outcome else continue
+      end = runway.designator.lower_end()
+      if not named.has((place.aerodrome, end)) {
+        named.add((place.aerodrome, end))
+        dropped.push(Row { aerodrome: place.aerodrome, runway: end, status: :dropped })
+      }
+    }
+  }
+
+  dropped
 }
 
 pub fn format_board(rows: [Row]) -> Text {

@@ -64,3 +64,32 @@ test "rows are sorted by aerodrome and runway, with ? first, and then in input o
     "EFHK 27 0002",
   ]
 }
+
+fn dropped(messages: [Text]) -> List<Text> {
+  board(messages).filter(row => row.ends_with("!! dropped"))
+}
+
+test "a runway that only replaced messages have is dropped once, under its lower end" {
+  older = [sent("01060400", "33R {wet}\n15L {wet}"), sent("01060500", "33R {wet}\n04 {wet}")]
+  expect dropped(older[..] + [sent("01060600", "22 {wet}\n15R {wet}")])
+    == ["EFHK|15L|?|?|?|?|!! dropped"]
+}
+
+test "it's the replaced message that has to be no older than 8:00, and not its line" {
+  newest = sent("01060600", "04 {wet}")
+  expect dropped([sent("01052230", "01050100 15 {wet}"), newest]).size == 1
+  expect dropped([sent("01052229", "01052229 15 {wet}"), newest]) == []
+}
+
+test "a damaged line and a corrected message drop no runway" {
+  newest = sent("01060600 COR", "04 {wet}", "0002")
+  expect dropped([sent("01060500", "01060500 15 5/5"), newest]) == []
+  expect dropped([sent("01060500", "15 {wet}", "0002"), newest]) == []
+}
+
+test "only a row of the same aerodrome stops a runway from being dropped" {
+  feed = [sent("01060500", "15 {wet}"), sent("01060600", "04 {wet}")][..]
+  expect dropped(feed + [sent("01060700", "33 {wet}")]) == []
+  expect dropped(feed + [sent("01060600", "15 {wet}", aerodrome: "ESSA")]).size == 1
+  expect dropped(feed + ["SWEF0002 EFHK (SNOWTAM 0002 EFRO 15 {wet})"]).size == 1
+}

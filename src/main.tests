@@ -473,6 +473,7 @@ test "a briefing exits with 0 only if it has a row, and nothing that's printed h
     ("(SNOWTAM 0001 EFHK 01060500 04 5/5/5 MUD/WET/WET)\n{clean}", 0),
     ("IT WAS ONCE 1/1/1.\n{clean}", 1),
     (clean.replace("01060600", "01050600"), 1),
+    ("(SNOWTAM 0001 EFHK 01060500 15 5/5/5 WET/WET/WET)\n{clean}", 1),
     ("GOOD MORNING.", 1),
   )
   with_tool(() => {
