@@ -1,5 +1,5 @@
 // These tests run the real main on a simulated machine.
-import server/scenarios { CommandResult, run_command, start_command }
+import server/scenarios { CommandResult, run_command, start_command, write_file }
 import ./concern { Concern }
 
 const message = """
@@ -491,5 +491,461 @@ test "an empty feed has an empty board" with scenarios {
   with_tool(() => {
     expect run_command("--at 2027-01-06T06:30")
       == CommandResult { exit_code: 1, stdout, stderr: "snowtam: the input has no runway line\n" }
+  })
+}
+
+test "a briefing shows each airport's newest message, and lists the rest" with scenarios {
+  input = """
+    SWEF0412 EFHK 01060512
+    (SNOWTAM 0412
+    EFHK
+    01060512 04R 5/2/3 100/100/100 NR/06/06 WET/SLUSH/WET SNOW
+    01060455 04L 5/5/5 100/100/100 NR/NR/NR WET/WET/WET
+    APRON 1 POOR)
+    GG EADBZQZX EADNZQZX
+    060305 EFHKYNYX
+    SWEF0411 EFHK 01060300
+    (SNOWTAM 0411
+    EFHK
+    01060300 04L 2/2/2 25/50/50 SLUSH/SLUSH/SLUSH
+    01060300 04R 5/5/5 100/100/100 NR/NR/NR WET/WET/WET)
+    (SNOWTAM 0020
+    EDDM
+    01060630 08L 5/5/5 100/100/100 NR/NR/NR WET/WET/WET)
+    GG EADBZQZX EADNZQZX
+    060520 EFHKYNYX
+    SWEF0412 EFHK 01060512
+    (SNOWTAM 0412
+    EFHK
+    01060512 04R 5/2/3 100/100/100 NR/06/06 WET/SLUSH/WET SNOW
+    01060455 04L 5/5/5 100/100/100 NR/NR/NR WET/WET/WET
+    APRON 1 POOR)
+
+    """
+  stdout = """
+    === Briefing for 6 Jan 2027 06:30 UTC ===
+
+    Aerodrome  Runway  SNOWTAM  Codes  Lowest            Age   Status
+    EDDM       08L     0020     5/5/5  5 good            0:00  current
+    EFHK       04L     0412     5/5/5  5 good            1:35  current
+    EFHK       04R     0412     5/2/3  2 medium to poor  1:18  current
+
+    === EFHK, SNOWTAM 0412 ===
+
+    Runway 04R, assessed 6 Jan 05:12 UTC
+      Third        Code              Coverage  Depth         Surface
+      1 (04R end)  5 good            100%      not reported  wet
+      2 (middle)   2 medium to poor  100%      6 mm          slush
+      3 (22L end)  3 medium          100%      6 mm          wet snow
+
+    Runway 04L, assessed 6 Jan 04:55 UTC
+      Third        Code    Coverage  Depth         Surface
+      1 (04L end)  5 good  100%      not reported  wet
+      2 (middle)   5 good  100%      not reported  wet
+      3 (22R end)  5 good  100%      not reported  wet
+
+    Aprons
+      Apron 1: poor
+
+    === EDDM, SNOWTAM 0020 ===
+
+    Runway 08L, assessed 6 Jan 06:30 UTC
+      Third        Code    Coverage  Depth         Surface
+      1 (08L end)  5 good  100%      not reported  wet
+      2 (middle)   5 good  100%      not reported  wet
+      3 (26R end)  5 good  100%      not reported  wet
+
+    Aprons
+      No apron report found
+
+    === Set aside ===
+
+    line 9: EFHK, SNOWTAM 0411: replaced
+    line 19: EFHK, SNOWTAM 0412: repeat
+
+    """
+  with_tool(() => {
+    expect run_command("--at 2027-01-06T06:30", input: input) == CommandResult { stdout }
+  })
+}
+
+test "a correction wins whatever its time, and serial numbers break ties" with scenarios {
+  input = """
+    SWEN0233 ENTC 01060500 COR
+    (SNOWTAM 0233
+    ENTC
+    01060500 18 1/1/1 100/100/100 NR/NR/NR ICE/ICE/ICE)
+    SWEN0233 ENTC 01060600
+    (SNOWTAM 0233
+    ENTC
+    01060600 08 5/5/5 100/100/100 NR/NR/NR WET/WET/WET)
+    (SNOWTAM 0032
+    EVRA
+    01060420 18 5/5/5 100/100/100 NR/NR/NR WET/WET/WET
+    APRON 4 POOR)
+    (SNOWTAM 0031
+    EVRA
+    01060420 18 5/5/5 100/100/100 NR/NR/NR WET/WET/WET)
+    SWEV0030 EVRA 01060300 COR
+    (SNOWTAM 0030
+    EVRA
+    01060300 18 5/5/5 100/100/100 NR/NR/NR WET/WET/WET)
+
+    """
+  stdout = """
+    === Briefing for 6 Jan 2027 06:30 UTC ===
+
+    Aerodrome  Runway  SNOWTAM  Codes  Lowest  Age   Status
+    ENTC       18      0233     1/1/1  1 poor  1:30  current
+    EVRA       18      0032     5/5/5  5 good  2:10  current
+
+    === ENTC, SNOWTAM 0233 (correction) ===
+
+    Runway 18, assessed 6 Jan 05:00 UTC
+      Third       Code    Coverage  Depth         Surface
+      1 (18 end)  1 poor  100%      not reported  ice
+      2 (middle)  1 poor  100%      not reported  ice
+      3 (36 end)  1 poor  100%      not reported  ice
+
+    Aprons
+      No apron report found
+
+    === EVRA, SNOWTAM 0032 ===
+
+    Runway 18, assessed 6 Jan 04:20 UTC
+      Third       Code    Coverage  Depth         Surface
+      1 (18 end)  5 good  100%      not reported  wet
+      2 (middle)  5 good  100%      not reported  wet
+      3 (36 end)  5 good  100%      not reported  wet
+
+    Aprons
+      Apron 4: poor
+
+    === Set aside ===
+
+    line 5: ENTC, SNOWTAM 0233: corrected
+    line 13: EVRA, SNOWTAM 0031: replaced
+    line 16: EVRA, SNOWTAM 0030: replaced
+
+    """
+  with_tool(() => {
+    expect run_command("--at 2027-01-06T06:30", input: input) == CommandResult { stdout }
+  })
+}
+
+test "a briefing reaches back over the new year, and 8:00 is still current" with scenarios {
+  input = """
+    (SNOWTAM 0001
+    EFRO
+    01010010 03 3/NR/3 100/NR/100 05/NR/05 DRY SNOW/NR/DRY SNOW)
+    (SNOWTAM 0950
+    EFRO
+    12312350 03 5/5/5 100/100/100 NR/NR/NR WET/WET/WET)
+    (SNOWTAM 0777
+    EDDM
+    12311900 08L 5/5/5 100/100/100 NR/NR/NR WET/WET/WET
+    12311859 08R 5/5/5 100/100/100 NR/NR/NR WET/WET/WET)
+
+    """
+  stdout = """
+    === Briefing for 1 Jan 2027 03:00 UTC ===
+
+    Aerodrome  Runway  SNOWTAM  Codes   Lowest  Age   Status
+    EDDM       08L     0777     5/5/5   5 good  8:00  current
+    EDDM       08R     0777     5/5/5   5 good  8:01  !! over 8 hours
+    EFRO       03      0001     3/NR/3  ?       2:50  current
+
+    === EFRO, SNOWTAM 0001 ===
+
+    Runway 03, assessed 1 Jan 00:10 UTC
+      Third       Code          Coverage      Depth         Surface
+      1 (03 end)  3 medium      100%          5 mm          dry snow
+      2 (middle)  not reported  not reported  not reported  not reported
+      3 (21 end)  3 medium      100%          5 mm          dry snow
+
+    Aprons
+      No apron report found
+
+    === EDDM, SNOWTAM 0777 ===
+
+    Runway 08L, assessed 31 Dec 19:00 UTC
+      Third        Code    Coverage  Depth         Surface
+      1 (08L end)  5 good  100%      not reported  wet
+      2 (middle)   5 good  100%      not reported  wet
+      3 (26R end)  5 good  100%      not reported  wet
+
+    Runway 08R, assessed 31 Dec 18:59 UTC
+      Third        Code    Coverage  Depth         Surface
+      1 (08R end)  5 good  100%      not reported  wet
+      2 (middle)   5 good  100%      not reported  wet
+      3 (26L end)  5 good  100%      not reported  wet
+
+    Aprons
+      No apron report found
+
+    === Set aside ===
+
+    line 4: EFRO, SNOWTAM 0950: replaced
+
+    """
+  with_tool(() => {
+    expect run_command("--at 2027-01-01T03:00", input: input)
+      == CommandResult { exit_code: 1, stdout }
+  })
+}
+
+test "unplaced messages are printed, and set nothing aside" with scenarios {
+  input = """
+    DOWNLOADED FOR FLIGHT 123.
+    (SNOWTAM 0020
+    EDDM
+    01060450 08L 5/5/5 100/100/100 NR/NR/NR WET/WET/WET)
+    (SNOWTAM 0021
+    EDDM
+    01060631 08L 5/5/5 100/100/100 NR/NR/NR WET/WET/WET)
+    SWED0022 EDDM 01060600
+    (SNOWTAM 0022
+    EDDF
+    01060600 07C 5/5/5 100/100/100 NR/NR/NR WET/WET/WET)
+    (SNOWTAM 0019
+    EDDM
+    01060300 08L 1/1 100/100/100 NR/NR/NR ICE/ICE/ICE)
+    01060500 03 5/5/5 100/100/100 NR/NR/NR WET/WET/WET
+
+    """
+  stdout = """
+    === Briefing for 6 Jan 2027 06:30 UTC ===
+
+    Aerodrome     Runway  SNOWTAM  Codes  Lowest  Age   Status
+    ?             03      ?        5/5/5  5 good  1:30  !! unplaced
+    EDDM          ?       0019     ?      ?       ?     !! unplaced
+    EDDM          08L     0020     5/5/5  5 good  1:40  !! one of several
+    EDDM          08L     0021     5/5/5  5 good  ?     !! unplaced
+    EDDM or EDDF  07C     0022     5/5/5  5 good  0:30  !! unplaced
+
+    === Other text ===
+
+    Not decoded, shown as written
+      line 1: DOWNLOADED FOR FLIGHT 123.
+
+    === EDDM, SNOWTAM 0020 ===
+
+    Runway 08L, assessed 6 Jan 04:50 UTC
+      Third        Code    Coverage  Depth         Surface
+      1 (08L end)  5 good  100%      not reported  wet
+      2 (middle)   5 good  100%      not reported  wet
+      3 (26R end)  5 good  100%      not reported  wet
+
+    Aprons
+      No apron report found
+
+    === EDDM, SNOWTAM 0021 ===
+
+    Runway 08L, assessed 6 Jan 06:31 UTC
+      Third        Code    Coverage  Depth         Surface
+      1 (08L end)  5 good  100%      not reported  wet
+      2 (middle)   5 good  100%      not reported  wet
+      3 (26R end)  5 good  100%      not reported  wet
+
+    Aprons
+      No apron report found
+
+    === EDDM or EDDF, SNOWTAM 0022, 1 flag (!!) ===
+    !! AMBIGUOUS: the heading and the message name different aerodromes.
+    line 8: SWED0022 EDDM 01060600
+    line 9: (SNOWTAM 0022
+    line 10: EDDF
+
+    Runway 07C, assessed 6 Jan 06:00 UTC
+      Third        Code    Coverage  Depth         Surface
+      1 (07C end)  5 good  100%      not reported  wet
+      2 (middle)   5 good  100%      not reported  wet
+      3 (25C end)  5 good  100%      not reported  wet
+
+    Aprons
+      No apron report found
+
+    === EDDM, SNOWTAM 0019, 1 flag (!!) ===
+
+    Runway line
+      !! NOT DECODED: it needs three condition codes, each from 0 to 6 or NR.
+      line 14: 01060300 08L 1/1 100/100/100 NR/NR/NR ICE/ICE/ICE)
+
+    Aprons
+      No apron report found
+
+    === Aerodrome not given ===
+
+    Runway 03, assessed 6 Jan 05:00 UTC
+      Third       Code    Coverage  Depth         Surface
+      1 (03 end)  5 good  100%      not reported  wet
+      2 (middle)  5 good  100%      not reported  wet
+      3 (21 end)  5 good  100%      not reported  wet
+
+    Aprons
+      No apron report found
+
+    """
+  with_tool(() => {
+    expect run_command("--at 2027-01-06T06:30", input: input)
+      == CommandResult { exit_code: 1, stdout }
+  })
+}
+
+test "a briefing shows damaged lines and dropped runways" with scenarios {
+  input = """
+    (SNOWTAM 0408
+    EFHK
+    01052229 12 5/5/5 100/100/100 NR/NR/NR WET/WET/WET)
+    (SNOWTAM 0409
+    EFHK
+    01052230 33 1/1/1 100/100/100 NR/NR/NR ICE/ICE/ICE
+    01052230 22R 5/5/5 100/100/100 NR/NR/NR WET/WET/WET)
+    SWEF0410 EFHK 01060600
+    (SNOWTAM 0410
+    EFHK
+    01060545 04L 2/2/2 25/50/50 SLUSH/SLUSH/SLUSH
+    01060600 04R 1/1 100/100/100 NR/NR/NR ICE/ICE/ICE)
+
+    """
+  stdout = """
+    === Briefing for 6 Jan 2027 06:30 UTC ===
+
+    Aerodrome  Runway  SNOWTAM  Codes  Lowest            Age   Status
+    EFHK       ?       0410     ?      ?                 ?     !! see below
+    EFHK       04L     0410     2/2/2  2 medium to poor  0:45  !! see below
+    EFHK       15      ?        ?      ?                 ?     !! dropped
+
+    === EFHK, SNOWTAM 0410, 2 flags (!!) ===
+
+    Runway 04L, assessed 6 Jan 05:45 UTC
+      !! AMBIGUOUS: the one group of numbers could be coverage or depth.
+      line 11: 01060545 04L 2/2/2 25/50/50 SLUSH/SLUSH/SLUSH
+      If the numbers are coverage:
+        Third        Code              Coverage  Depth         Surface
+        1 (04L end)  2 medium to poor  25%       not reported  slush
+        2 (middle)   2 medium to poor  50%       not reported  slush
+        3 (22R end)  2 medium to poor  50%       not reported  slush
+      If the numbers are depth:
+        Third        Code              Coverage      Depth  Surface
+        1 (04L end)  2 medium to poor  not reported  25 mm  slush
+        2 (middle)   2 medium to poor  not reported  50 mm  slush
+        3 (22R end)  2 medium to poor  not reported  50 mm  slush
+
+    Runway line
+      !! NOT DECODED: it needs three condition codes, each from 0 to 6 or NR.
+      line 12: 01060600 04R 1/1 100/100/100 NR/NR/NR ICE/ICE/ICE)
+
+    Aprons
+      No apron report found
+
+    === Set aside ===
+
+    line 1: EFHK, SNOWTAM 0408: replaced
+    line 4: EFHK, SNOWTAM 0409: replaced
+
+    """
+  with_tool(() => {
+    expect run_command("--at 2027-01-06T06:30", input: input)
+      == CommandResult { exit_code: 1, stdout }
+  })
+}
+
+test "two messages that tie are both printed" with scenarios {
+  input = """
+    (SNOWTAM 0011
+    ESSA
+    01060420 01L 5/5/5 100/100/100 NR/NR/NR WET/WET/WET)
+    (SNOWTAM 0011
+    ESSA
+    01060420 01L 1/1/0 100/100/100 NR/NR/NR ICE/ICE/WET ICE)
+    ESSA 01060200 01L 5/5/5 100/100/100 NR/NR/NR WET/WET/WET
+
+    """
+  stdout = """
+    === Briefing for 6 Jan 2027 06:30 UTC ===
+
+    Aerodrome  Runway  SNOWTAM  Codes  Lowest            Age   Status
+    ESSA       01L     0011     5/5/5  5 good            2:10  !! one of several
+    ESSA       01L     0011     1/1/0  0 less than poor  2:10  !! one of several
+
+    === ESSA, SNOWTAM 0011 ===
+
+    Runway 01L, assessed 6 Jan 04:20 UTC
+      Third        Code    Coverage  Depth         Surface
+      1 (01L end)  5 good  100%      not reported  wet
+      2 (middle)   5 good  100%      not reported  wet
+      3 (19R end)  5 good  100%      not reported  wet
+
+    Aprons
+      No apron report found
+
+    === ESSA, SNOWTAM 0011 ===
+
+    Runway 01L, assessed 6 Jan 04:20 UTC
+      Third        Code              Coverage  Depth         Surface
+      1 (01L end)  1 poor            100%      not reported  ice
+      2 (middle)   1 poor            100%      not reported  ice
+      3 (19R end)  0 less than poor  100%      not reported  wet ice
+
+    Aprons
+      No apron report found
+
+    === Set aside ===
+
+    line 7: ESSA: replaced
+
+    """
+  with_tool(() => {
+    expect run_command("--at 2027-01-06T06:30", input: input)
+      == CommandResult { exit_code: 1, stdout }
+  })
+}
+
+test "a briefing from a file counts the leap day" with scenarios {
+  feed = """
+    (SNOWTAM 0100
+    BIKF
+    02282300 01 5/5/5 100/100/100 NR/NR/NR WET/WET/WET)
+    SWEN0300 ENGM 02292300
+    (SNOWTAM 0300
+    ENGM
+    RWY 01L CLSD)
+
+    """
+  stdout = """
+    === Briefing for 1 Mar 2028 01:00 UTC ===
+
+    Aerodrome  Runway  SNOWTAM  Codes  Lowest  Age    Status
+    BIKF       01      0100     5/5/5  5 good  26:00  !! over 8 hours
+    ENGM       ?       0300     ?      ?       ?      !! see below
+
+    === BIKF, SNOWTAM 0100 ===
+
+    Runway 01, assessed 28 Feb 23:00 UTC
+      Third       Code    Coverage  Depth         Surface
+      1 (01 end)  5 good  100%      not reported  wet
+      2 (middle)  5 good  100%      not reported  wet
+      3 (19 end)  5 good  100%      not reported  wet
+
+    Aprons
+      No apron report found
+
+    === ENGM, SNOWTAM 0300, 1 flag (!!) ===
+    !! CHECK: this message has no runway line.
+    line 4: SWEN0300 ENGM 02292300
+    line 5: (SNOWTAM 0300
+    line 6: ENGM
+
+    Aprons
+      No apron report found
+
+    Not decoded, shown as written
+      line 7: RWY 01L CLSD
+
+    """
+  with_tool(() => {
+    write_file("feed.txt", feed)
+    expect run_command("--at 2028-03-01T01:00 feed.txt") == CommandResult { exit_code: 1, stdout }
   })
 }
