@@ -7,7 +7,7 @@ import ./sifting { Message, Reason, sift }
 import ./summary { message_name, summarize }
 
 // A message, and what the briefing makes of it.
-pub data Entry { report: Report, place: Place?, set_aside: Reason? }
+pub data Entry { report: read Report, place: Place?, set_aside: Reason? }
 
 // A clean briefing has a row on its board, and no flag there or in a summary.
 pub data Briefing { text: Text, is_clean: Bool }
@@ -15,7 +15,7 @@ pub data Briefing { text: Text, is_clean: Bool }
 pub fn brief(reports: [Report], at: BriefingTime) -> Briefing {
   entries = entries_for(reports, at)
   rows = board_rows(entries, at)
-  printed = entries.filter(entry => entry.set_aside is none).map(entry => entry.report)
+  printed = entries.filter(entry => entry.set_aside is none).map(entry => copy entry.report)
   listed = set_aside_lines(entries)
 
   var text = "=== Briefing for {at.describe()} ===\n\n{format_board(rows)}"
