@@ -19,16 +19,31 @@ Options is cli.Cli { file as "FILE", at as "--at TIME" }
 fn main() -> u8 {
   // The harm: a script that looks only at the exit code takes a doubtful summary for a clean one.
   // Unless the output fails, the whole summary is printed, and the code says whether it's clean.
-  claim every summarize(shown) returned whole {
-    is_clean = shown.all(report => not report.has_flag())
-      and shown.any(report => report.runway_lines.size > 0)
-    result == 3 or (io.printed() == whole.bytes and result == if is_clean { 0 } else { 1 })
+  claim if brief never called {
+    every summarize(shown) returned whole {
+      is_clean = shown.all(report => not report.has_flag())
+        and shown.any(report => report.runway_lines.size > 0)
+      result == 3 or (io.printed() == whole.bytes and result == if is_clean { 0 } else { 1 })
+    }
   }
 
-  // Once the input has been read, the reports that were found in it are what's summarized.
-  claim after io.Reader.read_all(_, _) returned _ { summarize returned _ }
+  // The same goes for a briefing.
+  claim every brief(given, _) returned whole {
+    is_clean = whole.is_clean and given.any(report => report.runway_lines.size > 0)
+    result == 3 or (io.printed() == whole.text.bytes and result == if is_clean { 0 } else { 1 })
+  }
+
+  // Once the input has been read, the reports that were found in it are what's summarized, or with
+  // --at, what the briefing is made from.
+  claim after io.Reader.read_all(_, _) returned _ { summarize returned _ or brief returned _ }
   claim before summarize(shown) {
-    any read_reports(_) returned found { found == shown }
+    (any read_reports(_) returned found { found == shown })
+      or any cli.read<Options> returned parsed { parsed.at is not none }
+  }
+
+  claim before brief(given, at) {
+    (any read_reports(_) returned found { found == given })
+      and any cli.read<Options> returned parsed { parsed.at == at }
   }
 
   options = cli.read<Options>("snowtam") catch e { return cli.report(e) }

@@ -7,8 +7,70 @@ pub data Message { place: Place?, serial: Int?, is_correction: Bool, wording: Te
 
 pub type Reason = repeat | corrected | replaced
 
+// Says that both messages are placed, and at the same airport.
+spec fn share_airport(a: Message, b: Message) -> Bool {
+  a.place is some(here) and b.place is some(there) and here.aerodrome == there.aerodrome
+}
+
+spec fn is_repeat(messages: [Message], index: Int) -> Bool {
+  messages.get(index) is some(message) and any earlier in 0..index {
+    share_airport(messages[earlier], message) and messages[earlier].wording == message.wording
+  }
+}
+
+spec fn has_correction(messages: [Message], message: Message) -> Bool {
+  not message.is_correction and message.serial is not none and any other in messages {
+    share_airport(other, message) and other.is_correction and other.serial == message.serial
+  }
+}
+
+spec fn comes_after(a: Message, b: Message) -> Bool {
+  a.place is some(here)
+    and b.place is some(there)
+    and here.aerodrome == there.aerodrome
+    and (here.age < there.age
+      or (here.age == there.age
+        and a.serial is some(high)
+        and b.serial is some(low)
+        and high > low))
+}
+
+// Says that `reasons` follows the three steps, so that a message is set aside just when another of
+// its airport repeats, corrects or replaces it.
+pub spec fn is_sifted(messages: [Message], reasons: [Reason?]) -> Bool {
+  reasons.size == messages.size and every index, message in messages {
+    reasons[index]
+      == if is_repeat(messages, index) {
+        some(Reason.repeat)
+      } else if has_correction(messages, message) {
+        some(Reason.corrected)
+      } else if any other in 0..messages.size {
+        reasons[other] is none | some(:replaced) and comes_after(messages[other], message)
+      } {
+        some(Reason.replaced)
+      } else {
+        none
+      }
+  }
+}
+
 // Returns, for each message, the reason to set it aside, or none if it's to be printed.
 pub fn sift(messages: [Message]) -> List<Reason?> {
+  claim is_sifted(messages, result)
+
+  // The harm: a message vanishes on the word of one that's doubtful or isn't itself shown.
+  claim every index, message in messages {
+    if message.place is none { result[index] is none }
+  }
+
+  claim every index, message in messages {
+    if result[index] == :replaced {
+      any other in 0..messages.size {
+        result[other] is none and comes_after(messages[other], message)
+      }
+    }
+  }
+
   var reasons = find_repeats(messages)
   mark_corrected(messages, edit reasons)
   mark_replaced(messages, edit reasons)
@@ -16,25 +78,55 @@ pub fn sift(messages: [Message]) -> List<Reason?> {
 }
 
 fn find_repeats(messages: [Message]) -> List<Reason?> {
-  var reasons = List<Reason?>.filled(messages.size, none), seen = Set<(Text, Text)>()
+  claim result.size == messages.size
+  claim every index in 0..messages.size {
+    result[index] == if is_repeat(messages, index) { some(Reason.repeat) } else { none }
+  }
+
+  var reasons = List<Reason?>(), seen = Set<(Text, Text)>()
   for index, message in messages {
-    place = message.place else continue
-    key = (place.aerodrome, message.wording)
-    if seen.has(key) { reasons[index] = :repeat } else { seen.add(key) }
+    invariant reasons.size == index
+    invariant every done in 0..index {
+      reasons[done] == if is_repeat(messages, done) { some(Reason.repeat) } else { none }
+    }
+
+    invariant every key: (Text, Text) {
+      seen.has(key) == any done in 0..index {
+        messages[done].place is some(place)
+          and place.aerodrome == key.0
+          and messages[done].wording == key.1
+      }
+    }
+
+    var reason: Reason? = none
+    if message.place is some(place) {
+      key = (place.aerodrome, message.wording)
+      if seen.has(key) { reason = :repeat } else { seen.add(key) }
+    }
+
+    reasons.push(reason)
   }
 
   reasons
 }
 
 fn mark_corrected(messages: [Message], edit reasons: List<Reason?>) {
-  var corrections = Set<(Text, Int)>()
-  for message in messages {
-    if message.is_correction and message.place is some(place) and message.serial is some(serial) {
-      corrections.add((place.aerodrome, serial))
-    }
+  require reasons.size == messages.size
+  claim reasons.size == messages.size
+  claim every index, message in messages {
+    is_corrected = (old reasons)[index] is none and has_correction(messages, message)
+    reasons[index] == if is_corrected { some(Reason.corrected) } else { (old reasons)[index] }
   }
 
+  corrections = corrected_serials(messages)
   for index, message in messages {
+    invariant reasons.size == messages.size
+    invariant every at in 0..messages.size {
+      is_corrected =
+        at < index and (old reasons)[at] is none and has_correction(messages, messages[at])
+      reasons[at] == if is_corrected { some(Reason.corrected) } else { (old reasons)[at] }
+    }
+
     if reasons[index] is not none or message.is_correction { continue }
     place = message.place else continue
     serial = message.serial else continue
@@ -42,33 +134,130 @@ fn mark_corrected(messages: [Message], edit reasons: List<Reason?>) {
   }
 }
 
-fn mark_replaced(messages: [Message], edit reasons: List<Reason?>) {
-  var newest = Map<Text, Issue>()
-  for index, message in messages {
-    if reasons[index] is not none { continue }
-    place = message.place else continue
-    issue = Issue { age: place.age, serial: message.serial }
-    if newest.get(place.aerodrome) is some(best) and not issue.outranks(best) { continue }
-    newest[place.aerodrome] = issue
+fn corrected_serials(messages: [Message]) -> Set<(Text, Int)> {
+  claim every key: (Text, Int) {
+    result.has(key) == any message in messages {
+      message.is_correction
+        and message.place is some(place)
+        and place.aerodrome == key.0
+        and message.serial == key.1
+    }
   }
 
+  var corrections = Set<(Text, Int)>()
   for index, message in messages {
+    invariant every key: (Text, Int) {
+      corrections.has(key) == any done in messages[..index] {
+        done.is_correction
+          and done.place is some(place)
+          and place.aerodrome == key.0
+          and done.serial == key.1
+      }
+    }
+
+    if message.is_correction and message.place is some(place) and message.serial is some(serial) {
+      corrections.add((place.aerodrome, serial))
+    }
+  }
+
+  corrections
+}
+
+fn mark_replaced(messages: [Message], edit reasons: List<Reason?>) {
+  require reasons.size == messages.size
+  claim reasons.size == messages.size
+  claim every index, message in messages {
+    is_replaced = (old reasons)[index] is none and any other in 0..messages.size {
+      (old reasons)[other] is none and comes_after(messages[other], message)
+    }
+
+    reasons[index] == if is_replaced { some(Reason.replaced) } else { (old reasons)[index] }
+  }
+
+  claim every index, message in messages {
+    if reasons[index] != (old reasons)[index] {
+      any other in 0..messages.size {
+        reasons[other] is none and comes_after(messages[other], message)
+      }
+    }
+  }
+
+  newest = find_newest(messages, reasons)
+  for index, message in messages {
+    invariant reasons.size == messages.size
+    invariant every at in 0..messages.size {
+      is_replaced = at < index
+        and (old reasons)[at] is none
+        and messages[at].place is some(place)
+        and comes_after(messages[newest[place.aerodrome]], messages[at])
+      reasons[at] == if is_replaced { some(Reason.replaced) } else { (old reasons)[at] }
+    }
+
     if reasons[index] is not none { continue }
     place = message.place else continue
-    issue = Issue { age: place.age, serial: message.serial }
-    if newest[place.aerodrome].replaces(issue) { reasons[index] = :replaced }
+    if messages[newest[place.aerodrome]].replaces(message) { reasons[index] = :replaced }
   }
 }
 
-// Where a message comes among those of its airport.
-data Issue { age: Int, serial: Int? }
+// Says that `best` is a message of the same airport as `message`, and replaces all that it does.
+spec fn is_no_older(best: Message, message: Message) -> Bool {
+  best.place is some(here)
+    and message.place is some(there)
+    and here.aerodrome == there.aerodrome
+    and (here.age < there.age
+      or (here.age == there.age and match message.serial {
+        some(low) => best.serial is some(high) and high >= low
+        none => true
+      }))
+}
 
-fn Issue.replaces(self, other: Issue) -> Bool {
-  if @age != other.age { return @age < other.age }
-  @serial is some(own) and other.serial is some(others) and own > others
+// Returns the position of each aerodrome's newest message, among those that are left.
+fn find_newest(messages: [Message], reasons: [Reason?]) -> Map<Text, Int> {
+  require reasons.size == messages.size
+  claim every index, message in messages {
+    if reasons[index] is none and message.place is some(place) {
+      result.get(place.aerodrome) is some(best)
+        and 0 <= best < messages.size
+        and reasons[best] is none
+        and is_no_older(messages[best], message)
+    }
+  }
+
+  var newest = Map<Text, Int>()
+  for index, message in messages {
+    invariant every aerodrome, best in newest {
+      0 <= best < index
+        and reasons[best] is none
+        and messages[best].place is some(place)
+        and place.aerodrome == aerodrome
+    }
+
+    invariant every done in 0..index {
+      if reasons[done] is none and messages[done].place is some(place) {
+        newest.get(place.aerodrome) is some(best) and is_no_older(messages[best], messages[done])
+      }
+    }
+
+    if reasons[index] is not none { continue }
+    place = message.place else continue
+    if newest.get(place.aerodrome) is some(best) and not message.outranks(messages[best]) {
+      continue
+    }
+
+    newest[place.aerodrome] = index
+  }
+
+  newest
+}
+
+// This and `outranks` compare two messages of one airport.
+fn Message.replaces(self, other: Message) -> Bool {
+  (some(own), some(others)) = (@place?.age, other.place?.age) else return false
+  if own != others { return own < others }
+  @serial is some(high) and other.serial is some(low) and high > low
 }
 
 // At the same time, one with no serial number replaces nothing, so it mustn't hide one that does.
-fn Issue.outranks(self, other: Issue) -> Bool {
-  @replaces(other) or (@age == other.age and other.serial is none)
+fn Message.outranks(self, other: Message) -> Bool {
+  @replaces(other) or (@place?.age == other.place?.age and other.serial is none)
 }
