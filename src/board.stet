@@ -29,15 +29,61 @@ pub data Row {
 
 const max_fresh_age = 8 * 60
 
+spec fn is_dropped(row: Row) -> Bool {
+  row.status is :dropped and row.codes is none and row.age is none
+}
+
 pub fn board_rows(entries: [Entry], at: BriefingTime) -> List<Row> {
-  mentions = count_mentions(entries)
+  // The board has the rows of each printed message. Any other row is for a dropped runway, and has
+  // no values.
+  claim every entry in entries {
+    if entry.set_aside is none {
+      every row in message_rows(entry, count_mentions(entries), at) { result.has(row) }
+    }
+  }
+
+  claim every row in result {
+    is_dropped(row) or any entry in entries {
+      entry.set_aside is none and message_rows(entry, count_mentions(entries), at).has(row)
+    }
+  }
+
+  var rows = printed_rows(entries, count_mentions(entries), at)
+  rows.append(dropped_rows(entries, rows))
+  rows.sort_by(row => (row.aerodrome else "", row.runway?.name() else ""))
+  rows
+}
+
+fn printed_rows(entries: [Entry], mentions: Map<Text, Int>, at: BriefingTime) -> List<Row> {
+  claim every entry in entries {
+    if entry.set_aside is none {
+      every row in message_rows(entry, mentions, at) { result.has(row) }
+    }
+  }
+
+  claim every row in result {
+    any entry in entries {
+      entry.set_aside is none and message_rows(entry, mentions, at).has(row)
+    }
+  }
+
   var rows = List<Row>()
-  for entry in entries {
+  for index, entry in entries {
+    invariant every done in entries[..index] {
+      if done.set_aside is none {
+        every row in message_rows(done, mentions, at) { rows.has(row) }
+      }
+    }
+
+    invariant every row in rows {
+      any done in entries {
+        done.set_aside is none and message_rows(done, mentions, at).has(row)
+      }
+    }
+
     if entry.set_aside is none { rows.append(message_rows(entry, mentions, at)) }
   }
 
-  rows.append(dropped_rows(entries, rows))
-  rows.sort_by(row => (row.aerodrome else "", row.runway?.name() else ""))
   rows
 }
 
@@ -54,6 +100,37 @@ fn count_mentions(entries: [Entry]) -> Map<Text, Int> {
 }
 
 fn message_rows(entry: Entry, mentions: Map<Text, Int>, at: BriefingTime) -> List<Row> {
+  claim result.size
+    == if entry.report.is_other_text() { 0 } else { max(entry.report.runway_lines.size, 1) }
+  claim every row in result {
+    row.aerodrome == entry.report.aerodrome and row.serial == entry.report.serial
+  }
+
+  // The harm: a runway looks better or fresher than its own line says.
+  claim every index, row in result {
+    if entry.report.runway_lines.get(index) is some(line) and line.outcome is :decoded(runway) {
+      row.runway == runway.designator
+        and row.codes is some(codes)
+        and (any thirds in runway.conditions.readings() {
+          every third in 0..3 { codes[third] == thirds[third].code }
+        })
+        and match runway.assessed {
+          some(assessed) => (row.age is none or row.age == at.age_of(assessed))
+            and (row.status is not :current or at.age_of(assessed) <= 480)
+          none => row.age is none
+        }
+    } else {
+      row.runway is none and row.codes is none and row.age is none
+    }
+  }
+
+  // The harm: a message that's doubtful or old passes for current.
+  claim every row in result {
+    if row.status is :current {
+      entry.place is some(place) and place.age <= 480 and not entry.report.has_flag()
+    }
+  }
+
   report = entry.report
   if report.is_other_text() { return [] }
 
@@ -91,6 +168,8 @@ fn runway_row(bare: Row, runway: Runway, at: BriefingTime) -> Row {
 
 // A newer message's silence about a runway doesn't mean that it's clear.
 fn dropped_rows(entries: [Entry], rows: [Row]) -> List<Row> {
+  claim every row in result { is_dropped(row) }
+
   var named = Set<(Text, Designator)>(), dropped = List<Row>()
   for row in rows {
     if row.aerodrome is some(aerodrome) and row.runway is some(end) {
@@ -120,6 +199,21 @@ pub fn format_board(rows: [Row]) -> Text {
 }
 
 fn cells(row: Row) -> List<Text> {
+  claim result.size == 7
+
+  // The harm: Lowest is better than one of the thirds, or is given although one isn't known.
+  claim result[4] == "?"
+    or (row.codes is some(codes) and any worst in codes {
+      worst is some(least)
+        and result[4] == code_text(least)
+        and every code in codes { code is some(number) and least <= number }
+    })
+
+  claim match row.age {
+    some(minutes) => result[5] == "{minutes / 60}:{(minutes % 60).zero_pad(2)}"
+    none => result[5] == "?"
+  }
+
   [
     row.aerodrome else "?",
     row.runway?.name() else "?",

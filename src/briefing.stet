@@ -13,22 +13,49 @@ pub data Entry { report: read Report, place: Place?, set_aside: Reason? }
 pub data Briefing { text: Text, is_clean: Bool }
 
 pub fn brief(reports: [Report], at: BriefingTime) -> Briefing {
+  // Every message is printed or listed.
+  claim result.text.contains(summarize(printed_reports(entries_for(reports, at))))
+  claim every entry in entries_for(reports, at) {
+    match entry.set_aside {
+      none => printed_reports(entries_for(reports, at)).has(entry.report)
+      some(reason) => result.text.contains(set_aside_line(entry.report, reason))
+    }
+  }
+
+  // The board is printed too, and the briefing is clean just when nothing printed has a flag.
+  claim result.text.contains(format_board(board_rows(entries_for(reports, at), at)))
+  claim result.is_clean
+    == (board_rows(entries_for(reports, at), at).size > 0
+      and (every row in board_rows(entries_for(reports, at), at) { row.status is :current })
+      and every report in printed_reports(entries_for(reports, at)) { not report.has_flag() })
+
   entries = entries_for(reports, at)
   rows = board_rows(entries, at)
-  printed = entries.filter(entry => entry.set_aside is none).map(entry => copy entry.report)
-  listed = set_aside_lines(entries)
-
-  var text = "=== Briefing for {at.describe()} ===\n\n{format_board(rows)}"
-  if not printed.is_empty() { text.add("\n{summarize(printed)}") }
-  if not listed.is_empty() { text.add("\n=== Set aside ===\n\n{listed}") }
-
+  printed = printed_reports(entries)
+  text = lay_out(at, format_board(rows), summarize(printed), set_aside_lines(entries))
   is_clean = not rows.is_empty()
     and rows.all(row => row.status is :current)
     and printed.all(report => report.flag_count() == 0)
   Briefing { text, is_clean }
 }
 
+fn lay_out(at: BriefingTime, board: Str, summaries: Str, listed: Str) -> Text {
+  claim result.contains(board) and result.contains(summaries) and result.contains(listed)
+
+  var text = "=== Briefing for {at.describe()} ===\n\n{board}"
+  if not summaries.is_empty() { text.add("\n{summaries}") }
+  if not listed.is_empty() { text.add("\n=== Set aside ===\n\n{listed}") }
+  text
+}
+
 fn entries_for(reports: [Report], at: BriefingTime) -> List<Entry> {
+  claim result.size == reports.size
+  claim every index, entry in result {
+    entry.report == reports[index]
+      and entry.place == place_of(reports[index], at)
+      and entry.set_aside == sift(reports.map(report => message_of(report, at)))[index]
+  }
+
   messages = reports.map(report => message_of(report, at))
   reasons = sift(messages)
   List.filled_by(reports.size, index => {
@@ -45,7 +72,15 @@ fn message_of(report: Report, at: BriefingTime) -> Message {
   }
 }
 
+fn printed_reports(entries: [Entry]) -> List<Report> {
+  entries.filter(entry => entry.set_aside is none).map(entry => copy entry.report)
+}
+
 fn set_aside_lines(entries: [Entry]) -> Text {
+  claim every entry in entries {
+    if entry.set_aside is some(reason) { result.contains(set_aside_line(entry.report, reason)) }
+  }
+
   var lines = ""
   for entry in entries {
     if entry.set_aside is some(reason) { lines.add(set_aside_line(entry.report, reason)) }

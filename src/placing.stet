@@ -7,11 +7,50 @@ pub data Place { aerodrome: Text, age: Int }
 
 // Returns none if the message is unplaced.
 pub fn place_of(report: Report, at: BriefingTime) -> Place? {
+  // The harm: a message sets others aside at an airport that may not be its own, or although one
+  // of its times is still to come.
+  claim if result is some(place) {
+    report.aerodrome == place.aerodrome
+      and place.age >= 0
+      and (every finding in report.findings { not finding.concern.doubts_aerodrome() })
+      and (if report.heading_time is some(time) { place.age <= at.age_of(time) })
+      and every line in report.runway_lines {
+        if line.outcome is :decoded(runway) {
+          (every concern in runway.concerns { not concern.doubts_aerodrome() })
+            and if runway.assessed is some(time) { place.age <= at.age_of(time) }
+        }
+      }
+  }
+
+  // The harm: a message is taken for newer than anything in it says.
+  claim if result is some(place) {
+    (report.heading_time is some(time) and place.age == at.age_of(time))
+      or any line in report.runway_lines {
+        line.outcome is :decoded(runway)
+          and runway.assessed is some(time)
+          and place.age == at.age_of(time)
+      }
+  }
+
   aerodrome = try report.aerodrome
   if doubts_aerodrome(report) { return none }
 
   var ages = List<Int>()
-  for line in report.runway_lines {
+  for index, line in report.runway_lines {
+    invariant every done in report.runway_lines[..index] {
+      if done.outcome is :decoded(runway) and runway.assessed is some(time) {
+        ages.has(at.age_of(time))
+      }
+    }
+
+    invariant every age in ages {
+      any done in report.runway_lines {
+        done.outcome is :decoded(runway)
+          and runway.assessed is some(time)
+          and age == at.age_of(time)
+      }
+    }
+
     if line.outcome is :decoded(runway) and runway.assessed is some(assessed) {
       ages.push(at.age_of(assessed))
     } else if report.heading_time is none {
