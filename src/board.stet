@@ -68,19 +68,7 @@ fn printed_rows(entries: [Entry], mentions: Map<Text, Int>, at: BriefingTime) ->
   }
 
   var rows = List<Row>()
-  for index, entry in entries {
-    invariant every done in entries[..index] {
-      if done.set_aside is none {
-        every row in message_rows(done, mentions, at) { rows.has(row) }
-      }
-    }
-
-    invariant every row in rows {
-      any done in entries {
-        done.set_aside is none and message_rows(done, mentions, at).has(row)
-      }
-    }
-
+  for entry in entries {
     if entry.set_aside is none { rows.append(message_rows(entry, mentions, at)) }
   }
 

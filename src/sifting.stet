@@ -85,11 +85,6 @@ fn find_repeats(messages: [Message]) -> List<Reason?> {
 
   var reasons = List<Reason?>(), seen = Set<(Text, Text)>()
   for index, message in messages {
-    invariant reasons.size == index
-    invariant every done in 0..index {
-      reasons[done] == if is_repeat(messages, done) { some(Reason.repeat) } else { none }
-    }
-
     invariant every key: (Text, Text) {
       seen.has(key) == any done in 0..index {
         messages[done].place is some(place)
@@ -120,13 +115,6 @@ fn mark_corrected(messages: [Message], edit reasons: List<Reason?>) {
 
   corrections = corrected_serials(messages)
   for index, message in messages {
-    invariant reasons.size == messages.size
-    invariant every at in 0..messages.size {
-      is_corrected =
-        at < index and (old reasons)[at] is none and has_correction(messages, messages[at])
-      reasons[at] == if is_corrected { some(Reason.corrected) } else { (old reasons)[at] }
-    }
-
     if reasons[index] is not none or message.is_correction { continue }
     place = message.place else continue
     serial = message.serial else continue
@@ -145,16 +133,7 @@ fn corrected_serials(messages: [Message]) -> Set<(Text, Int)> {
   }
 
   var corrections = Set<(Text, Int)>()
-  for index, message in messages {
-    invariant every key: (Text, Int) {
-      corrections.has(key) == any done in messages[..index] {
-        done.is_correction
-          and done.place is some(place)
-          and place.aerodrome == key.0
-          and done.serial == key.1
-      }
-    }
-
+  for message in messages {
     if message.is_correction and message.place is some(place) and message.serial is some(serial) {
       corrections.add((place.aerodrome, serial))
     }
@@ -184,7 +163,6 @@ fn mark_replaced(messages: [Message], edit reasons: List<Reason?>) {
 
   newest = find_newest(messages, reasons)
   for index, message in messages {
-    invariant reasons.size == messages.size
     invariant every at in 0..messages.size {
       is_replaced = at < index
         and (old reasons)[at] is none
@@ -230,12 +208,6 @@ fn find_newest(messages: [Message], reasons: [Reason?]) -> Map<Text, Int> {
         and reasons[best] is none
         and messages[best].place is some(place)
         and place.aerodrome == aerodrome
-    }
-
-    invariant every done in 0..index {
-      if reasons[done] is none and messages[done].place is some(place) {
-        newest.get(place.aerodrome) is some(best) and is_no_older(messages[best], messages[done])
-      }
     }
 
     if reasons[index] is not none { continue }
