@@ -41,6 +41,10 @@ fn main() -> u8 {
       or any cli.read<Options> returned parsed { parsed.at is not none }
   }
 
+  claim brief returned _
+    or summarize never called
+    or any cli.read<Options> returned parsed { parsed.at is none }
+
   claim before brief(given, at) {
     (any read_reports(_) returned found { found == given })
       and any cli.read<Options> returned parsed { parsed.at == at }
