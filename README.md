@@ -57,6 +57,65 @@ The exit code is 0 if nothing is flagged, 1 if something is or if there's no run
 arguments or the file can't be read, and 3 if the output can't be written. A closed pipe, as with
 `| head`, ends the command with 141.
 
+## A briefing
+With `--at` and a time in UTC, the command shows what's in force at that time:
+
+    tmp/snowtam --at 2027-01-06T06:30 samples/day.txt
+
+```text
+=== Briefing for 6 Jan 2027 06:30 UTC ===
+
+Aerodrome  Runway  SNOWTAM  Codes  Lowest            Age   Status
+EFHK       04L     0412     5/2/3  2 medium to poor  1:18  current
+EFHK       15      ?        ?      ?                 ?     !! dropped
+
+=== EFHK, SNOWTAM 0412 ===
+
+Runway 04L, assessed 6 Jan 05:12 UTC
+  Third        Code              Coverage  Depth         Surface
+  1 (04L end)  5 good            100%      not reported  wet
+  2 (middle)   2 medium to poor  100%      6 mm          slush
+  3 (22R end)  3 medium          100%      6 mm          wet snow
+
+Aprons
+  Apron 1: poor
+
+=== Set aside ===
+
+line 1: EFHK, SNOWTAM 0411: replaced
+```
+
+Each time in the feed takes the year that puts it nearest to `--at`, and a message's time is the
+latest valid one in its heading and its decoded runway lines. Each airport's messages are set aside in
+three steps, and are then only listed:
+
+| Reason | Meaning |
+|-|-|
+| `repeat` | It has the same words as an earlier one, apart from the teletype envelope. |
+| `corrected` | It isn't a correction, and a correction has its serial number, whatever their times. |
+| `replaced` | Another that's left has a later time, or the same time and a higher serial number. |
+
+The board has a row for each runway line that's printed, or one for a message that has none. Age is
+the hours and minutes since the line's own time. Whatever isn't known is `?`, as Lowest is if any code
+is NR. A row's status is the first of these that applies:
+
+| Status | Meaning |
+|-|-|
+| `!! unplaced` | The aerodrome is missing or in doubt, or the time is after `--at`. Or the heading has no valid time, and there's no runway line, or one that's damaged or has no valid time. Such a message is always printed, and sets nothing aside. |
+| `!! one of several` | Another printed message names this aerodrome, even as `EDDM or EDDF`. |
+| `!! over 8 hours` | The line or its message is older than 8:00. |
+| `!! see below` | The message has a flag. |
+| `current` | None of those applies. |
+
+A runway gets a `!! dropped` row, under its lower end, if a replaced message no older than 8:00 has a
+decoded line for it, and no other row of that aerodrome names either end.
+
+The exit code is 1 if the board has no rows, or if it or a printed summary has a flag, and otherwise
+0. Codes 2, 3 and 141 are as above. A briefing has two limits:
+- Serial numbers only break ties. A message with a higher number and an earlier time is replaced.
+- A feed should span less than six months. A message from longer before `--at` is taken for a later
+  year's, so it looks unplaced, or after a whole year even fresh.
+
 ## What's decoded
 - The aerodrome, the serial number, and whether the message is a correction.
 - Runway lines (items B to H): the time, runway, condition codes, coverage, depth, descriptions and
@@ -70,8 +129,8 @@ arguments or the file can't be read, and 3 if the output can't be written. A clo
 - These formats aren't decoded: the SNOWTAM from before 2021, messages that spell out their item
   letters, as in `D) 5/5/5`, and the US FICON and Canadian RSC. They're flagged or shown as written.
 - A code isn't checked against its contaminant, since an airport may raise or lower it.
-- Messages have no year, so nothing is marked as expired or replaced. Teletype addresses and the
-  heading's time aren't shown.
+- Messages have no year, so without `--at` nothing is marked as old or replaced. Teletype addresses
+  and the heading's time aren't shown.
 - One unknown word on the line after a runway's last description joins it and is flagged, but a
   longer sentence is taken for a remark. So `ICE` and then `THIN PATCHES` shows plain ice, with those
   words as free text and no flag. A sentence with no full stop runs on over line breaks, so the same
@@ -119,9 +178,27 @@ about it.
   aerodrome, and all free text is shown as written. The remarks that are gathered for a runway were
   all made about one of its two ends. That a section holds nothing more is only tested.
 - Every report is printed in one piece, below a title that names its aerodrome.
-- Once the input has been read, the whole summary is printed, or else the exit code is 3, unless a
-  closed pipe ends the command first. If it's printed, the code is 0 exactly when there's a runway
-  line and nothing is flagged, and otherwise 1.
+- Once the input has been read, the whole summary or briefing is printed, or else the exit code is 3,
+  unless a closed pipe ends the command first. If a summary is printed, the code is 0 exactly when
+  there's a runway line and nothing is flagged, and otherwise 1. For a briefing, it's 0 exactly when
+  the input has a runway line, the board has rows that are all current, and no printed message has a
+  flag.
+
+**Briefing:**
+- Every message is printed, or listed with its reason.
+- A message is set aside exactly when the three steps say so, going by its aerodrome, time, serial
+  number, words and mark of correction. One that's replaced has a printed message of its own airport
+  that comes after it. Collecting a message's words and serial number is only tested.
+- A message that's unplaced is never set aside, and sets nothing aside. One that's placed has the
+  latest valid time in its heading and decoded lines, and that's not after `--at`. Choosing a time's
+  year, which flags doubt the aerodrome, and unplacing a message for a missing time are only tested.
+- Each runway line of a printed message has a row. If it's decoded, the row has that line's runway
+  and codes, and its age or none. Any other row has no codes and no age. Lowest is the lowest of the
+  three codes or `?`, and is always `?` if one is NR.
+- A row is never `current` if its message is unplaced or flagged, or if it or its line is older than
+  8:00. Choosing among the statuses beyond that, finding dropped runways, sorting the rows and
+  printing the table are only tested.
+- That the order of the messages doesn't change which rows the board has is only tested.
 
 **The tests** write feeds from generated values, and compare the summary with those values:
 - src/feed.tests has up to four messages, with six kinds of header, standard remarks and free text.
@@ -134,6 +211,8 @@ about it.
   that one which names its place is complete before a line that opens with a place.
 - src/report.tests writes two airports with odd names and stray brackets, and expects them to be kept
   apart or flagged.
+- src/briefing_model.tests compares a whole briefing with a slow model's, and shuffles its feed.
 
-src/main.tests also takes an example of each flag through the whole command. The samples were
-written from knowledge of the format, and no real feed has been tried.
+src/main.tests also takes an example of each flag through the whole command, and
+test/large_briefing.sh briefs on 100,000 messages for one airport. The samples were written from
+knowledge of the format, and no real feed has been tried.
