@@ -1,11 +1,11 @@
 # Notes
 
 ## Open questions
-- Should a copy with the same words still be a `repeat` if its line breaks or full stops make it read
-  differently? Today it is, as the ticket says, so the first copy is printed. If only one of the two
-  is flagged, their order decides whether that flag is seen, which strains rule 10.
-- Should the flag for a bracket that closes a message which opened none make it unplaced? Today it
-  doesn't, since it's about where the message begins or ends. Its rows are still flagged.
+- Should `--landing` turn a line that's flagged because its thirds could run from either end, such as
+  `22R 5/3/1`? The ticket says "whichever end it names", but any landing order would show one reading
+  as fact, against rule 3. So that line and its row are printed as they are without the option: under
+  the end that it names, in the order written, and with no end beside a third. It still counts as a
+  decoded line for the runway.
 
 ## Rules that must always hold
 1. Each third of a runway keeps its own code, coverage, depth and contaminant, even when optional
@@ -21,6 +21,9 @@
    that repeats, corrects or replaces it.
 9. The board never shows a runway as better or fresher than its own line says.
 10. The order of a feed's bracketed messages never decides which is current.
+11. When a line is shown from the landing end, a third's code, coverage, depth and surface move
+    together, and stay with the same stretch of pavement.
+12. `--landing` never changes which messages are set aside, or a row's Lowest, Age or Status.
 
 ## Other rules
 - A lone group of standard coverages (25, 50, 75, 100 or NR) is flagged with both readings if any of
@@ -79,10 +82,19 @@
 ## Other rules for a briefing
 - 29 February takes the nearest leap year. A time that's equally near in two years takes the earlier.
 - Three flags doubt the aerodrome: the heading and the message name different ones, the name could be
-  a word of the message before, and text that isn't understood may name another.
-- A repeat may differ in capitals, spacing, line breaks and full stops. The heading and the brackets
-  count as words, so a copy that lacks either isn't a repeat.
+  a word of the message before, and text that isn't understood may name another. A closing bracket
+  that nothing opened doesn't make a message unplaced.
+- A repeat may differ in capitals, spacing, line breaks and full stops, so long as it reads the same.
+  The heading and the brackets count as words, so a copy that lacks either isn't a repeat.
+- Two flags are of one kind if they give the same reason. How often a message has a kind, and on which
+  lines, doesn't count towards a repeat. Nor does the way that its free text falls into sentences.
 - At the same time, a message with no serial number neither replaces another nor is replaced.
-- Runways are sorted as they're written, so 07C comes before 07L, and 27 isn't moved to 09.
+- Runways are sorted as they're shown, so 07C comes before 07L, and 27 isn't moved to 09.
 - A row under `EDDM or EDDF` belongs to neither aerodrome, so it doesn't stop a `!! dropped` row.
 - A board with no rows still has its column headings.
+
+## Other rules for `--landing`
+- A line is at the aerodrome in its message's title, even if a flag doubts that. One under
+  `EDDM or EDDF`, or under no name, isn't turned, and doesn't count as a line for the runway.
+- Both readings of a lone group of numbers are turned.
+- If the input has no runway line at all, standard error says that as well as `no decoded line`.
