@@ -91,7 +91,7 @@ three steps, and are then only listed:
 
 | Reason | Meaning |
 |-|-|
-| `repeat` | It has the same words as an earlier one, apart from the teletype envelope. |
+| `repeat` | It has the same words as an earlier one, apart from the teletype envelope, and reads the same: it has the same decoded values, decoded remarks and kinds of flag. |
 | `corrected` | It isn't a correction, and a correction has its serial number, whatever their times. |
 | `replaced` | Another that's left has a later time, or the same time and a higher serial number. |
 

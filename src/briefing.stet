@@ -2,6 +2,7 @@
 import ./board { board_rows, format_board }
 import ./briefing_time { BriefingTime }
 import ./placing { Place, place_of }
+import ./reading { reading_of }
 import ./report { Report }
 import ./sifting { Message, Reason, sift }
 import ./summary { message_name, summarize }
@@ -69,6 +70,7 @@ fn message_of(report: Report, at: BriefingTime) -> Message {
     serial: report.serial?.to_int(),
     is_correction: report.is_correction,
     wording: report.words.map(word => word.text[..]).join(" "),
+    reading: reading_of(report),
   }
 }
 

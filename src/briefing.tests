@@ -33,6 +33,44 @@ test "a copy that differs by a word, a heading or its closing bracket isn't a re
   expect listed("{other}\n{message}") == [] and listed("{message}\n{other}") == []
 }
 
+fn copy_ending(ending: Str) -> Text {
+  "SWEF0001 EFHK 01060500 (SNOWTAM 0001 EFHK\n01060500 04 5/5/1 {ending})\n"
+}
+
+test "a copy with other values, remarks or kinds of flag isn't a repeat, whichever comes first" {
+  (one, other) = each(
+    ("WET/WET/WET. ICE", "WET/WET/WET ICE"),
+    ("WET/WET/ICE. 35", "WET/WET/ICE 35"),
+    ("WET/WET/ICE. NO. DRIFTING SNOW", "WET/WET/ICE. NO DRIFTING SNOW"),
+    ("WET/WET/WET\n\nICE", "WET/WET/WET ICE"),
+    ("MUD/WET/WET\n\nICE", "MUD/WET/WET ICE"),
+    ("WET/WET/ICE. TWY B POOR\nLIGHTING", "WET/WET/ICE. TWY B POOR LIGHTING"),
+    ("WET/WET. /ICE", "WET/WET /ICE"),
+    ("101/25/25 NR/NR/NR. WET/ICE", "101/25/25 NR/NR/NR WET/ICE"),
+  )
+  expect listed(copy_ending(one) + copy_ending(other)) == []
+  expect listed(copy_ending(other) + copy_ending(one)) == []
+}
+
+test "notes, free text and the number of flags of one kind don't stop a repeat" {
+  (one, other) = each(
+    ("MUD/WET/WET ICE", "MUD/WET/WET\nICE"),
+    ("WET/WET ICE", "WET/WET\nICE"),
+    ("WET/WET/ICE. CALL OPS. AT ONCE", "WET/WET/ICE. CALL OPS AT ONCE"),
+    (
+      "WET/WET/ICE. IT WAS ONCE 1/1/1. IT WAS THEN 2/2/2",
+      "WET/WET/ICE. IT WAS ONCE 1/1/1.\nIT WAS THEN 2/2/2",
+    ),
+  )
+  expect listed(copy_ending(one) + copy_ending(other)) == ["line 3: EFHK, SNOWTAM 0001: repeat"]
+}
+
+test "a closing bracket that nothing opened doesn't make a message unplaced" {
+  input = "{message}\nEFHK 01060600 04 5/5/5 WET/WET/WET)"
+  expect listed(input) == ["line 1: EFHK, SNOWTAM 0001: replaced"]
+  expect briefing_of(input).contains("0:30  !! see below\n")
+}
+
 test "a message that's set aside is listed by name, with none of its values or flags" {
   input = "SWEF0000 EFHK 01060400 COR (SNOWTAM 0000 EFHK 01060400 04 1/1/1 MUD/ICE/ICE) {message}"
   expect listed(input) == ["line 1: EFHK, SNOWTAM 0000: replaced"]

@@ -40,19 +40,28 @@ table Airport | shown: Str     | in_heading: Str | in_body: Str {
   nameless    | "?"            | ""              | ""
 }
 
+// The same words end every message, but only the first two layouts read the same.
+table Ending | written: Str            | reads_as: Str {
+  plain      | "TWY B POOR LIGHTING\n" | "free text"
+  wrapped    | "TWY\nB POOR LIGHTING"  | "free text"
+  stopped    | "TWY B POOR.\nLIGHTING" | "a remark"
+  unclear    | "TWY B POOR\nLIGHTING"  | "a flag"
+}
+
 data SentLine { time: Time, end: End, codes: Codes }
 data Heading { time: Time, is_correction: Bool }
 type SentLines = List<SentLine> where it.size <= 2
 type Serial = Int where 1 <= it <= 3
 
-data Sent { airport: Airport, heading: Heading?, serial: Serial?, lines: SentLines }
+data Sent { airport: Airport, heading: Heading?, serial: Serial?, lines: SentLines, ending: Ending }
 
-// A feed picks from a few messages, so that some are repeated.
+// A feed picks from a few messages, so that some are repeated, perhaps in another layout.
 type Pool = List<Sent> where 1 <= it.size <= 8
-type Picks = List<u8> where it.size <= 3
+type Picks = List<(u8, Ending)> where it.size <= 3
 
 fn feed_of(pool: Pool, picks: Picks) -> List<Sent> {
-  (pool + picks.map(pick => copy pool[Int(pick) % pool.size])).map(sent => sent.made_possible())
+  copies = picks.map(((pick, ending)) => Sent { ..pool[Int(pick) % pool.size], ending })
+  (pool + copies).map(sent => sent.made_possible())
 }
 
 // A heading always has an aerodrome and a serial number, and it takes one to name two aerodromes.
@@ -67,7 +76,7 @@ fn Sent.made_possible(self) -> Sent {
 
 fn Sent.serial_text(self) -> Text? { @serial.map(serial => serial.zero_pad(4)) }
 
-// Each message takes five lines, of which the first is its envelope.
+// Each message takes six lines, of which the first is its envelope.
 fn Sent.write(self) -> Text {
   serial = @serial_text() else ""
   var lines: List<Text> = ["GG EADBZQZX", "(SNOWTAM {serial} {@airport.in_body}"]
@@ -81,7 +90,7 @@ fn Sent.write(self) -> Text {
   }
 
   lines.grow_to(4, "")
-  "{lines.join("\n")}\n)\n"
+  "{lines.join("\n")}\n{@ending.written})\n"
 }
 
 fn briefing_of(feed: [Sent]) -> Briefing {
@@ -109,6 +118,7 @@ fn Sent.is_correction(self) -> Bool { @heading?.is_correction else false }
 
 fn Sent.has_flag(self) -> Bool {
   @airport is :doubtful
+    or @ending is :unclear
     or @lines.is_empty()
     or @lines.any(line => line.codes is :damaged or line.time is :impossible)
     or (@lines is [first, second] and first.end.lower == second.end.lower)
@@ -124,7 +134,11 @@ fn reasons_for(feed: [Sent]) -> List<Text> {
   for index, sent in feed {
     is_corrected = not sent.is_correction()
       and rivals(feed, sent).any(other => other.is_correction() and other.serial == sent.serial)
-    is_repeat = rivals(feed[..index], sent).has(sent)
+    is_repeat = rivals(feed[..index], sent).any(earlier => {
+      Sent { ..earlier, ending: sent.ending } == sent
+        and earlier.ending.reads_as == sent.ending.reads_as
+    })
+
     reasons.push(if is_repeat { "repeat" } else if is_corrected { "corrected" } else { "" })
   }
 
@@ -209,10 +223,10 @@ fn expect_model(feed: [Sent]) {
   // Blank lines stand in for what's set aside, so that the summaries quote the same line numbers.
   var rest = "", listed = ""
   for index, sent in feed {
-    rest.add(if reasons[index] == "" { sent.write() } else { "\n".repeat(5) })
+    rest.add(if reasons[index] == "" { sent.write() } else { "\n".repeat(6) })
     if reasons[index] != "" {
       serial = sent.serial_text().map(number => ", SNOWTAM {number}") else ""
-      listed.add("line {index * 5 + 2}: {sent.airport.shown}{serial}: {reasons[index]}\n")
+      listed.add("line {index * 6 + 2}: {sent.airport.shown}{serial}: {reasons[index]}\n")
     }
   }
 

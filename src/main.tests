@@ -949,3 +949,61 @@ test "a briefing from a file counts the leap day" with scenarios {
     expect run_command("--at 2028-03-01T01:00 feed.txt") == CommandResult { exit_code: 1, stdout }
   })
 }
+
+test "a copy that reads differently is printed, and one that's only wrapped is a repeat"
+    with scenarios {
+  input = """
+    (SNOWTAM 0007
+    ENGM
+    01060500 01L 5/5/1 100/100/100 NR/NR/NR WET/WET/WET. ICE)
+    (SNOWTAM 0007
+    ENGM
+    01060500 01L 5/5/1 100/100/100 NR/NR/NR WET/WET/WET ICE)
+    (SNOWTAM 0007
+    ENGM
+    01060500 01L 5/5/1 100/100/100 NR/NR/NR WET/WET/WET
+    ICE)
+
+    """
+  stdout = """
+    === Briefing for 6 Jan 2027 06:30 UTC ===
+
+    Aerodrome  Runway  SNOWTAM  Codes  Lowest  Age   Status
+    ENGM       01L     0007     5/5/1  1 poor  1:30  !! one of several
+    ENGM       01L     0007     5/5/1  1 poor  1:30  !! one of several
+
+    === ENGM, SNOWTAM 0007 ===
+
+    Runway 01L, assessed 6 Jan 05:00 UTC
+      Third        Code    Coverage  Depth         Surface
+      1 (01L end)  5 good  100%      not reported  wet
+      2 (middle)   5 good  100%      not reported  wet
+      3 (19R end)  1 poor  100%      not reported  wet
+
+    Aprons
+      No apron report found
+
+    Not decoded, shown as written
+      line 3: ICE
+
+    === ENGM, SNOWTAM 0007 ===
+
+    Runway 01L, assessed 6 Jan 05:00 UTC
+      Third        Code    Coverage  Depth         Surface
+      1 (01L end)  5 good  100%      not reported  wet
+      2 (middle)   5 good  100%      not reported  wet
+      3 (19R end)  1 poor  100%      not reported  wet ice
+
+    Aprons
+      No apron report found
+
+    === Set aside ===
+
+    line 7: ENGM, SNOWTAM 0007: repeat
+
+    """
+  with_tool(() => {
+    expect run_command("--at 2027-01-06T06:30", input: input)
+      == CommandResult { exit_code: 1, stdout }
+  })
+}

@@ -1,9 +1,16 @@
 // Decides which messages a briefing sets aside. Each step makes a pass or two over the feed, since
 // one airport may have all of its messages.
 import ./placing { Place }
+import ./reading { Reading }
 
 // All that the decision goes by.
-pub data Message { place: Place?, serial: Int?, is_correction: Bool, wording: Text }
+pub data Message {
+  place: Place?,
+  serial: Int?,
+  is_correction: Bool,
+  wording: Text,
+  reading: Reading,
+}
 
 pub type Reason = repeat | corrected | replaced
 
@@ -14,7 +21,9 @@ spec fn share_airport(a: Message, b: Message) -> Bool {
 
 spec fn is_repeat(messages: [Message], index: Int) -> Bool {
   messages.get(index) is some(message) and any earlier in 0..index {
-    share_airport(messages[earlier], message) and messages[earlier].wording == message.wording
+    share_airport(messages[earlier], message)
+      and messages[earlier].wording == message.wording
+      and messages[earlier].reading == message.reading
   }
 }
 
@@ -83,19 +92,20 @@ fn find_repeats(messages: [Message]) -> List<Reason?> {
     result[index] == if is_repeat(messages, index) { some(Reason.repeat) } else { none }
   }
 
-  var reasons = List<Reason?>(), seen = Set<(Text, Text)>()
+  var reasons = List<Reason?>(), seen = Set<(Text, Text, Reading)>()
   for index, message in messages {
-    invariant every key: (Text, Text) {
+    invariant every key: (Text, Text, Reading) {
       seen.has(key) == any done in 0..index {
         messages[done].place is some(place)
           and place.aerodrome == key.0
           and messages[done].wording == key.1
+          and messages[done].reading == key.2
       }
     }
 
     var reason: Reason? = none
     if message.place is some(place) {
-      key = (place.aerodrome, message.wording)
+      key = (place.aerodrome, message.wording, message.reading)
       if seen.has(key) { reason = :repeat } else { seen.add(key) }
     }
 

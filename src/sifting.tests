@@ -4,6 +4,7 @@ fn sent(age: Int, serial: Int?, wording: Str = "", aerodrome: Str = "EFHK") -> M
     serial,
     is_correction: false,
     wording: "{age} {serial else 0} {wording}",
+    reading: Reading {},
   }
 }
 
@@ -18,6 +19,13 @@ fn outcome(messages: [Message]) -> Text {
 test "the later copy is the repeat, whatever becomes of the first" {
   expect outcome([sent(5, 1), sent(5, 1)]) == "printed repeat"
   expect outcome([sent(9, 1), sent(5, 2), sent(9, 1)]) == "replaced printed repeat"
+}
+
+test "a copy that reads differently goes on to the next two steps" {
+  other = Message { ..sent(5, 1), reading: Reading { flags: [:after_blank_line] } }
+  expect outcome([sent(5, 1), other, other, sent(5, 1)]) == "printed printed repeat repeat"
+  expect outcome([sent(5, 1), other, correction(9, 1)]) == "corrected corrected printed"
+  expect outcome([sent(5, 1), other, sent(1, 2)]) == "replaced replaced printed"
 }
 
 test "a correction sets aside only its own serial number, whatever the times" {

@@ -1,0 +1,60 @@
+// How a message reads, apart from its layout. Line breaks and full stops can make the same words
+// read differently.
+import ./assessed { Assessed }
+import ./concern { Concern }
+import ./conditions { Conditions }
+import ./designator { Designator }
+import ./remark { Remark }
+import ./report { Report, RunwayLine }
+import ./thirds { Damage }
+
+pub data LineValues {
+  designator: Designator,
+  assessed: Assessed?,
+  conditions: Conditions,
+  cleared_width: Int?,
+}
+
+// Each kind of flag is listed once and in a fixed order, since wrapping can change how often it's
+// raised.
+pub data Reading {
+  serial: Text? = none,
+  heading_time: Assessed? = none,
+  is_correction: Bool = false,
+  lines: List<LineValues> = [],
+  remarks: List<Remark> = [],
+  flags: List<Concern> = [],
+  damage: List<Damage> = [],
+}
+
+pub fn reading_of(report: Report) -> Reading {
+  Reading {
+    serial: report.serial,
+    heading_time: report.heading_time,
+    is_correction: report.is_correction,
+    lines: report.runway_lines.filter_map(line => values_of(line)),
+    remarks: report.remarks,
+    flags: Concern.all.filter(concern => concern.level.is_flag and has_concern(report, concern)),
+    damage: Damage.all.filter(damage => has_damage(report, damage)),
+  }
+}
+
+fn values_of(line: RunwayLine) -> LineValues? {
+  :decoded(runway) = line.outcome else return none
+  LineValues {
+    designator: runway.designator,
+    assessed: runway.assessed,
+    conditions: runway.conditions,
+    cleared_width: runway.cleared_width,
+  }
+}
+
+fn has_concern(report: Report, concern: Concern) -> Bool {
+  report.findings.any(finding => finding.concern == concern) or report.runway_lines.any(line => {
+    line.outcome is :decoded(runway) and runway.concerns.has(concern)
+  })
+}
+
+fn has_damage(report: Report, damage: Damage) -> Bool {
+  report.runway_lines.any(line => line.outcome == :damaged(damage))
+}
