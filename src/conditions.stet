@@ -108,6 +108,17 @@ pub fn Conditions.readings(self) -> List<Thirds> {
   }
 }
 
+// Returns the conditions as they're met from the other end.
+pub fn Conditions.reversed(self) -> Conditions {
+  match self {
+    :certain(thirds) => :certain(last_to_first(thirds))
+    :two_ways(as_coverage, as_depth) =>
+      :two_ways(last_to_first(as_coverage), last_to_first(as_depth))
+  }
+}
+
+fn last_to_first(thirds: Thirds) -> Thirds { [thirds[2], thirds[1], thirds[0]] }
+
 // Two readings differ only in their coverage and depth.
 pub fn Conditions.codes(self) -> [Code?; 3] {
   thirds = match self {

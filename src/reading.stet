@@ -39,8 +39,10 @@ pub fn reading_of(report: Report) -> Reading {
   }
 }
 
+// The values are as written, so turning a line round doesn't change what's a repeat.
 fn values_of(line: RunwayLine) -> LineValues? {
-  :decoded(runway) = line.outcome else return none
+  :decoded(shown) = line.outcome else return none
+  runway = shown.seen_from(shown.written_end)
   LineValues {
     designator: runway.designator,
     assessed: runway.assessed,

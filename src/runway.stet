@@ -9,9 +9,11 @@ import ./source { Word, is_digits, is_number }
 import ./surface { Condition, Surface }
 import ./thirds { Damage, not_reported }
 
-// Other modules can add a concern, but can't drop one or change what was read.
+// Other modules can add a concern or turn the line round, but can't drop a concern or change what
+// was read.
 pub type Runway {
-  pub readonly designator: Designator,
+  pub readonly designator: Designator,   // the end that the thirds are counted from
+  pub readonly written_end: Designator,  // the end that the line names
   pub readonly assessed: Assessed?,
   pub readonly conditions: Conditions,
   pub readonly cleared_width: Int?,
@@ -21,7 +23,7 @@ pub type Runway {
   claim if @conditions is :two_ways(_, _) { @concerns.has(:coverage_or_depth) }
 
   // So is a line whose thirds would differ if they were counted from the other end.
-  claim if @conditions is :certain(thirds) and @designator.number > 18 and thirds[0] != thirds[2] {
+  claim if @conditions is :certain(thirds) and @written_end.number > 18 and thirds[0] != thirds[2] {
     @concerns.has(:which_end)
   }
 
@@ -32,6 +34,13 @@ pub type Runway {
       }
 
 pub fn Runway.add_concern(edit self, concern: Concern) { @concerns.push(concern) }
+
+// Turns the line round, if `end` is its runway's other end. A line whose thirds could run from
+// either end stays as it's written, since turning it would pass one reading off as fact.
+pub fn Runway.seen_from(self, end: Designator) -> Runway {
+  if end != @designator.other_end() or @concerns.has(:which_end) { return self }
+  Runway { ..self, designator: end, conditions: @conditions.reversed() }
+}
 
 // A runway line, cut into its items.
 data Items {
@@ -48,6 +57,7 @@ pub fn read_runway(words: [Word]) -> Runway {
   claim if succeeds {
     cut = cut_items(words)
     result.designator == cut.designator
+      and result.written_end == cut.designator
       and result.cleared_width == cut.cleared_width
       and result.conditions == read_conditions(
         cut.codes,
@@ -67,6 +77,7 @@ pub fn read_runway(words: [Word]) -> Runway {
   if items.time is not none and assessed is none { concerns.push(:impossible_time) }
   Runway {
     designator: items.designator,
+    written_end: items.designator,
     assessed,
     conditions,
     cleared_width: items.cleared_width,

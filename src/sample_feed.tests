@@ -100,13 +100,22 @@ fn envelope_text(envelope: Envelope, place: Int) -> Text {
   }
 }
 
+// A landing on the far end of the runway at `index`, in the message at `place`.
+pub data FarLanding { place: Int, index: Int }
+
 // Returns what `outline` should make of the feed's summary.
-pub fn expected_outline(messages: [SampleMessage], layout: Layout) -> List<Text> {
+pub fn expected_outline(
+  messages: [SampleMessage],
+  layout: Layout,
+  landing: FarLanding? = none,
+) -> List<Text> {
   var lines = List<Text>()
   for place, message in messages {
     lines.push(message.title(place, layout))
     for index, runway in message.runways {
-      lines.append(runway_section(runway, index, layout) + message.runway_remarks(index, false))
+      is_far_end = landing == FarLanding { place, index }
+      lines.append(runway_section(runway, index, is_far_end, layout))
+      lines.append(message.runway_remarks(index, is_far_end))
     }
 
     lines.append(message.unreported_runways())
@@ -203,9 +212,15 @@ fn flags_on(runway: SampleRunway, index: Int, layout: Layout) -> List<Text> {
   flags
 }
 
-fn runway_section(runway: SampleRunway, index: Int, layout: Layout) -> List<Text> {
-  var lines: List<Text> = ["Runway {runway_ends[index].0}, assessed 17 Feb 00:55 UTC"]
-  (sent, swapped) = (table_of(runway.rows(), index), table_of(runway.swapped_rows(), index))
+fn runway_section(
+  runway: SampleRunway,
+  index: Int,
+  is_far_end: Bool,
+  layout: Layout,
+) -> List<Text> {
+  var lines: List<Text> = ["Runway {end_name(index, is_far_end)}, assessed 17 Feb 00:55 UTC"]
+  sent = table_of(runway.rows(), index, is_far_end)
+  swapped = table_of(runway.swapped_rows(), index, is_far_end)
   lines.append(flags_on(runway, index, layout))
   if runway.is_ambiguous() {
     lines.push("If the numbers are coverage:")
@@ -220,13 +235,13 @@ fn runway_section(runway: SampleRunway, index: Int, layout: Layout) -> List<Text
   lines
 }
 
-fn table_of(rows: [Text], index: Int) -> List<Text> {
-  (near, far) = runway_ends[index]
+fn table_of(rows: [Text], index: Int, is_far_end: Bool) -> List<Text> {
+  (first, last) = if is_far_end { (2, 0) } else { (0, 2) }
   [
     "Third|Code|Coverage|Depth|Surface",
-    "1 ({near} end)|{rows[0]}",
+    "1 ({end_name(index, is_far_end)} end)|{rows[first]}",
     "2 (middle)|{rows[1]}",
-    "3 ({far} end)|{rows[2]}",
+    "3 ({end_name(index, not is_far_end)} end)|{rows[last]}",
   ]
 }
 
