@@ -1,6 +1,7 @@
 // Writes the briefing on what's in force at a given time.
 import ./board { board_rows, format_board }
 import ./briefing_time { BriefingTime }
+import ./landing { Landing }
 import ./placing { Place, place_of }
 import ./reading { reading_of }
 import ./report { Report }
@@ -11,9 +12,10 @@ import ./summary { message_name, summarize }
 pub data Entry { report: read Report, place: Place?, set_aside: Reason? }
 
 // A clean briefing has a row on its board, and no flag there or in a summary.
-pub data Briefing { text: Text, is_clean: Bool }
+pub data Briefing { text: Text, is_clean: Bool, has_landing_line: Bool }
 
-pub fn brief(reports: [Report], at: BriefingTime) -> Briefing {
+// The reports have already been turned for any landing, so this only looks for its line.
+pub fn brief(reports: [Report], at: BriefingTime, landing: Landing? = none) -> Briefing {
   // Every message is printed or listed.
   claim result.text.contains(summarize(printed_reports(entries_for(reports, at))))
   claim every entry in entries_for(reports, at) {
@@ -30,6 +32,10 @@ pub fn brief(reports: [Report], at: BriefingTime) -> Briefing {
       and (every row in board_rows(entries_for(reports, at), at) { row.status is :current })
       and every report in printed_reports(entries_for(reports, at)) { not report.has_flag() })
 
+  // A line that's set aside doesn't count for a landing.
+  claim result.has_landing_line
+    == (landing is some(wanted) and wanted.has_line_in(printed_reports(entries_for(reports, at))))
+
   entries = entries_for(reports, at)
   rows = board_rows(entries, at)
   printed = printed_reports(entries)
@@ -37,7 +43,8 @@ pub fn brief(reports: [Report], at: BriefingTime) -> Briefing {
   is_clean = not rows.is_empty()
     and rows.all(row => row.status is :current)
     and printed.all(report => report.flag_count() == 0)
-  Briefing { text, is_clean }
+  has_landing_line = landing is some(wanted) and wanted.has_line_in(printed)
+  Briefing { text, is_clean, has_landing_line }
 }
 
 fn lay_out(at: BriefingTime, board: Str, summaries: Str, listed: Str) -> Text {

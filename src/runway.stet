@@ -37,7 +37,7 @@ pub fn Runway.add_concern(edit self, concern: Concern) { @concerns.push(concern)
 
 // Turns the line round, if `end` is its runway's other end. A line whose thirds could run from
 // either end stays as it's written, since turning it would pass one reading off as fact.
-pub fn Runway.seen_from(self, end: Designator) -> Runway {
+pub fn Runway.seen_from(take self, end: Designator) -> Runway {
   if end != @designator.other_end() or @concerns.has(:which_end) { return self }
   Runway { ..self, designator: end, conditions: @conditions.reversed() }
 }
