@@ -3,10 +3,11 @@
 import random
 import ./briefing { Briefing, brief }
 import ./briefing_time { BriefingTime }
+import ./landing { Landing, turn_reports }
 import ./report { read_reports }
 import ./sample_feed { outline }
-import ./sample_runway { decode }
 import ./source { split_words }
+import ./summary { summarize }
 
 // There are few of each thing, so that messages often meet. The briefing is at 1 January 03:00.
 table Time   | written: Str | age: Int? {
@@ -26,11 +27,12 @@ table End  | written: Str | lower: Str {
   parallel | "04R"        | "04R"
 }
 
-table Codes | written: Str | lowest: Str {
-  good      | "5/5/5"      | "5 good"
-  mixed     | "5/1/5"      | "1 poor"
-  partial   | "3/NR/3"     | "?"
-  damaged   | "5/5"        | "?"
+table Codes | written: Str | turned: Str | lowest: Str {
+  good      | "5/5/5"      | "5/5/5"     | "5 good"
+  mixed     | "5/1/5"      | "5/1/5"     | "1 poor"
+  falling   | "5/3/2"      | "2/3/5"     | "2 medium to poor"
+  partial   | "3/NR/3"     | "3/NR/3"    | "?"
+  damaged   | "5/5"        | "5/5"       | "?"
 }
 
 table Airport | shown: Str     | in_heading: Str | in_body: Str {
@@ -93,10 +95,14 @@ fn Sent.write(self) -> Text {
   "{lines.join("\n")}\n{@ending.written})\n"
 }
 
-fn briefing_of(feed: [Sent]) -> Briefing {
+// Any landing is at Helsinki.
+fn landing_on(end: End?) -> Landing? { Landing.read("EFHK/{(try end).written}") }
+
+fn briefing_of(feed: [Sent], landing_end: End?) -> Briefing {
   at = BriefingTime.read("2027-01-01T03:00") else panic("the time is valid")
   input = feed.map(sent => sent.write()).join("")
-  brief(read_reports(split_words(input)), at)
+  landing = landing_on(landing_end)
+  brief(turn_reports(read_reports(split_words(input)), landing), at, landing)
 }
 
 fn Sent.decoded(self) -> List<SentLine> { @lines.filter(line => line.codes is not :damaged) }
@@ -116,11 +122,14 @@ fn Sent.is_placed(self) -> Bool {
 
 fn Sent.is_correction(self) -> Bool { @heading?.is_correction else false }
 
+fn SentLine.could_run_either_way(self) -> Bool { @end is :far and @codes is :falling }
+
 fn Sent.has_flag(self) -> Bool {
   @airport is :doubtful
     or @ending is :unclear
     or @lines.is_empty()
     or @lines.any(line => line.codes is :damaged or line.time is :impossible)
+    or @lines.any(line => line.could_run_either_way())
     or (@lines is [first, second] and first.end.lower == second.end.lower)
 }
 
@@ -167,11 +176,22 @@ fn with_reason(feed: [Sent], reasons: [Text], reason: Str) -> List<Sent> {
   found
 }
 
-fn row_for(sent: Sent, line: SentLine?, printed: [Sent]) -> List<Text> {
+fn is_landed_on(sent: Sent, line: SentLine, landing_end: End?) -> Bool {
+  sent.airport is :helsinki and landing_end?.lower == line.end.lower
+}
+
+fn row_for(sent: Sent, line: SentLine?, printed: [Sent], landing_end: End?) -> List<Text> {
   var row: List<Text> = [sent.airport.shown, "?", sent.serial_text() else "?", "?", "?", "?"]
   var oldest = sent.age() else 0
   if line is some(own) and own.codes is not :damaged {
     (row[1], row[3], row[4]) = (own.end.written, own.codes.written, own.codes.lowest)
+    if landing_end is some(end)
+        and end != own.end
+        and is_landed_on(sent, own, end)
+        and not own.could_run_either_way() {
+      (row[1], row[3]) = (end.written, own.codes.turned)
+    }
+
     if own.time.age is some(age) and age >= 0 {
       row[5] = "{age / 60}:{(age % 60).zero_pad(2)}"
       oldest = max(oldest, age)
@@ -188,11 +208,11 @@ fn row_for(sent: Sent, line: SentLine?, printed: [Sent]) -> List<Text> {
   row
 }
 
-fn board_for(printed: [Sent], replaced: [Sent]) -> List<Text> {
+fn board_for(printed: [Sent], replaced: [Sent], landing_end: End?) -> List<Text> {
   var rows = List<List<Text>>()
   for sent in printed {
-    if sent.lines.is_empty() { rows.push(row_for(sent, none, printed)) }
-    for line in sent.lines { rows.push(row_for(sent, line, printed)) }
+    if sent.lines.is_empty() { rows.push(row_for(sent, none, printed, landing_end)) }
+    for line in sent.lines { rows.push(row_for(sent, line, printed, landing_end)) }
   }
 
   for sent in replaced.filter(sent => (sent.age() else 0) <= 480) {
@@ -212,13 +232,15 @@ fn board_of(briefing: Briefing) -> List<Text> {
   copy outline(briefing.text.split_text("\n\n")[1])[1..]
 }
 
-fn expect_model(feed: [Sent]) {
+fn expect_model(feed: [Sent], landing_end: End?) {
   reasons = reasons_for(feed)
   printed = with_reason(feed, reasons, "")
-  board = board_for(printed, with_reason(feed, reasons, "replaced"))
-  briefing = briefing_of(feed)
+  board = board_for(printed, with_reason(feed, reasons, "replaced"), landing_end)
+  briefing = briefing_of(feed, landing_end)
   expect board_of(briefing) == board
   expect briefing.is_clean == board.all(row => row.ends_with("|current"))
+  expect briefing.has_landing_line
+    == printed.any(sent => sent.decoded().any(line => is_landed_on(sent, line, landing_end)))
 
   // Blank lines stand in for what's set aside, so that the summaries quote the same line numbers.
   var rest = "", listed = ""
@@ -231,17 +253,25 @@ fn expect_model(feed: [Sent]) {
   }
 
   list = if listed.is_empty() { "" } else { "\n=== Set aside ===\n\n{listed}" }
-  expect briefing.text.cut_text("\n\n").1?.cut_text("\n\n").1 == decode(rest) + list
+  summaries = summarize(turn_reports(read_reports(split_words(rest)), landing_on(landing_end)))
+  expect briefing.text.cut_text("\n\n").1?.cut_text("\n\n").1 == summaries + list
 }
 
-test "a briefing agrees with the model" (pool: Pool, picks: Picks) {
-  expect_model(feed_of(pool, picks))
+test "a briefing agrees with the model" (pool: Pool, picks: Picks, landing_end: End) {
+  expect_model(feed_of(pool, picks), none)
+  expect_model(feed_of(pool, picks), landing_end)
 }
 
 // One message that's unplaced hides every later status, so this leaves those out.
-test "a briefing on placed messages agrees with the model" (pool: Pool, picks: Picks) {
+test "a briefing on placed messages agrees with the model" (
+  pool: Pool,
+  picks: Picks,
+  landing_end: End,
+) {
   feed = feed_of(pool, picks).filter(sent => sent.is_placed())
-  if not feed.is_empty() { expect_model(feed) }
+  if feed.is_empty() { return }
+  expect_model(feed, none)
+  expect_model(feed, landing_end)
 }
 
 test "the order of the messages doesn't change the board's rows" (
@@ -252,5 +282,6 @@ test "the order of the messages doesn't change the board's rows" (
   feed = feed_of(pool, picks)
   var shuffled = copy feed, rng = random.new(seed)
   rng.shuffle(edit shuffled)
-  expect board_of(briefing_of(shuffled)).sorted() == board_of(briefing_of(feed)).sorted()
+  expect board_of(briefing_of(shuffled, none)).sorted()
+    == board_of(briefing_of(feed, none)).sorted()
 }

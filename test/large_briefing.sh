@@ -15,9 +15,11 @@ feed() {
 }
 
 brief() {
+  expected=$1
+  shift
   code=0
-  timeout 60 "$PROGRAM" --at 2027-01-06T06:30 feed > out || code=$?
-  test "$code" = "$1" || { echo "expected exit code $1, but got $code"; exit 1; }
+  timeout 60 "$PROGRAM" --at 2027-01-06T06:30 "$@" feed > out || code=$?
+  test "$code" = "$expected" || { echo "expected exit code $expected, but got $code"; exit 1; }
 }
 
 expect_count() {
@@ -36,3 +38,7 @@ feed 0
 brief 1
 expect_count '!! one of several$' 100000
 expect_count '^=== EFHK' 100000
+
+brief 1 --landing EFHK/22R
+expect_count '^EFHK  *22R .*!! one of several$' 100000
+expect_count '^  1 (22R end)' 100000
