@@ -154,6 +154,22 @@ fn runway_row(bare: Row, runway: Runway, at: BriefingTime) -> Row {
   row
 }
 
+// The harm: a runway looks better or fresher from one end than from the other.
+// Nothing calls this. It isn't a lemma, since that would also have to prove that `age_of` returns.
+pub fn turning_keeps_lowest_age_and_status(
+  bare: Row,
+  runway: Runway,
+  end: Designator,
+  at: BriefingTime,
+) -> Bool {
+  claim result
+
+  plain = runway_row(bare, runway, at)
+  turned = runway_row(bare, runway.seen_from(end), at)
+  (some(before), some(after)) = (plain.codes, turned.codes) else return false
+  lowest(after) == lowest(before) and turned.age == plain.age and turned.status == plain.status
+}
+
 // A newer message's silence about a runway doesn't mean that it's clear.
 fn dropped_rows(entries: [Entry], rows: [Row]) -> List<Row> {
   claim every row in result { is_dropped(row) }

@@ -28,6 +28,8 @@ pub data Reading {
 }
 
 pub fn reading_of(report: Report) -> Reading {
+  claim report.has_flag() == (result.flags.size > 0 or result.damage.size > 0)
+
   Reading {
     serial: report.serial,
     heading_time: report.heading_time,
@@ -37,6 +39,11 @@ pub fn reading_of(report: Report) -> Reading {
     flags: Concern.all.filter(concern => concern.level.is_flag and has_concern(report, concern)),
     damage: Damage.all.filter(damage => has_damage(report, damage)),
   }
+}
+
+// The harm: a copy with a flag is set aside as a repeat of one that looks clean.
+pub proof fn a_repeat_hides_no_flag(first: Report, again: Report) {
+  claim if reading_of(first) == reading_of(again) { first.has_flag() == again.has_flag() }
 }
 
 // The values are as written, so turning a line round doesn't change what's a repeat.

@@ -38,6 +38,27 @@ pub fn Runway.add_concern(edit self, concern: Concern) { @concerns.push(concern)
 // Turns the line round, if `end` is its runway's other end. A line whose thirds could run from
 // either end stays as it's written, since turning it would pass one reading off as fact.
 pub fn Runway.seen_from(take self, end: Designator) -> Runway {
+  claim result.designator
+    == if end == (old @designator).other_end() and not (old @concerns).has(:which_end) {
+      end
+    } else {
+      old @designator
+    }
+
+  claim result.written_end == old @written_end
+    and result.assessed == old @assessed
+    and result.cleared_width == old @cleared_width
+    and result.concerns == old @concerns
+
+  // The harm: a value parts from its third, or a third moves to another stretch of pavement.
+  claim result.conditions.readings().size == (old @conditions).readings().size
+  claim every index, before in (old @conditions).readings() {
+    after = result.conditions.readings()[index]
+    every third in 0..3 {
+      after[third] == before[if result.designator == old @designator { third } else { 2 - third }]
+    }
+  }
+
   if end != @designator.other_end() or @concerns.has(:which_end) { return self }
   Runway { ..self, designator: end, conditions: @conditions.reversed() }
 }
