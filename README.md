@@ -116,6 +116,37 @@ The exit code is 1 if the board has no rows, or if it or a printed summary has a
 - A feed should span less than six months. A message from longer before `--at` is taken for a later
   year's, so it looks unplaced, or after a whole year even fresh.
 
+## In the direction of landing
+With `--landing`, an aerodrome and a runway end in capitals, that runway is shown from that end. The
+option can be given once, with or without `--at`:
+
+    echo 'EFHK 01060512 04L 5/3/2 100/75/50 NR/04/12 WET/WET SNOW/SLUSH RWY 04L SNOWBANK L20 FM CL' |
+      tmp/snowtam --landing EFHK/22R
+
+```text
+=== EFHK ===
+
+Runway 22R, assessed 6 Jan 05:12 UTC
+  Third        Code              Coverage  Depth         Surface
+  1 (22R end)  2 medium to poor  50%       12 mm         slush
+  2 (middle)   3 medium          75%       4 mm          wet snow
+  3 (04L end)  5 good            100%      not reported  wet
+  For 04L: Snowbank 20 m left of the centerline
+
+Aprons
+  No apron report found
+```
+
+The thirds come in the order that the crew meets them. A remark about the other end names that end,
+and its left and right aren't swapped. On the board, the row says 22R, is sorted as 22R and has the
+codes `2/3/5`. Quotations, other runways and `!! dropped` rows don't change.
+
+A line that's flagged because its thirds could run from either end, such as `22R 5/3/1`, isn't turned.
+It's shown as it is without the option, with no end beside a third.
+
+If no decoded line for that runway is printed, the command also writes `no decoded line for EFHK/22R`
+on standard error, and exits with 1 in place of 0.
+
 ## What's decoded
 - The aerodrome, the serial number, and whether the message is a correction.
 - Runway lines (items B to H): the time, runway, condition codes, coverage, depth, descriptions and
@@ -168,6 +199,15 @@ about it.
   runway or apron it's about, is only tested.
 - Finishing a report drops none of that, and doesn't change its aerodrome.
 
+**Turning a line for `--landing`,** which comes before the printing and the briefing below:
+- A decoded line is turned exactly when it's at that aerodrome, names the runway's other end, and
+  isn't flagged as running from either end. Only its end and the order of its thirds change, and
+  nothing else in any report does. Reading the option is only tested.
+- In each reading of a turned line, the first and last thirds change places whole, and the middle stays.
+- A line gives its row the same Lowest, Age and Status whether or not it's turned, starting from the
+  same status for its message. That turning changes neither the message's status nor which messages
+  are set aside is only tested.
+
 **Printing:**
 - Every cell of a row says what its own third holds, so a depth says "not reported" exactly when the
   third has none. Making the printed table from those rows, choosing whether to name the ends, and
@@ -182,13 +222,15 @@ about it.
   unless a closed pipe ends the command first. If a summary is printed, the code is 0 exactly when
   there's a runway line and nothing is flagged, and otherwise 1. For a briefing, it's 0 exactly when
   the input has a runway line, the board has rows that are all current, and no printed message has a
-  flag.
+  flag. With `--landing`, 0 also needs a printed, decoded line for either end of that runway, at that
+  aerodrome.
 
 **Briefing:**
 - Every message is printed, or listed with its reason.
 - A message is set aside exactly when the three steps say so, going by its aerodrome, time, serial
-  number, words and mark of correction. One that's replaced has a printed message of its own airport
-  that comes after it. Collecting a message's words and serial number is only tested.
+  number, words, reading and mark of correction. One that's replaced has a printed message of its own
+  airport that comes after it. A flagged message never reads the same as one with no flag. Beyond
+  that, collecting a message's words, serial number and reading is only tested.
 - A message that's unplaced is never set aside, and sets nothing aside. One that's placed has the
   latest valid time in its heading and decoded lines, and that's not after `--at`. Choosing a time's
   year, which flags doubt the aerodrome, and unplacing a message for a missing time are only tested.
@@ -211,7 +253,9 @@ about it.
   that one which names its place is complete before a line that opens with a place.
 - src/report.tests writes two airports with odd names and stray brackets, and expects them to be kept
   apart or flagged.
-- src/briefing_model.tests compares a whole briefing with a slow model's, and shuffles its feed.
+- src/landing.tests lands on each end of one runway in such a feed, and expects only that one to turn.
+- src/briefing_model.tests compares a whole briefing with a slow model's, with and without a landing,
+  and shuffles its feed. Its copies of a message come in layouts that read the same or differently.
 
 src/main.tests also takes an example of each flag through the whole command, and
 test/large_briefing.sh briefs on 100,000 messages for one airport. The samples were written from
