@@ -172,75 +172,83 @@ on standard error, and exits with 1 in place of 0.
   and `EXP. DRIFTING SNOW.` shows drifting snow.
 
 ## What's proved and what's tested
-The proofs cover the steps below, for every input on which they finish. Between the steps lies the
-job of splitting the input into words, and finding where each message, runway line and sentence
-begins and ends, and which aerodrome it belongs to. That's only tested, and so is flagging a doubt
-about it.
+The proofs cover the steps below, for every input on which they finish. Three jobs that the steps
+rely on are only tested:
+- Dividing up the input: finding where each message, runway line and sentence begins and ends, giving
+  it to the right aerodrome, and flagging any doubt about that. Below, "a message" means whatever this
+  job took for one, so a mistake here can still hide a remark or misplace a runway.
+- Reading a time, choosing its year and working out its age.
+- Writing out the final text: the layout and labels of the tables, the wording of the set-aside list,
+  and replacing control characters in each line.
 
-**Reading a runway line,** from the point where it's a list of words with no spaces around its slashes:
+**Reading a runway line,** once it's been split into words:
 - Each word goes to just one item, in order, whichever optional items are missing and however long
   the descriptions are. Only numbers and NR are taken for coverage or depth, and no number or NR
   hides among the words of the first two descriptions. A line in good order can always be cut into
   items. That its values are then accepted is only tested.
 - Each third holds the code, coverage, depth and description at its own position. It has no number
   where the line has NR or leaves the item out.
-- A lone group of numbers is never settled as coverage where one of them may be a depth, going by the
-  table of surfaces in src/surface.stet. Nor is it settled as depth unless one of its numbers has a
-  leading zero or is over 100. That such a group is then read as depth is only tested.
-- A line whose lone group has both readings is flagged. So is a line with one reading that has an
-  unknown description, or that names the higher runway number and has different first and last
-  thirds. Raising the other flags is only tested.
+- If a line has just one group of numbers after its codes, that's never settled as coverage where a
+  number falls on a surface that may have a depth, going by the table in src/surface.stet. Nor is it
+  settled as depth unless a number has a leading zero or is over 100. That such a group is then read
+  as depth is only tested.
+- A line is flagged if that group has both readings. Otherwise it's flagged if it has an unknown
+  description, or names the higher runway number and has different first and last thirds. Raising the
+  other flags is only tested.
 
 **Keeping what was read:**
-- Adding a runway line to a report keeps it, damaged or not, and leaves the earlier ones alone. The
-  input lines that are kept for quoting include the line of each of its words. That such a line's
-  text is the whole of what was written is only tested.
-- A sentence is kept either as its decoded remarks or word for word. What a remark means, and which
-  runway or apron it's about, is only tested.
-- Finishing a report drops none of that, and doesn't change its aerodrome.
+- Each runway line that's found is kept, damaged or not, along with the input lines to quote for it.
+  That a quotation holds the whole of what was written is only tested.
+- A sentence that isn't decoded is kept word for word, and one that is keeps its decoded remarks. That
+  those say all that the sentence did, and about the right runway or apron, is only tested.
+- Finishing a message drops none of that, and doesn't change its aerodrome. That every finished
+  message is passed on is only tested.
 
-**Turning a line for `--landing`,** which comes before the printing and the briefing below:
+**Turning a line for `--landing`:**
 - A decoded line is turned exactly when it's at that aerodrome, names the runway's other end, and
   isn't flagged as running from either end. Only its end and the order of its thirds change, and
-  nothing else in any report does. Reading the option is only tested.
-- In each reading of a turned line, the first and last thirds change places whole, and the middle stays.
-- A line gives its row the same Lowest, Age and Status whether or not it's turned, starting from the
-  same status for its message. That turning changes neither the message's status nor which messages
-  are set aside is only tested.
+  nothing else in any message does. Reading the option is only tested.
+- In each reading of a turned line, the first and last thirds change places whole, and the middle
+  stays. That the table then names the right end beside each is only tested.
+- Turning a line doesn't change its row's Lowest or Age. Nor does it change the row's Status, so long
+  as the message's status stays the same. That it does stay, and that the same messages are set
+  aside, is only tested.
 
-**Printing:**
-- Every cell of a row says what its own third holds, so a depth says "not reported" exactly when the
-  third has none. Making the printed table from those rows, choosing whether to name the ends, and
-  showing the time and the width are only tested.
+**Printing a summary:**
+- Every cell in a third's row says what that third holds, so a depth says "not reported" exactly when
+  the third has none. Showing the time and the width is only tested.
 - Each runway line's table is shown under its own runway, and two readings each have their own label.
-- Every flag and note is printed in its section, with all the lines that were kept for quoting.
+- Every flag and note is printed in its section, with its quotation.
 - Every decoded remark is shown under its runway, or with the aprons, the taxiways or the whole
-  aerodrome, and all free text is shown as written. The remarks that are gathered for a runway were
-  all made about one of its two ends. That a section holds nothing more is only tested.
-- Every report is printed in one piece, below a title that names its aerodrome.
-- Once the input has been read, the whole summary or briefing is printed, or else the exit code is 3,
-  unless a closed pipe ends the command first. If a summary is printed, the code is 0 exactly when
-  there's a runway line and nothing is flagged, and otherwise 1. For a briefing, it's 0 exactly when
-  the input has a runway line, the board has rows that are all current, and no printed message has a
-  flag. With `--landing`, 0 also needs a printed, decoded line for either end of that runway, at that
-  aerodrome.
+  aerodrome, and all free text is shown as written. A runway's decoded remarks were all made about
+  one of its two ends. That a section holds nothing more is only tested.
+- Every message is printed in one piece, below a title that names its aerodrome.
 
 **Briefing:**
-- Every message is printed, or listed with its reason.
+- Every message is either printed or put on the set-aside list.
 - A message is set aside exactly when the three steps say so, going by its aerodrome, time, serial
-  number, words, reading and mark of correction. One that's replaced has a printed message of its own
-  airport that comes after it. A flagged message never reads the same as one with no flag. Beyond
-  that, collecting a message's words, serial number and reading is only tested.
-- A message that's unplaced is never set aside, and sets nothing aside. One that's placed has the
-  latest valid time in its heading and decoded lines, and that's not after `--at`. Choosing a time's
-  year, which flags doubt the aerodrome, and unplacing a message for a missing time are only tested.
+  number, words, decoded values and whether it's a correction. Collecting the last four is only tested.
+- One that's replaced has a printed message of its own airport that comes after it. A flagged message
+  never reads the same as one with no flag.
+- An unplaced message is never set aside, and sets nothing aside. Any other has the latest valid time
+  in its heading and decoded lines, and that's not after `--at`. Beyond that, deciding which messages
+  are unplaced is only tested.
 - Each runway line of a printed message has a row. If it's decoded, the row has that line's runway
-  and codes, and its age or none. Any other row has no codes and no age. Lowest is the lowest of the
+  and codes, and its age or `?`. Any other row has no codes and no age. Lowest is the lowest of the
   three codes or `?`, and is always `?` if one is NR.
-- A row is never `current` if its message is unplaced or flagged, or if it or its line is older than
-  8:00. Choosing among the statuses beyond that, finding dropped runways, sorting the rows and
-  printing the table are only tested.
-- That the order of the messages doesn't change which rows the board has is only tested.
+- A row is never `current` if its message is unplaced or flagged, or if the message or the line is
+  older than 8:00.
+- The rest of the board is only tested: the other statuses, dropped runways, sorting, and that the
+  order of the messages doesn't change which rows it has.
+
+**The exit code:**
+- Once the input has been read, the whole summary or briefing is printed, or else the code is 3,
+  unless a closed pipe ends the command first.
+- For a summary, it's 0 exactly when there's a runway line and nothing is flagged, and otherwise 1.
+- For a briefing, it's 0 exactly when the input has a runway line, the board has rows that are all
+  `current`, and no printed message has a flag. Flags in messages that are set aside don't count.
+- With `--landing`, 0 also needs a printed, decoded line for either end of that runway, at that
+  aerodrome.
 
 **The tests** write feeds from generated values, and compare the summary with those values:
 - src/feed.tests has up to four messages, with six kinds of header, standard remarks and free text.
