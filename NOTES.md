@@ -1,11 +1,7 @@
 # Notes
 
 ## Open questions
-- Should `--landing` turn a line that's flagged because its thirds could run from either end, such as
-  `22R 5/3/1`? The ticket says "whichever end it names", but any landing order would show one reading
-  as fact, against rule 3. So that line and its row are printed as they are without the option: under
-  the end that it names, in the order written, and with no end beside a third. It still counts as a
-  decoded line for the runway.
+None.
 
 ## Rules that must always hold
 1. Each third of a runway keeps its own code, coverage, depth and contaminant, even when optional
@@ -97,4 +93,6 @@
 - A line is at the aerodrome in its message's title, even if a flag doubts that. One under
   `EDDM or EDDF`, or under no name, isn't turned, and doesn't count as a line for the runway.
 - Both readings of a lone group of numbers are turned.
+- A line whose thirds could run from either end isn't turned, and still counts as a decoded line for
+  its runway.
 - If the input has no runway line at all, standard error says that as well as `no decoded line`.
