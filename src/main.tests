@@ -1253,3 +1253,90 @@ test "an empty feed has no line for the landing either" with scenarios {
     expect run_command("--landing EFHK/22R") == CommandResult { exit_code: 1, stderr }
   })
 }
+
+test "last year's correction doesn't hide today's message of the same number" with scenarios {
+  input = """
+    SWEF0003 EFHK 11200500 COR
+    (SNOWTAM 0003 EFHK 11200500 04L 5/5/5 100/100/100 NR/NR/NR WET/WET/WET)
+    (SNOWTAM 0002 EFHK 01060300 04L 5/5/5 100/100/100 NR/NR/NR WET/WET/WET)
+    (SNOWTAM 0003 EFHK 01060600 04L 1/1/1 100/100/100 NR/NR/NR ICE/ICE/ICE)
+
+    """
+  stdout = """
+    === Briefing for 6 Jan 2027 06:30 UTC ===
+
+    Aerodrome  Runway  SNOWTAM  Codes  Lowest  Age   Status
+    EFHK       04L     0003     1/1/1  1 poor  0:30  current
+
+    === EFHK, SNOWTAM 0003 ===
+
+    Runway 04L, assessed 6 Jan 06:00 UTC
+      Third        Code    Coverage  Depth         Surface
+      1 (04L end)  1 poor  100%      not reported  ice
+      2 (middle)   1 poor  100%      not reported  ice
+      3 (22R end)  1 poor  100%      not reported  ice
+
+    Aprons
+      No apron report found
+
+    === Set aside ===
+
+    line 1: EFHK, SNOWTAM 0003: replaced
+    line 3: EFHK, SNOWTAM 0002: replaced
+
+    """
+  with_tool(() => {
+    expect run_command("--at 2027-01-06T06:30", input: input) == CommandResult { stdout }
+  })
+}
+
+test "a correction reaches a message 24:00 after it, but not 24:01" with scenarios {
+  input = """
+    (SNOWTAM 0020 EDDM 01060500 08L 1/1/1 100/100/100 NR/NR/NR ICE/ICE/ICE)
+    SWED0020 EDDM 01050500 COR
+    (SNOWTAM 0020 EDDM 01050500 08L 5/5/5 100/100/100 NR/NR/NR WET/WET/WET)
+    (SNOWTAM 0007 ENGM 01060501 01L 1/1/1 100/100/100 NR/NR/NR ICE/ICE/ICE)
+    SWEN0007 ENGM 01050500 COR
+    (SNOWTAM 0007 ENGM 01050500 01L 5/5/5 100/100/100 NR/NR/NR WET/WET/WET)
+
+    """
+  stdout = """
+    === Briefing for 6 Jan 2027 06:30 UTC ===
+
+    Aerodrome  Runway  SNOWTAM  Codes  Lowest  Age    Status
+    EDDM       08L     0020     5/5/5  5 good  25:30  !! over 8 hours
+    ENGM       01L     0007     1/1/1  1 poor  1:29   current
+
+    === EDDM, SNOWTAM 0020 (correction) ===
+
+    Runway 08L, assessed 5 Jan 05:00 UTC
+      Third        Code    Coverage  Depth         Surface
+      1 (08L end)  5 good  100%      not reported  wet
+      2 (middle)   5 good  100%      not reported  wet
+      3 (26R end)  5 good  100%      not reported  wet
+
+    Aprons
+      No apron report found
+
+    === ENGM, SNOWTAM 0007 ===
+
+    Runway 01L, assessed 6 Jan 05:01 UTC
+      Third        Code    Coverage  Depth         Surface
+      1 (01L end)  1 poor  100%      not reported  ice
+      2 (middle)   1 poor  100%      not reported  ice
+      3 (19R end)  1 poor  100%      not reported  ice
+
+    Aprons
+      No apron report found
+
+    === Set aside ===
+
+    line 1: EDDM, SNOWTAM 0020: corrected
+    line 5: ENGM, SNOWTAM 0007: replaced
+
+    """
+  with_tool(() => {
+    expect run_command("--at 2027-01-06T06:30", input: input)
+      == CommandResult { exit_code: 1, stdout }
+  })
+}
