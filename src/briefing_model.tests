@@ -15,6 +15,8 @@ table Time   | written: Str | age: Int? {
   last_year  | "12312330"   | 210
   just_fresh | "12311900"   | 480
   just_stale | "12311859"   | 481
+  day_before | "12310200"   | 1500
+  over_a_day | "12310159"   | 1501
   now        | "01010300"   | 0
   future     | "01010301"   | -1
   impossible | "01012400"   | none
@@ -141,8 +143,12 @@ fn rivals(feed: [Sent], sent: Sent) -> List<Sent> {
 fn reasons_for(feed: [Sent]) -> List<Text> {
   var reasons = List<Text>()
   for index, sent in feed {
-    is_corrected = not sent.is_correction()
-      and rivals(feed, sent).any(other => other.is_correction() and other.serial == sent.serial)
+    is_corrected = not sent.is_correction() and rivals(feed, sent).any(other => {
+      other.is_correction()
+        and other.serial == sent.serial
+        and (other.age() else 0) - (sent.age() else 0) <= 1440
+    })
+
     is_repeat = rivals(feed[..index], sent).any(earlier => {
       Sent { ..earlier, ending: sent.ending } == sent
         and earlier.ending.reads_as == sent.ending.reads_as
@@ -272,6 +278,19 @@ test "a briefing on placed messages agrees with the model" (
   if feed.is_empty() { return }
   expect_model(feed, none)
   expect_model(feed, landing_end)
+}
+
+test "a message and its correction agree with the model, at any two times" {
+  line = SentLine { time: :missing, end: :near, codes: :good }
+  feed = [false, true].map(is_correction => Sent {
+    airport: :helsinki,
+    heading: Heading { time: each(Time.all), is_correction },
+    serial: 1,
+    lines: [line],
+    ending: :plain,
+  })
+
+  expect_model(feed, none)
 }
 
 test "the order of the messages doesn't change the board's rows" (

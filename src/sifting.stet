@@ -27,9 +27,18 @@ spec fn is_repeat(messages: [Message], index: Int) -> Bool {
   }
 }
 
+spec fn is_at_most_a_day_older(a: Message, b: Message) -> Bool {
+  a.place is some(here)
+    and b.place is some(there)
+    and here.aerodrome == there.aerodrome
+    and here.age <= there.age + 1440
+}
+
 spec fn has_correction(messages: [Message], message: Message) -> Bool {
   not message.is_correction and message.serial is not none and any other in messages {
-    share_airport(other, message) and other.is_correction and other.serial == message.serial
+    is_at_most_a_day_older(other, message)
+      and other.is_correction
+      and other.serial == message.serial
   }
 }
 

@@ -48,3 +48,21 @@ test "neither an unplaced message nor another airport's sets anything aside" {
   expect outcome([unplaced, sent(5, 1), unplaced]) == "printed printed printed"
   expect outcome([correction(1, 1), sent(5, 1, aerodrome: "ESSA")]) == "printed printed"
 }
+
+type Serial = Int where 1 <= it <= 2
+
+// This doesn't go by the three steps, so it also judges any step that's added.
+test "no message is set aside unless one that's at most 24:00 older is printed" (
+  drawn: List<(u8, Serial, Bool)>,
+) {
+  messages = drawn.map(((hours, serial, is_correction)) => {
+    if is_correction { correction(Int(hours) * 60, serial) } else { sent(Int(hours) * 60, serial) }
+  })
+
+  var printed_hours = List<Int>()
+  for index, reason in sift(messages) {
+    if reason is none { printed_hours.push(drawn[index].0) }
+  }
+
+  for (hours, _, _) in drawn { expect printed_hours.any(printed => printed - hours <= 24) }
+}
