@@ -92,7 +92,7 @@ three steps, and are then only listed:
 | Reason | Meaning |
 |-|-|
 | `repeat` | It has the same words as an earlier one, apart from the teletype envelope, and reads the same: it has the same decoded values, decoded remarks and kinds of flag. |
-| `corrected` | It isn't a correction, and a correction has its serial number, whatever their times. |
+| `corrected` | It isn't a correction, and a correction has its serial number, and a time at most 24:00 before its own. |
 | `replaced` | Another that's left has a later time, or the same time and a higher serial number. |
 
 The board has a row for each runway line that's printed, or one for a message that has none. Age is
@@ -111,7 +111,9 @@ A runway gets a `!! dropped` row, under its lower end, if a replaced message no 
 decoded line for it, and no other row of that aerodrome names either end.
 
 The exit code is 1 if the board has no rows, or if it or a printed summary has a flag, and otherwise
-0. Codes 2, 3 and 141 are as above. A briefing has two limits:
+0. Codes 2, 3 and 141 are as above. A briefing has these limits:
+- Serial numbers restart each year, so a correction doesn't reach a message whose time is more than
+  24:00 after its own. One that moves a time back further than that is itself replaced.
 - Serial numbers only break ties. A message with a higher number and an earlier time is replaced.
 - A feed should span less than six months. A message from longer before `--at` is taken for a later
   year's, so it looks unplaced, or after a whole year even fresh.

@@ -569,7 +569,7 @@ test "a briefing shows each airport's newest message, and lists the rest" with s
   })
 }
 
-test "a correction wins whatever its time, and serial numbers break ties" with scenarios {
+test "a correction wins despite its earlier time, and serial numbers break ties" with scenarios {
   input = """
     SWEN0233 ENTC 01060500 COR
     (SNOWTAM 0233

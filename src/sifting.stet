@@ -14,6 +14,10 @@ pub data Message {
 
 pub type Reason = repeat | corrected | replaced
 
+// Serial numbers restart each year, so a correction only reaches this many minutes past its own
+// time.
+const correction_reach = 24 * 60
+
 // Says that both messages are placed, and at the same airport.
 spec fn share_airport(a: Message, b: Message) -> Bool {
   a.place is some(here) and b.place is some(there) and here.aerodrome == there.aerodrome
@@ -132,33 +136,43 @@ fn mark_corrected(messages: [Message], edit reasons: List<Reason?>) {
     reasons[index] == if is_corrected { some(Reason.corrected) } else { (old reasons)[index] }
   }
 
-  corrections = corrected_serials(messages)
+  corrections = newest_corrections(messages)
   for index, message in messages {
     if reasons[index] is not none or message.is_correction { continue }
     place = message.place else continue
     serial = message.serial else continue
-    if corrections.has((place.aerodrome, serial)) { reasons[index] = :corrected }
+    correction_age = corrections.get((place.aerodrome, serial)) else continue
+    if correction_age - place.age <= correction_reach { reasons[index] = :corrected }
   }
 }
 
-fn corrected_serials(messages: [Message]) -> Set<(Text, Int)> {
-  claim every key: (Text, Int) {
-    result.has(key) == any message in messages {
+// Returns the age of the newest correction for each aerodrome and serial number.
+fn newest_corrections(messages: [Message]) -> Map<(Text, Int), Int> {
+  claim every message in messages {
+    if message.is_correction and message.place is some(place) and message.serial is some(serial) {
+      result.get((place.aerodrome, serial)) is some(age) and age <= place.age
+    }
+  }
+
+  claim every key, age in result {
+    any message in messages {
       message.is_correction
         and message.place is some(place)
         and place.aerodrome == key.0
+        and place.age == age
         and message.serial == key.1
     }
   }
 
-  var corrections = Set<(Text, Int)>()
+  var ages = Map<(Text, Int), Int>()
   for message in messages {
     if message.is_correction and message.place is some(place) and message.serial is some(serial) {
-      corrections.add((place.aerodrome, serial))
+      key = (place.aerodrome, serial)
+      ages[key] = min(ages.get(key) else place.age, place.age)
     }
   }
 
-  corrections
+  ages
 }
 
 fn mark_replaced(messages: [Message], edit reasons: List<Reason?>) {

@@ -28,11 +28,19 @@ test "a copy that reads differently goes on to the next two steps" {
   expect outcome([sent(5, 1), other, sent(1, 2)]) == "replaced replaced printed"
 }
 
-test "a correction sets aside only its own serial number, whatever the times" {
+test "a correction sets aside only its own serial number, even if that has a later time" {
   expect outcome([correction(9, 1), sent(5, 1)]) == "printed corrected"
   expect outcome([correction(9, 1), sent(5, 2)]) == "replaced printed"
   expect outcome([correction(5, 1), correction(9, 1)]) == "printed replaced"
   expect outcome([sent(1, 2), correction(9, 2), sent(5, 1)]) == "corrected replaced printed"
+}
+
+test "a message is corrected if any correction reaches it, however much later that is" {
+  expect outcome([correction(1445, 1), sent(5, 1)]) == "printed corrected"
+  expect outcome([correction(1446, 1), sent(5, 1)]) == "replaced printed"
+  expect outcome([correction(5, 1), sent(9000, 1)]) == "printed corrected"
+  expect outcome([correction(9000, 1), correction(9, 1), correction(8000, 1), sent(5, 1)])
+    == "replaced printed replaced corrected"
 }
 
 test "serial numbers only break ties" {
