@@ -1340,3 +1340,88 @@ test "a correction reaches a message 24:00 after it, but not 24:01" with scenari
       == CommandResult { exit_code: 1, stdout }
   })
 }
+
+test "a time that ends a remark doesn't let an old message replace a newer one" with scenarios {
+  input = """
+    (SNOWTAM 0411 EFHK 01060300 04L 5/5/5 100/100/100 NR/NR/NR WET/WET/WET
+    RWY 04R CLSD UNTIL 01060600
+    15 5/5/5 100/100/100 NR/NR/NR WET/WET/WET)
+    (SNOWTAM 0412 EFHK 01060512 04L 1/1/1 100/100/100 NR/NR/NR ICE/ICE/ICE)
+    (SNOWTAM 0020 EDDM 01060450 08L 5/5/5 100/100/100 NR/NR/NR WET/WET/WET
+    PLOWING IN PROGRESS. 01060455
+    08R 5/5/5 100/100/100 NR/NR/NR WET/WET/WET)
+
+    """
+  stdout = """
+    === Briefing for 6 Jan 2027 06:30 UTC ===
+
+    Aerodrome  Runway  SNOWTAM  Codes  Lowest  Age   Status
+    EDDM       08L     0020     5/5/5  5 good  1:40  current
+    EDDM       08R     0020     5/5/5  5 good  1:35  current
+    EFHK       04L     0411     5/5/5  5 good  3:30  !! unplaced
+    EFHK       04L     0412     1/1/1  1 poor  1:18  !! one of several
+    EFHK       15      0411     5/5/5  5 good  ?     !! unplaced
+
+    === EFHK, SNOWTAM 0411, 1 flag (!!) ===
+    !! AMBIGUOUS: the time could end the remark or begin the runway line.
+    line 2: RWY 04R CLSD UNTIL 01060600
+    line 3: 15 5/5/5 100/100/100 NR/NR/NR WET/WET/WET)
+
+    Runway 04L, assessed 6 Jan 03:00 UTC
+      Third        Code    Coverage  Depth         Surface
+      1 (04L end)  5 good  100%      not reported  wet
+      2 (middle)   5 good  100%      not reported  wet
+      3 (22R end)  5 good  100%      not reported  wet
+
+    Runway 15, time of assessment unknown
+      Third       Code    Coverage  Depth         Surface
+      1 (15 end)  5 good  100%      not reported  wet
+      2 (middle)  5 good  100%      not reported  wet
+      3 (33 end)  5 good  100%      not reported  wet
+
+    Aprons
+      No apron report found
+
+    Not decoded, shown as written
+      line 2: RWY 04R CLSD UNTIL 01060600
+
+    === EFHK, SNOWTAM 0412 ===
+
+    Runway 04L, assessed 6 Jan 05:12 UTC
+      Third        Code    Coverage  Depth         Surface
+      1 (04L end)  1 poor  100%      not reported  ice
+      2 (middle)   1 poor  100%      not reported  ice
+      3 (22R end)  1 poor  100%      not reported  ice
+
+    Aprons
+      No apron report found
+
+    === EDDM, SNOWTAM 0020 ===
+
+    Runway 08L, assessed 6 Jan 04:50 UTC
+      Third        Code    Coverage  Depth         Surface
+      1 (08L end)  5 good  100%      not reported  wet
+      2 (middle)   5 good  100%      not reported  wet
+      3 (26R end)  5 good  100%      not reported  wet
+
+    Runway 08R, assessed 6 Jan 04:55 UTC
+      Note: these lines are read as one.
+      line 6: PLOWING IN PROGRESS. 01060455
+      line 7: 08R 5/5/5 100/100/100 NR/NR/NR WET/WET/WET)
+      Third        Code    Coverage  Depth         Surface
+      1 (08R end)  5 good  100%      not reported  wet
+      2 (middle)   5 good  100%      not reported  wet
+      3 (26L end)  5 good  100%      not reported  wet
+
+    Aprons
+      No apron report found
+
+    Not decoded, shown as written
+      line 6: PLOWING IN PROGRESS.
+
+    """
+  with_tool(() => {
+    expect run_command("--at 2027-01-06T06:30", input: input)
+      == CommandResult { exit_code: 1, stdout }
+  })
+}
