@@ -1,3 +1,5 @@
+import ./sample_remark { SampleRemark }
+import ./sample_runway { SampleRunway, Width, wrap }
 import ./source { split_words }
 
 // Sums up each report as its aerodrome, then its runways and its concerns.
@@ -233,4 +235,38 @@ test "a report keeps its own words, and none of the envelope" {
   expect read_reports(split_words(input))
       .map(report => report.words.map(word => word.text).join(" "))
     == [first, "ESSA {icy}", "EFHK {wet}", "BYE"]
+}
+
+type BeforeTime =
+  | open_text(sample_remark.FreeText)
+  | ended_text(sample_remark.FreeText)
+  | standard(SampleRemark)
+
+test "a time between a remark and a runway is the runway's, unless it could end free text" (
+  before: BeforeTime,
+  sample: SampleRunway,
+  width: Width,
+) {
+  remark = match before {
+    :open_text(text) => "{text.written.trim_suffix(".")} UNTIL"
+    :ended_text(text) => copy text.written
+    :standard(standard) => standard.example().written
+  }
+
+  (time, gap) = ("02170055", each(" ", "\n", "\n\n"))
+  items = wrap(sample.line("18").trim_prefix(time), width)
+  input = "(SNOWTAM 0149 EADD {wet}.\n{remark} {time}{gap}{items})"
+  [report] = read_reports(split_words(input)) else panic("the input has one message")
+  :decoded(runway) = report.runway_lines[1].outcome else panic("the line is in good order")
+  expect runway.conditions == read_runway(split_words(sample.line("18"))).conditions
+
+  if before is :open_text(_) and gap != " " {
+    expect runway.assessed is none
+    expect report.free_text.map(text => text.written) == ["{remark} {time}"]
+    expect report.findings.map(finding => finding.concern.level) == [:ambiguous]
+    expect report.findings[0].quoted.map(line => line.text)
+      == input.lines().filter(line => not line.is_empty())[1..3]
+  } else {
+    expect runway.assessed == Assessed.parse(time) and report.findings == []
+  }
 }
