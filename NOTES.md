@@ -31,6 +31,10 @@ None.
   number is over 3, the line isn't decoded, unless it could be percentages and has a plain `0`.
 - NR and an item that's left out both show as "not reported". A depth written as 00 shows as 0 mm.
 - NR is accepted as a condition code, and a runway line may leave out its time.
+- A time that ends a line, after free text with no full stop between, stays with that text even if
+  it could begin the next line's runway report, and even if it isn't valid. The runway's time is then
+  unknown, and the message is flagged with both lines. A word that joins a description or names an
+  aerodrome isn't free text, and has its own flags.
 - A line that names the higher runway number, such as 27, is flagged, unless its first and last
   thirds are the same.
 - Two digits after the last description are the width in meters.

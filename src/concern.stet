@@ -19,6 +19,7 @@ pub table Concern       | level: Level | message: Str {
   impossible_time       | :check       | "the time of assessment isn't a valid date and time"
   after_blank_line      | :ambiguous   | "the words after the blank line could end the runway line or be a remark"
   one_remark_or_two     | :ambiguous   | "these lines could be one remark, or a standard remark and other text"
+  whose_time            | :ambiguous   | "the time could end the remark or begin the runway line"
   which_aerodrome       | :ambiguous   | "the heading and the message name different aerodromes"
   aerodrome_or_text     | :ambiguous   | "the name could be an aerodrome's, or a word of the message before"
   after_other_text      | :check       | "text that isn't understood comes before this line, and may name another aerodrome"

@@ -37,6 +37,18 @@ pub fn runway_size(words: [Word]) -> Int {
   words.size
 }
 
+// `words` comes after the last word of some free text. If it begins with a time that could end that
+// text or begin the next line's runway, this returns the size of that runway line without the time.
+pub fn size_after_doubtful_time(last_of_text: Word, words: [Word]) -> Int? {
+  [time, next, ..] = words else return none
+  goes_on_from_text =
+    time.line.number == last_of_text.line.number and not last_of_text.ends_sentence
+  ends_line = next.line.number != time.line.number
+  if not (goes_on_from_text and ends_line and starts_runway(words)) { return none }
+  size = runway_size(words) - 1
+  if size > 0 { size } else { none }
+}
+
 fn continues_over_break(last_word: Word, rest: [Word], has_description: Bool) -> Bool {
   line = first_line(rest)
   (previous, first) = (last_word.text[..], line[0].text[..])

@@ -97,6 +97,7 @@ fn example_of(concern: Concern) -> (Text, Text) {
     :impossible_time => ("", "02300055 09 5/5/5 WET/WET/WET")
     :after_blank_line => ("", "{wet}\n\nSNOW")
     :one_remark_or_two => ("{wet}\n", "TWY B POOR\nLIGHTING.")
+    :whose_time => ("{wet}\n", "PLOWING UNTIL 02170300\n18 5/5/5 WET/WET/WET")
     :which_aerodrome => ("", "SWEA0149 EADD 02170055\n(SNOWTAM 0149 ESSA {wet})")
     :aerodrome_or_text => ("(SNOWTAM 0149 EADD {wet}\n", "AREA {wet})")
     :after_other_text => ("EADD {wet}\nStockholm.\n", "TWY B\nPOOR.")

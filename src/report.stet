@@ -1,7 +1,10 @@
 // Sorts the input's words into reports, one for each message or aerodrome.
 import ./assessed { Assessed }
 import ./concern { Concern }
-import ./extent { has_lone_word, has_unclear_break, runway_size, sentence_size, starts_paragraph }
+import ./extent {
+  has_lone_word, has_unclear_break, runway_size, sentence_size, size_after_doubtful_time,
+  starts_paragraph,
+}
 import ./landmarks {
   Header, HeaderKind, has_runway_and_group, header_at, holds_codes, is_aerodrome, starts_runway,
 }
@@ -46,6 +49,7 @@ data Draft {
 pub fn read_reports(words: [Word]) -> List<Report> {
   var reports = List<Report>(), draft = Draft {}, rest = words, follows_header = false
   var follows_open_text = false, draft_start = 0
+  var timeless_size: Int? = none  // of the next runway line, if free text has kept its time
   while not rest.is_empty() {
     var size = 0, may_be_free_text = false
     header = header_at(rest)
@@ -63,8 +67,10 @@ pub fn read_reports(words: [Word]) -> List<Report> {
       }
 
       draft.add_header(found, rest[..size])
-    } else if starts_runway(rest) or (follows_header and has_runway_and_group(rest)) {
-      size = runway_size(rest)
+    } else if timeless_size is not none
+        or starts_runway(rest)
+        or (follows_header and has_runway_and_group(rest)) {
+      size = timeless_size.take() else runway_size(rest)
       draft.add_runway_line(rest[..size])
 
       // A word that joined the last description may still have named another airport.
@@ -72,8 +78,18 @@ pub fn read_reports(words: [Word]) -> List<Report> {
       if may_be_free_text { draft.has_other_text = true }
     } else {
       size = sentence_size(rest)
-      draft.add_sentence(rest[..size])
       may_be_free_text = decode_sentence(rest[..size]) is none
+      if may_be_free_text {
+        timeless_size = size_after_doubtful_time(rest[size - 1], rest[size..])
+      }
+
+      if timeless_size is none {
+        draft.add_sentence(rest[..size])
+      } else {
+        draft.add_sentence(rest[..=size])
+        draft.add_finding(:whose_time, lines_of(rest[size..size + 2]))
+        size += 1
+      }
     }
 
     last = rest[size - 1]

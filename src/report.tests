@@ -270,3 +270,22 @@ test "a time between a remark and a runway is the runway's, unless it could end 
     expect runway.assessed == Assessed.parse(time) and report.findings == []
   }
 }
+
+test "free text keeps a time that isn't valid, and one ahead of a damaged line" {
+  time = each("02170300", "02172400", "2702170300")
+  (line, read_as) = each(("18 5/5/5 WET/WET/WET", "18"), ("18 5/5/5 WET/WET", "damaged"))
+  expect outline("(SNOWTAM 0149 EADD {wet}\nPLOWING UNTIL {time}\n{line})")
+    == ["EADD 09 {read_as} whose_time <PLOWING UNTIL {time}>"]
+}
+
+test "a time is the runway's if no free text comes before it on its line" {
+  split = icy.replace(" 01L", "\n01L")
+  expect outline("(SNOWTAM 0149 EADD {split})") == ["EADD 01L wrapped"]
+  expect outline("(SNOWTAM 0149 EADD {wet}\nPLOWING UNTIL\n{split})")
+    == ["EADD 09 01L wrapped <PLOWING UNTIL>"]
+  expect outline("EADD {wet} {split}") == ["EADD 09 01L wrapped"]
+  expect outline("(SNOWTAM 0149 EADD {wet}\nSN {split})")
+    == ["EADD 09 description_or_remark wrapped 01L wrapped"]
+  expect outline("EADD {wet} RWY 09 CLSD {split}")
+    == ["EADD 09 <RWY 09>", "CLSD 01L wrapped aerodrome_or_text"]
+}
