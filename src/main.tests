@@ -1426,3 +1426,44 @@ test "a time that ends a remark doesn't let an old message replace a newer one" 
       == CommandResult { exit_code: 1, stdout }
   })
 }
+
+test "an envelope above a double-spaced message doesn't turn wet ice into wet" with scenarios {
+  input = """
+    ZCZC
+    (SNOWTAM 0412 EFHK 01060512 04L 5/5/5 100/100/100 NR/NR/NR WET/WET/WET
+
+    ICE 01060512 15 5/5/5 100/100/100 NR/NR/NR WET/WET/WET
+
+    TWY B POOR.)
+
+    """
+  stdout = """
+    === EFHK, SNOWTAM 0412, 1 flag (!!) ===
+
+    Runway 04L, assessed 6 Jan 05:12 UTC
+      !! AMBIGUOUS: the words after the blank line could end the runway line or be a remark.
+      Note: these lines are read as one.
+      line 2: (SNOWTAM 0412 EFHK 01060512 04L 5/5/5 100/100/100 NR/NR/NR WET/WET/WET
+      line 4: ICE 01060512 15 5/5/5 100/100/100 NR/NR/NR WET/WET/WET
+      Third        Code    Coverage  Depth         Surface
+      1 (04L end)  5 good  100%      not reported  wet
+      2 (middle)   5 good  100%      not reported  wet
+      3 (22R end)  5 good  100%      not reported  wet ice
+
+    Runway 15, assessed 6 Jan 05:12 UTC
+      Third       Code    Coverage  Depth         Surface
+      1 (15 end)  5 good  100%      not reported  wet
+      2 (middle)  5 good  100%      not reported  wet
+      3 (33 end)  5 good  100%      not reported  wet
+
+    Aprons
+      No apron report found
+
+    Taxiways
+      Taxiway B: poor
+
+    """
+  with_tool(() => {
+    expect run_command("", input: input) == CommandResult { exit_code: 1, stdout }
+  })
+}
