@@ -289,3 +289,23 @@ test "a time is the runway's if no free text comes before it on its line" {
   expect outline("EADD {wet} RWY 09 CLSD {split}")
     == ["EADD 09 <RWY 09>", "CLSD 01L wrapped aerodrome_or_text"]
 }
+
+fn last_outcomes(input: Str) -> List<Outcome>? {
+  read_reports(split_words(input)).last()?.runway_lines.map(line => line.outcome)
+}
+
+test "a message's runway lines read as they do alone, whatever is above it" (
+  sample: SampleRunway,
+  blank_lines: [Bool; 3],
+) {
+  opening = each("SWEA0149 EADD", "(SNOWTAM 0149 EADD", "SNOWTAM 0149 EADD", "EADD", "")
+  breaks = blank_lines.map(is_blank => if is_blank { "\n\n" } else { "\n" })
+  (head, some(last_word)) = sample.line("18").cut_last(' ') else panic("the line has several words")
+  message = "{opening} {head}{breaks[0]}{last_word} {wet}{breaks[1]}ICE {icy}{breaks[2]}TWY B POOR."
+
+  for above in ["ZCZC", "NNNN\nZCZC", "GOOD MORNING.", "(SNOWTAM 0007\nESSA {icy})"] {
+    for gap in ["\n", "\n\n", "\nZCZC "] {
+      expect last_outcomes("{above}{gap}{message}") == last_outcomes(message)
+    }
+  }
+}
