@@ -20,6 +20,7 @@ None.
 11. When a line is shown from the landing end, a third's code, coverage, depth and surface move
     together, and stay with the same stretch of pavement.
 12. `--landing` never changes which messages are set aside, or a row's Lowest, Age or Status.
+13. The spacing above a message never changes what its thirds hold.
 
 ## Other rules
 - A lone group of standard coverages (25, 50, 75, 100 or NR) is flagged with both readings if any of
@@ -61,8 +62,10 @@ None.
 - A taxiway's name has one or two letters, a digit, or a word such as ALPHA or NORTH. A remark with
   any other name is shown as written. An apron's name may be almost any one word.
 - A remark about a runway's other end is shown with that runway, and names the end.
-- A blank line ends a sentence or a runway line only after two lines with none between them.
-  Otherwise the message may be double-spaced, and the blank line counts as a plain line break.
+- A blank line ends a sentence or a runway line only after two of the message's own lines with none
+  between them. Otherwise the message may be double-spaced, and the blank line counts as a plain line
+  break. Its heading is one of its own lines, and its envelope isn't. If it has no header, nor is free
+  text that's all there is above its first runway line.
 - A word of four letters names an aerodrome if a runway line follows it, or if it stands alone after
   a blank line and isn't in the middle of a sentence. It's flagged inside another message's
   brackets, and where it could be the last word of that message's free text.

@@ -170,6 +170,9 @@ on standard error, and exits with 1 in place of 0.
   goes for `ICE`, `PATCHES` and `APRON 2 CLSD` on three lines, and for `WET`, `SN 35` and `TWY B POOR`.
 - A time on its runway's own line is always the runway's, even after `CLSD UNTIL`. One that ends a
   line of free text, just above a runway with no time, stays with the text and is flagged.
+- A blank line in a single-spaced message ends a description or a sentence. So `DRY SNOW`, a blank
+  line and `ON TOP OF ICE. TWY B POOR.` shows dry snow, with the other words as free text and no flag.
+  Only the message's own lines, including its heading, show that it's single-spaced.
 - The input can't settle a slip such as `SNWO` just before a runway line, which outside brackets
   names an aerodrome with no flag. Nor can it settle whether free text such as `EXP.`, `FORECAST FOR`,
   `Stockholm.` or `FT` after a blank line changes what's next to it, so that's shown as it stands,
