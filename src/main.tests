@@ -1467,3 +1467,138 @@ test "an envelope above a double-spaced message doesn't turn wet ice into wet" w
     expect run_command("", input: input) == CommandResult { exit_code: 1, stdout }
   })
 }
+
+test "another airport's codes are shown and flagged under the replaced message above them"
+    with scenarios {
+  input = """
+    EFHK 01060300 04L 5/5/5 100/100/100 NR/NR/NR WET/WET/WET
+
+    A) EFTU B) 01060512 C) 08 D) 1/1/1 G) ICE/ICE/ICE
+
+    SNOWTAM 0412 EFHK 01060512 04L 5/5/5 100/100/100 NR/NR/NR WET/WET/WET
+
+    """
+  stdout = """
+    === Briefing for 6 Jan 2027 06:30 UTC ===
+
+    Aerodrome  Runway  SNOWTAM  Codes  Lowest  Age   Status
+    EFHK       04L     0412     5/5/5  5 good  1:18  current
+
+    === EFHK, SNOWTAM 0412 ===
+
+    Runway 04L, assessed 6 Jan 05:12 UTC
+      Third        Code    Coverage  Depth         Surface
+      1 (04L end)  5 good  100%      not reported  wet
+      2 (middle)   5 good  100%      not reported  wet
+      3 (22R end)  5 good  100%      not reported  wet
+
+    Aprons
+      No apron report found
+
+    === Set aside ===
+
+    line 1: EFHK: replaced
+      !! CHECK: text that isn't decoded seems to hold runway condition codes.
+      line 3: A) EFTU B) 01060512 C) 08 D) 1/1/1 G) ICE/ICE/ICE
+      Not decoded, line 3: A) EFTU B) 01060512 C) 08 D) 1/1/1 G) ICE/ICE/ICE
+
+    """
+  with_tool(() => {
+    expect run_command("--at 2027-01-06T06:30", input: input)
+      == CommandResult { exit_code: 1, stdout }
+  })
+}
+
+test "a replaced message's free text is shown only if it opens no bracket" with scenarios {
+  input = """
+    SNOWTAM 0410
+    EFHK 01060100 04L 5/5/5 100/100/100 NR/NR/NR WET/WET/WET
+    APRON 1 POOR.
+
+    EFTU RWY 08 CLSD DUE TO ICE. SANDING IN PROGRESS.
+
+    (SNOWTAM 0411 EFHK 01060300 04L 5/5/5 100/100/100 NR/NR/NR WET/WET/WET
+    PLOWING UNTIL 0400.)
+    (SNOWTAM 0412 EFHK 01060512 04L 5/5/5 100/100/100 NR/NR/NR WET/WET/WET)
+
+    """
+  stdout = """
+    === Briefing for 6 Jan 2027 06:30 UTC ===
+
+    Aerodrome  Runway  SNOWTAM  Codes  Lowest  Age   Status
+    EFHK       04L     0412     5/5/5  5 good  1:18  current
+
+    === EFHK, SNOWTAM 0412 ===
+
+    Runway 04L, assessed 6 Jan 05:12 UTC
+      Third        Code    Coverage  Depth         Surface
+      1 (04L end)  5 good  100%      not reported  wet
+      2 (middle)   5 good  100%      not reported  wet
+      3 (22R end)  5 good  100%      not reported  wet
+
+    Aprons
+      No apron report found
+
+    === Set aside ===
+
+    line 1: EFHK, SNOWTAM 0410: replaced
+      Not decoded, line 5: EFTU RWY 08 CLSD DUE TO ICE.
+      Not decoded, line 5: SANDING IN PROGRESS.
+    line 7: EFHK, SNOWTAM 0411: replaced
+
+    """
+  with_tool(() => {
+    expect run_command("--at 2027-01-06T06:30", input: input) == CommandResult { stdout }
+  })
+}
+
+test "a message that doesn't close its bracket is unplaced" with scenarios {
+  input = """
+    (SNOWTAM 0411
+    EFHK 01060300 04L 5/5/5 100/100/100 NR/NR/NR WET/WET/WET
+
+    EFTU RWY 08 CLSD DUE TO ICE.
+
+    (SNOWTAM 0412 EFHK 01060512 04L 5/5/5 100/100/100 NR/NR/NR WET/WET/WET)
+
+    """
+  stdout = """
+    === Briefing for 6 Jan 2027 06:30 UTC ===
+
+    Aerodrome  Runway  SNOWTAM  Codes  Lowest  Age   Status
+    EFHK       04L     0411     5/5/5  5 good  3:30  !! unplaced
+    EFHK       04L     0412     5/5/5  5 good  1:18  !! one of several
+
+    === EFHK, SNOWTAM 0411, 1 flag (!!) ===
+    !! CHECK: the closing bracket is missing, so the message may be cut short.
+    line 4: EFTU RWY 08 CLSD DUE TO ICE.
+
+    Runway 04L, assessed 6 Jan 03:00 UTC
+      Third        Code    Coverage  Depth         Surface
+      1 (04L end)  5 good  100%      not reported  wet
+      2 (middle)   5 good  100%      not reported  wet
+      3 (22R end)  5 good  100%      not reported  wet
+
+    Aprons
+      No apron report found
+
+    Not decoded, shown as written
+      line 4: EFTU RWY 08 CLSD DUE TO ICE.
+
+    === EFHK, SNOWTAM 0412 ===
+
+    Runway 04L, assessed 6 Jan 05:12 UTC
+      Third        Code    Coverage  Depth         Surface
+      1 (04L end)  5 good  100%      not reported  wet
+      2 (middle)   5 good  100%      not reported  wet
+      3 (22R end)  5 good  100%      not reported  wet
+
+    Aprons
+      No apron report found
+
+    """
+  with_tool(() => {
+    expect run_command("--at 2027-01-06T06:30", input: input)
+      == CommandResult { exit_code: 1, stdout }
+  })
+}
