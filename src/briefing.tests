@@ -1,4 +1,5 @@
 import ./report { read_reports }
+import ./sample_feed { Layout, SampleMessage, write_feed }
 import ./source { split_words }
 
 fn briefing_of(input: Str) -> Text {
@@ -75,4 +76,30 @@ test "a message that's set aside is listed by name, with none of its values or f
   input = "SWEF0000 EFHK 01060400 COR (SNOWTAM 0000 EFHK 01060400 04 1/1/1 MUD/ICE/ICE) {message}"
   expect listed(input) == ["line 1: EFHK, SNOWTAM 0000: replaced"]
   expect not briefing_of(input).contains("MUD") and not briefing_of(input).contains("!!")
+}
+
+// Each has the word RUTS, which no generated message does.
+const notices = [
+  "EFTU RWY 08 CLSD DUE TO RUTS.",
+  "A) EFTU B) 01060512 C) 08 D) 1/1/1 G) ICE/ICE/ICE T) RUTS",
+  "!BOS 01/123 BOS RWY 09 FICON 1/1/1 100 PCT ICE RUTS.",
+]
+
+test "a notice below a message is shown, whatever becomes of that message" (
+  above: SampleMessage,
+  layout: Layout,
+  is_cut_short: Bool,
+) {
+  at = BriefingTime.read("2027-02-17T06:30") else panic("the time is valid")
+  whole = write_feed([above], layout)
+  first = if is_cut_short { whole.trim_suffix(")") } else { whole[..] }
+  for notice in notices {
+    for gap in ["\n", "\n\n"] {
+      for heading in ["SWEA0101 EADD 02170600", "SWEA0100 EADD 02170100 COR"] {
+        twice = "{first}{gap}{notice}\nNNNN\n".repeat(2)
+        input = "{twice}{heading} 02170055 09L 5/5/5 WET/WET/WET"
+        expect brief(read_reports(split_words(input)), at).text.contains("RUTS")
+      }
+    }
+  }
 }

@@ -44,12 +44,20 @@ table Airport | shown: Str     | in_heading: Str | in_body: Str {
   nameless    | "?"            | ""              | ""
 }
 
-// The same words end every message, but only the first two layouts read the same.
-table Ending | written: Str            | reads_as: Str {
-  plain      | "TWY B POOR LIGHTING\n" | "free text"
-  wrapped    | "TWY\nB POOR LIGHTING"  | "free text"
-  stopped    | "TWY B POOR.\nLIGHTING" | "a remark"
-  unclear    | "TWY B POOR\nLIGHTING"  | "a flag"
+// All but the last of these have the same words, but only the first two read the same.
+table Ending | written: Str            | reads_as: Str | free_text: Str {
+  plain      | "TWY B POOR LIGHTING\n" | "free text"   | "TWY B POOR LIGHTING"
+  wrapped    | "TWY\nB POOR LIGHTING"  | "free text"   | "TWY B POOR LIGHTING"
+  stopped    | "TWY B POOR.\nLIGHTING" | "a remark"    | "LIGHTING"
+  unclear    | "TWY B POOR\nLIGHTING"  | "a flag"      | "TWY B POOR LIGHTING"
+  coded      | "IT WAS ONCE 1/1/1\n"   | "codes"       | "IT WAS ONCE 1/1/1"
+}
+
+table Brackets | opening: Str | closing: Str {
+  both         | "("          | ")"
+  neither      | ""           | ""
+  unclosed     | "("          | ""
+  unopened     | ""           | ")"
 }
 
 data SentLine { time: Time, end: End, codes: Codes }
@@ -57,7 +65,14 @@ data Heading { time: Time, is_correction: Bool }
 type SentLines = List<SentLine> where it.size <= 2
 type Serial = Int where 1 <= it <= 3
 
-data Sent { airport: Airport, heading: Heading?, serial: Serial?, lines: SentLines, ending: Ending }
+data Sent {
+  airport: Airport,
+  heading: Heading?,
+  serial: Serial?,
+  lines: SentLines,
+  ending: Ending,
+  brackets: Brackets,
+}
 
 // A feed picks from a few messages, so that some are repeated, perhaps in another layout.
 type Pool = List<Sent> where 1 <= it.size <= 8
@@ -80,21 +95,25 @@ fn Sent.made_possible(self) -> Sent {
 
 fn Sent.serial_text(self) -> Text? { @serial.map(serial => serial.zero_pad(4)) }
 
-// Each message takes six lines, of which the first is its envelope.
+// Each message takes seven lines: its envelope, heading and name, two runways and its ending.
 fn Sent.write(self) -> Text {
   serial = @serial_text() else ""
-  var lines: List<Text> = ["GG EADBZQZX", "(SNOWTAM {serial} {@airport.in_body}"]
+  var lines: List<Text> = [
+    "GG EADBZQZX",
+    "",
+    "{@brackets.opening}SNOWTAM {serial} {@airport.in_body}",
+  ]
   if @heading is some(heading) {
     mark = if heading.is_correction { "COR" } else { "" }
-    lines[1] = "SWXX{serial} {@airport.in_heading} {heading.time.written} {mark} {lines[1]}"
+    lines[1] = "SWXX{serial} {@airport.in_heading} {heading.time.written} {mark}"
   }
 
   for line in @lines {
     lines.push("{line.time.written} {line.end.written} {line.codes.written} WET/WET/WET.")
   }
 
-  lines.grow_to(4, "")
-  "{lines.join("\n")}\n{@ending.written})\n"
+  lines.grow_to(5, "")
+  "{lines.join("\n")}\n{@ending.written}{@brackets.closing}\n"
 }
 
 // Any landing is at Helsinki.
@@ -117,6 +136,7 @@ fn Sent.age(self) -> Int? {
 
 fn Sent.is_placed(self) -> Bool {
   if @airport is :doubtful | :nameless or (@age() else 0) < 0 { return false }
+  if @brackets is :unclosed { return false }
   (@heading?.time else Time.missing).age is not none
     or (not @lines.is_empty()
       and @lines.all(line => line.codes is not :damaged and line.time.age is not none))
@@ -128,7 +148,8 @@ fn SentLine.could_run_either_way(self) -> Bool { @end is :far and @codes is :fal
 
 fn Sent.has_flag(self) -> Bool {
   @airport is :doubtful
-    or @ending is :unclear
+    or @ending is :unclear | :coded
+    or @brackets is :unclosed | :unopened
     or @lines.is_empty()
     or @lines.any(line => line.codes is :damaged or line.time is :impossible)
     or @lines.any(line => line.could_run_either_way())
@@ -238,25 +259,40 @@ fn board_of(briefing: Briefing) -> List<Text> {
   copy outline(briefing.text.split_text("\n\n")[1])[1..]
 }
 
+fn Sent.listing(self, reason: Str, lines_above: Int) -> Text {
+  serial = @serial_text().map(number => ", SNOWTAM {number}") else ""
+  first_line = lines_above + if @heading is none { 3 } else { 2 }
+  var text = "line {first_line}: {@airport.shown}{serial}: {reason}\n"
+  if reason == "repeat" or @brackets.opening == "(" { return text }
+
+  quoted = "line {lines_above + if @ending is :stopped { 7 } else { 6 }}: {@ending.free_text}\n"
+  if @ending is :coded {
+    text.add(
+      "  !! CHECK: text that isn't decoded seems to hold runway condition codes.\n  {quoted}"
+    )
+  }
+
+  "{text}  Not decoded, {quoted}"
+}
+
 fn expect_model(feed: [Sent], landing_end: End?) {
   reasons = reasons_for(feed)
   printed = with_reason(feed, reasons, "")
   board = board_for(printed, with_reason(feed, reasons, "replaced"), landing_end)
   briefing = briefing_of(feed, landing_end)
   expect board_of(briefing) == board
-  expect briefing.is_clean == board.all(row => row.ends_with("|current"))
   expect briefing.has_landing_line
     == printed.any(sent => sent.decoded().any(line => is_landed_on(sent, line, landing_end)))
 
   // Blank lines stand in for what's set aside, so that the summaries quote the same line numbers.
   var rest = "", listed = ""
   for index, sent in feed {
-    rest.add(if reasons[index] == "" { sent.write() } else { "\n".repeat(6) })
-    if reasons[index] != "" {
-      serial = sent.serial_text().map(number => ", SNOWTAM {number}") else ""
-      listed.add("line {index * 6 + 2}: {sent.airport.shown}{serial}: {reasons[index]}\n")
-    }
+    rest.add(if reasons[index] == "" { sent.write() } else { "\n".repeat(7) })
+    if reasons[index] != "" { listed.add(sent.listing(reasons[index], index * 7)) }
   }
+
+  expect briefing.is_clean
+    == (board.all(row => row.ends_with("|current")) and not listed.contains("!!"))
 
   list = if listed.is_empty() { "" } else { "\n=== Set aside ===\n\n{listed}" }
   summaries = summarize(turn_reports(read_reports(split_words(rest)), landing_on(landing_end)))
@@ -288,9 +324,18 @@ test "a message and its correction agree with the model, at any two times" {
     serial: 1,
     lines: [line],
     ending: :plain,
+    brackets: :both,
   })
 
   expect_model(feed, none)
+}
+
+test "the list agrees with the model, for any reason, brackets and ending" {
+  lines: SentLines = [SentLine { time: :last_year, end: :near, codes: :good }]
+  (ending, brackets) = (each(Ending.all), each(Brackets.all))
+  first = Sent { airport: :helsinki, heading: none, serial: 1, lines, ending, brackets }
+  heading = Heading { time: :recent, is_correction: each(false, true) }
+  expect_model([first, first, Sent { ..first, heading, ending: :plain, brackets: :both }], none)
 }
 
 test "the order of the messages doesn't change the board's rows" (
