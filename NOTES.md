@@ -9,7 +9,8 @@ None.
 2. A depth that wasn't reported never shows up as zero, or as any other number.
 3. A line that could be read two ways is flagged and quoted in full. Neither reading is shown as fact.
 4. Nothing that the airport said about its pavement vanishes. What isn't decoded is shown as written.
-   In a briefing, it's enough to list a message that's set aside.
+   In a briefing, it's enough to list a message that's set aside. But text that may be no part of a
+   message never vanishes because that message is set aside.
 5. A condition is never shown under the wrong runway or the wrong airport.
 6. A damaged line doesn't stop the other lines from being decoded.
 7. A lone group that could be percentages is never shown as a depth for a fact.

@@ -87,7 +87,7 @@ line 1: EFHK, SNOWTAM 0411: replaced
 
 Each time in the feed takes the year that puts it nearest to `--at`, and a message's time is the
 latest valid one in its heading and its decoded runway lines. Each airport's messages are set aside in
-three steps, and are then only listed:
+three steps, and are then listed:
 
 | Reason | Meaning |
 |-|-|
@@ -95,13 +95,22 @@ three steps, and are then only listed:
 | `corrected` | It isn't a correction, and a correction has its serial number, and a time at most 24:00 before its own. |
 | `replaced` | Another that's left has a later time, or the same time and a higher serial number. |
 
+If a message opens no bracket, nothing shows where it ends, and its free text may be another airport's
+notice. So when it's `corrected` or `replaced`, that text is shown under its entry, below any flag that
+it seems to hold condition codes. Other messages are only listed.
+
+```text
+line 1: EFHK, SNOWTAM 0410: replaced
+  Not decoded, line 5: EFTU RWY 08 CLSD DUE TO ICE.
+```
+
 The board has a row for each runway line that's printed, or one for a message that has none. Age is
 the hours and minutes since the line's own time. Whatever isn't known is `?`, as Lowest is if any code
 is NR. A row's status is the first of these that applies:
 
 | Status | Meaning |
 |-|-|
-| `!! unplaced` | The aerodrome is missing or in doubt, or the time is after `--at`. Or the heading has no valid time, and there's no runway line, or one that's damaged or has no valid time. Such a message is always printed, and sets nothing aside. |
+| `!! unplaced` | The aerodrome is missing or in doubt, a bracket is opened and not closed, or the time is after `--at`. Or the heading has no valid time, and there's no runway line, or one that's damaged or has no valid time. Such a message is always printed, and sets nothing aside. |
 | `!! one of several` | Another printed message names this aerodrome, even as `EDDM or EDDF`. |
 | `!! over 8 hours` | The line or its message is older than 8:00. |
 | `!! see below` | The message has a flag. |
@@ -110,8 +119,8 @@ is NR. A row's status is the first of these that applies:
 A runway gets a `!! dropped` row, under its lower end, if a replaced message no older than 8:00 has a
 decoded line for it, and no other row of that aerodrome names either end.
 
-The exit code is 1 if the board has no rows, or if it or a printed summary has a flag, and otherwise
-0. Codes 2, 3 and 141 are as above. A briefing has these limits:
+The exit code is 1 if the board has no rows, or if it, a printed summary or the list has a flag, and
+otherwise 0. Codes 2, 3 and 141 are as above. A briefing has these limits:
 - Serial numbers restart each year, so a correction doesn't reach a message whose time is more than
   24:00 after its own. One that moves a time back further than that is itself replaced.
 - Serial numbers only break ties. A message with a higher number and an earlier time is replaced.

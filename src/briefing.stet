@@ -6,12 +6,12 @@ import ./placing { Place, place_of }
 import ./reading { reading_of }
 import ./report { Report }
 import ./sifting { Message, Reason, sift }
-import ./summary { message_name, summarize }
+import ./summary { format_undecoded, message_name, summarize }
 
 // A message, and what the briefing makes of it.
 pub data Entry { report: read Report, place: Place?, set_aside: Reason? }
 
-// A clean briefing has a row on its board, and no flag there or in a summary.
+// A clean briefing has a row on its board, and no flag there, in a summary or in its list.
 pub data Briefing { text: Text, is_clean: Bool, has_landing_line: Bool }
 
 // The reports have already been turned for any landing, so this only looks for its line.
@@ -21,7 +21,7 @@ pub fn brief(reports: [Report], at: BriefingTime, landing: Landing? = none) -> B
   claim every entry in entries_for(reports, at) {
     match entry.set_aside {
       none => printed_reports(entries_for(reports, at)).has(entry.report)
-      some(reason) => result.text.contains(set_aside_line(entry.report, reason))
+      some(reason) => result.text.contains(listing(entry.report, reason))
     }
   }
 
@@ -30,7 +30,12 @@ pub fn brief(reports: [Report], at: BriefingTime, landing: Landing? = none) -> B
   claim result.is_clean
     == (board_rows(entries_for(reports, at), at).size > 0
       and (every row in board_rows(entries_for(reports, at), at) { row.status is :current })
-      and every report in printed_reports(entries_for(reports, at)) { not report.has_flag() })
+      and (every report in printed_reports(entries_for(reports, at)) { not report.has_flag() })
+      and every entry in entries_for(reports, at) {
+        if entry.set_aside is some(:corrected | :replaced) and not entry.report.opens_bracket {
+          every finding in entry.report.findings { finding.concern is not :codes_in_text }
+        }
+      })
 
   // A line that's set aside doesn't count for a landing.
   claim result.has_landing_line
@@ -43,6 +48,7 @@ pub fn brief(reports: [Report], at: BriefingTime, landing: Landing? = none) -> B
   is_clean = not rows.is_empty()
     and rows.all(row => row.status is :current)
     and printed.all(report => report.flag_count() == 0)
+    and not entries.any(entry => entry.is_listed_with_flag())
   has_landing_line = landing is some(wanted) and wanted.has_line_in(printed)
   Briefing { text, is_clean, has_landing_line }
 }
@@ -87,17 +93,35 @@ fn printed_reports(entries: [Entry]) -> List<Report> {
 
 fn set_aside_lines(entries: [Entry]) -> Text {
   claim every entry in entries {
-    if entry.set_aside is some(reason) { result.contains(set_aside_line(entry.report, reason)) }
+    if entry.set_aside is some(reason) { result.contains(listing(entry.report, reason)) }
   }
 
   var lines = ""
   for entry in entries {
-    if entry.set_aside is some(reason) { lines.add(set_aside_line(entry.report, reason)) }
+    if entry.set_aside is some(reason) { lines.add(listing(entry.report, reason)) }
   }
 
   lines
 }
 
-fn set_aside_line(report: Report, reason: Reason) -> Text {
-  "line {report.words[0].line.number}: {message_name(report)}: {reason.name}\n"
+fn listing(report: Report, reason: Reason) -> Text {
+  claim if reason is :corrected | :replaced and not report.opens_bracket {
+    result.contains(format_undecoded(report))
+  }
+
+  var text = "line {report.words[0].line.number}: {message_name(report)}: {reason.name}\n"
+  if is_listed_with_text(report, reason) { text.add(format_undecoded(report)) }
+  text
+}
+
+// Without brackets, nothing shows where a message ends, so its text may be another airport's
+// notice. A repeat's words are all in its first copy.
+fn is_listed_with_text(report: Report, reason: Reason) -> Bool {
+  not report.opens_bracket and reason is not :repeat
+}
+
+fn Entry.is_listed_with_flag(self) -> Bool {
+  @set_aside is some(reason)
+    and is_listed_with_text(@report, reason)
+    and @report.has_finding(:codes_in_text)
 }

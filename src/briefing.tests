@@ -103,3 +103,18 @@ test "a notice below a message is shown, whatever becomes of that message" (
     }
   }
 }
+
+test "only flags for codes are listed, all above the text, and neither can drive the terminal" {
+  older = "EFHK 01060400 04 5/5/5 MUD/WET/WET\nCALL OPS.\nIT WAS ONCE 1/1/1.\nIT WAS \u{1b} 2/2/2)"
+  flag = "  !! CHECK: text that isn't decoded seems to hold runway condition codes."
+  expect listed("{older}\n{message}") == [
+    "line 1: EFHK: replaced",
+    flag,
+    "  line 3: IT WAS ONCE 1/1/1.",
+    flag,
+    "  line 4: IT WAS \u{fffd} 2/2/2)",
+    "  Not decoded, line 2: CALL OPS.",
+    "  Not decoded, line 3: IT WAS ONCE 1/1/1.",
+    "  Not decoded, line 4: IT WAS \u{fffd} 2/2/2",
+  ]
+}

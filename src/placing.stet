@@ -32,8 +32,13 @@ pub fn place_of(report: Report, at: BriefingTime) -> Place? {
       }
   }
 
+  // The harm: a message that was cut short is set aside along with whatever came after it.
+  claim if result is not none {
+    every finding in report.findings { finding.concern is not :unclosed }
+  }
+
   aerodrome = try report.aerodrome
-  if doubts_aerodrome(report) { return none }
+  if doubts_aerodrome(report) or report.has_finding(:unclosed) { return none }
 
   var ages = List<Int>()
   for index, line in report.runway_lines {

@@ -44,10 +44,14 @@ test "a message whose aerodrome is missing or in doubt is unplaced" {
   expect places("SWEF0001 EFHK 01060600\n(SNOWTAM 0001 EFRO {line})") == ["?"]
   expect places("EFHK {line}.\nStockholm:\n01060600 15 {wet}") == ["?"]
   expect places("EFHK {line}.\nStockholm.\nAPRON 2 POOR.") == ["?"]
-  expect places("(SNOWTAM 0001 EFHK {line}\nAREA {line})") == ["EFHK 30", "?"]
+  expect places("(SNOWTAM 0001 EFHK {line}\nAREA {line})") == ["?", "?"]
+}
+
+test "a message that opens a bracket and doesn't close it is unplaced" {
+  expect places("(SNOWTAM 0001 EFHK 01060600 04 5/5/5 MUD/WET/WET") == ["?"]
 }
 
 test "other flags leave a message placed" {
-  expect places("(SNOWTAM 0001 EFHK 01060600 04 5/5/5 MUD/WET/WET") == ["EFHK 30"]
+  expect places("(SNOWTAM 0001 EFHK 01060600 04 5/5/5 MUD/WET/WET)") == ["EFHK 30"]
   expect places("SNOWTAM 0001 EFHK 01060600 04 {wet})") == ["EFHK 30"]
 }

@@ -59,7 +59,7 @@ fn values_of(line: RunwayLine) -> LineValues? {
 }
 
 fn has_concern(report: Report, concern: Concern) -> Bool {
-  report.findings.any(finding => finding.concern == concern) or report.runway_lines.any(line => {
+  report.has_finding(concern) or report.runway_lines.any(line => {
     line.outcome is :decoded(runway) and runway.concerns.has(concern)
   })
 }

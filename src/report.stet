@@ -28,6 +28,7 @@ pub data Report {
   serial: Text? = none,
   heading_time: Assessed? = none,
   is_correction: Bool = false,
+  opens_bracket: Bool = false,
   runway_lines: List<RunwayLine> = [],
   remarks: List<Remark> = [],
   free_text: List<FreeText> = [],
@@ -162,7 +163,7 @@ fn Draft.add_header(edit self, header: Header, words: [Word]) {
   if header.kind is :aerodrome and header.aerodrome == @report.aerodrome { return }
   @last_header = header.kind
   for line in lines_of(words) { @header_lines.push_unique(line) }
-  if words[0].text.starts_with("(") { @awaits_bracket = true }
+  if words[0].text.starts_with("(") { (@report.opens_bracket, @awaits_bracket) = (true, true) }
   if header.is_correction { @report.is_correction = true }
   if header.serial is not none { @report.serial = header.serial }
   if header.time is not none { @report.heading_time = header.time }
@@ -325,6 +326,10 @@ pub fn Report.aerodromes_named(self) -> List<Str> {
 
 pub fn Report.is_other_text(self) -> Bool {
   @aerodrome is none and @serial is none and @runway_lines.is_empty() and @remarks.is_empty()
+}
+
+pub fn Report.has_finding(self, concern: Concern) -> Bool {
+  @findings.any(finding => finding.concern == concern)
 }
 
 // Says that a line of the report is damaged, or that something has a concern that's more than a

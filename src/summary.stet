@@ -3,7 +3,7 @@ import printf
 import ./concern { Concern, Level }
 import ./designator { Designator }
 import ./remark { Remark, Subject }
-import ./report { Report, RunwayLine }
+import ./report { Finding, FreeText, Report, RunwayLine }
 import ./runway { Runway }
 import ./source { Line }
 import ./thirds { Thirds }
@@ -23,6 +23,31 @@ pub fn summarize(reports: [Report]) -> Text {
   }
 
   output
+}
+
+// Writes what goes under a message's entry in a briefing's list, if its text may not all be its
+// own.
+pub fn format_undecoded(report: Report) -> Text {
+  claim every text in report.free_text { result.contains(undecoded_line(text)) }
+  claim every finding in report.findings {
+    if finding.concern is :codes_in_text { result.contains(indented_finding(finding)) }
+  }
+
+  var output = ""
+  for finding in report.findings {
+    if finding.concern is :codes_in_text { output.add(indented_finding(finding)) }
+  }
+
+  for text in report.free_text { output.add(undecoded_line(text)) }
+  output
+}
+
+fn indented_finding(finding: Finding) -> Text {
+  format_section(explain([finding.concern], finding.quoted).map(line => "  {line}"))
+}
+
+fn undecoded_line(text: FreeText) -> Text {
+  format_line("  Not decoded, {quote(text.line_number, text.written)}")
 }
 
 spec fn printed_form(section: [Text]) -> [u8] { section.flat_map(line => format_line(line).bytes) }
