@@ -1602,3 +1602,47 @@ test "a message that doesn't close its bracket is unplaced" with scenarios {
       == CommandResult { exit_code: 1, stdout }
   })
 }
+
+test "the remarks after a cited heading are shown" with scenarios {
+  input = """
+    SNOWTAM 0412 EFHK 01060512 04L 5/5/5 100/100/100 NR/NR/NR WET/WET/WET
+    THIS REPLACES SWEF0411 EFHK 01060300. RWY 04L REDUCED TO 1500.
+
+    """
+  stdout = """
+    === Briefing for 6 Jan 2027 06:30 UTC ===
+
+    Aerodrome  Runway  SNOWTAM  Codes  Lowest  Age   Status
+    EFHK       ?       0411     ?      ?       ?     !! unplaced
+    EFHK       04L     0412     5/5/5  5 good  1:18  !! one of several
+
+    === EFHK, SNOWTAM 0412 ===
+
+    Runway 04L, assessed 6 Jan 05:12 UTC
+      Third        Code    Coverage  Depth         Surface
+      1 (04L end)  5 good  100%      not reported  wet
+      2 (middle)   5 good  100%      not reported  wet
+      3 (22R end)  5 good  100%      not reported  wet
+
+    Aprons
+      No apron report found
+
+    Not decoded, shown as written
+      line 2: THIS REPLACES
+
+    === EFHK, SNOWTAM 0411, 1 flag (!!) ===
+    !! CHECK: this message has no runway line.
+    line 2: THIS REPLACES SWEF0411 EFHK 01060300. RWY 04L REDUCED TO 1500.
+
+    Runway 04L, no conditions decoded
+      Landing distance available reduced to 1500 m
+
+    Aprons
+      No apron report found
+
+    """
+  with_tool(() => {
+    expect run_command("--at 2027-01-06T06:30", input: input)
+      == CommandResult { exit_code: 1, stdout }
+  })
+}
