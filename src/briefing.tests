@@ -1,5 +1,6 @@
 import ./report { read_reports }
 import ./sample_feed { Layout, SampleMessage, write_feed }
+import ./sample_remark { SampleRemark }
 import ./source { split_words }
 
 fn briefing_of(input: Str) -> Text {
@@ -117,4 +118,21 @@ test "only flags for codes are listed, all above the text, and neither can drive
     "  Not decoded, line 3: IT WAS ONCE 1/1/1.",
     "  Not decoded, line 4: IT WAS \u{fffd} 2/2/2",
   ]
+}
+
+test "a remark of the only report is shown, whatever header is cited before it" (
+  remark: SampleRemark,
+) {
+  example = remark.example()
+  headings =
+    ["01060300", "01060512", "01060600", "01060300 COR", ""].map(time => "SWEF0411 EFHK {time}")
+  for cited in headings[..] + ["SNOWTAM 0411 EFHK", "(SNOWTAM 0411 EFHK)"] {
+    body =
+      "SNOWTAM 0412 EFHK 01060512 04 1/1/1 ICE/ICE/ICE\nTHIS REPLACES {cited}. {example.written}."
+    for input in [body, "({body})"] {
+      text = briefing_of(input)
+      expect text.contains(example.meaning) or text.contains(example.written)
+      expect text.contains("1/1/1")
+    }
+  }
 }

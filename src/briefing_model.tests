@@ -136,10 +136,9 @@ fn Sent.age(self) -> Int? {
 
 fn Sent.is_placed(self) -> Bool {
   if @airport is :doubtful | :nameless or (@age() else 0) < 0 { return false }
-  if @brackets is :unclosed { return false }
+  if @brackets is :unclosed or @lines.is_empty() { return false }
   (@heading?.time else Time.missing).age is not none
-    or (not @lines.is_empty()
-      and @lines.all(line => line.codes is not :damaged and line.time.age is not none))
+    or @lines.all(line => line.codes is not :damaged and line.time.age is not none)
 }
 
 fn Sent.is_correction(self) -> Bool { @heading?.is_correction else false }

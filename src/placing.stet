@@ -37,6 +37,10 @@ pub fn place_of(report: Report, at: BriefingTime) -> Place? {
     every finding in report.findings { finding.concern is not :unclosed }
   }
 
+  // The harm: a heading that a remark only cites is taken for a report, and hides or is hidden by
+  // one.
+  claim if result is not none { report.runway_lines.size > 0 }
+
   aerodrome = try report.aerodrome
   if doubts_aerodrome(report) or report.has_finding(:unclosed) { return none }
 
