@@ -110,7 +110,7 @@ is NR. A row's status is the first of these that applies:
 
 | Status | Meaning |
 |-|-|
-| `!! unplaced` | The aerodrome is missing or in doubt, a bracket is opened and not closed, or the time is after `--at`. Or the heading has no valid time, and there's no runway line, or one that's damaged or has no valid time. Such a message is always printed, and sets nothing aside. |
+| `!! unplaced` | The aerodrome is missing or in doubt, a bracket is opened and not closed, there's no runway line, or the time is after `--at`. Or the heading has no valid time, and a runway line is damaged or has no valid time. Such a message is always printed, and sets nothing aside. |
 | `!! one of several` | Another printed message names this aerodrome, even as `EDDM or EDDF`. |
 | `!! over 8 hours` | The line or its message is older than 8:00. |
 | `!! see below` | The message has a flag. |
@@ -124,6 +124,8 @@ otherwise 0. Codes 2, 3 and 141 are as above. A briefing has these limits:
 - Serial numbers restart each year, so a correction doesn't reach a message whose time is more than
   24:00 after its own. One that moves a time back further than that is itself replaced.
 - Serial numbers only break ties. A message with a higher number and an earlier time is replaced.
+- A heading that a remark cites, as in `THIS REPLACES SWEF0411 EFHK 01060300.`, still begins a message,
+  and what follows is read as that message's. If no runway line follows, it's unplaced, and so printed.
 - A feed should span less than six months. A message from longer before `--at` is taken for a later
   year's, so it looks unplaced, or after a whole year even fresh.
 

@@ -29,7 +29,8 @@ test "a row has its own line's codes and age" {
 test "a line with no time is as old as its message, for its status" {
   expect board([sent("01052230", "04 {wet}")]) == ["EFHK|04|0001|5/5/5|5 good|?|current"]
   expect board([sent("01052229", "04 {wet}")]) == ["EFHK|04|0001|5/5/5|5 good|?|!! over 8 hours"]
-  expect board([sent("01052229", "RWY 04 CLSD")]) == ["EFHK|?|0001|?|?|?|!! over 8 hours"]
+  expect board([sent("01052229", "04 5/5")]) == ["EFHK|?|0001|?|?|?|!! over 8 hours"]
+  expect board([sent("01052229", "RWY 04 CLSD")]) == ["EFHK|?|0001|?|?|?|!! unplaced"]
 }
 
 test "a flag anywhere in a message marks all of its rows" {

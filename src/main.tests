@@ -919,7 +919,7 @@ test "a briefing from a file counts the leap day" with scenarios {
 
     Aerodrome  Runway  SNOWTAM  Codes  Lowest  Age    Status
     BIKF       01      0100     5/5/5  5 good  26:00  !! over 8 hours
-    ENGM       ?       0300     ?      ?       ?      !! see below
+    ENGM       ?       0300     ?      ?       ?      !! unplaced
 
     === BIKF, SNOWTAM 0100 ===
 

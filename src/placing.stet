@@ -42,7 +42,9 @@ pub fn place_of(report: Report, at: BriefingTime) -> Place? {
   claim if result is not none { report.runway_lines.size > 0 }
 
   aerodrome = try report.aerodrome
-  if doubts_aerodrome(report) or report.has_finding(:unclosed) { return none }
+  if doubts_aerodrome(report) or report.has_finding(:unclosed) or report.runway_lines.is_empty() {
+    return none
+  }
 
   var ages = List<Int>()
   for index, line in report.runway_lines {

@@ -27,7 +27,6 @@ test "a message with any time that's still to come is unplaced" {
 
 test "without a valid heading time, a message needs lines that all have one" {
   body = each(
-    "RWY 04 CLSD",
     "04 {wet}",
     "01060400 04 {wet}\n15 {wet}",
     "01060400 04 {wet}\n01320400 15 {wet}",
@@ -36,6 +35,11 @@ test "without a valid heading time, a message needs lines that all have one" {
   expect places(headed("01060500", body)) == ["EFHK 90"]
   expect places(headed(each("", "01062500"), body)) == ["?"]
   expect places("(SNOWTAM 0001 EFHK\n{body})") == ["?"]
+}
+
+test "a message with no runway line is unplaced, whatever its heading says" {
+  expect places(headed(each("01060500", "", "01062500"), "RWY 04 CLSD")) == ["?"]
+  expect places("(SNOWTAM 0001 EFHK\nRWY 04 CLSD)") == ["?"]
 }
 
 test "a message whose aerodrome is missing or in doubt is unplaced" {
