@@ -136,3 +136,20 @@ test "a remark of the only report is shown, whatever header is cited before it" 
     }
   }
 }
+
+test "a notice that's taken for a runway line, or for its end, is listed with the free text" {
+  older = """
+    SWEF0000 EFHK 01060400
+    01060400 04 5/5 WET/WET
+    01060400 08 1/1/1 THIN ICE/ICE/ICE
+    EFHK 01060400 15 5/5/5 WET/WET/WET EFTU RWY 08 CLSD.
+    !BOS 01/123 BOS RWY 09
+    FICON 1/1/1 100 PCT ICE.
+    """
+  expect listed("{older}\n{message}") == [
+    "line 1: EFHK, SNOWTAM 0000: replaced",
+    "  Not decoded, line 4: 01060400 15 5/5/5 WET/WET/WET EFTU RWY 08 CLSD.",
+    "  Not decoded, line 5: !BOS 01/123 BOS RWY 09",
+    "  Not decoded, line 6: FICON 1/1/1 100 PCT ICE.",
+  ]
+}
