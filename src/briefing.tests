@@ -1,5 +1,5 @@
 import ./report { read_reports }
-import ./sample_feed { Layout, SampleMessage, write_feed }
+import ./sample_feed { Envelope, Layout, SampleMessage, write_feed }
 import ./sample_remark { SampleRemark }
 import ./source { split_words }
 
@@ -79,27 +79,31 @@ test "a message that's set aside is listed by name, with none of its values or f
   expect not briefing_of(input).contains("MUD") and not briefing_of(input).contains("!!")
 }
 
-// Each has the word RUTS, which no generated message does.
+// Each has the word RUTTED, which no generated message does.
 const notices = [
-  "EFTU RWY 08 CLSD DUE TO RUTS.",
-  "A) EFTU B) 01060512 C) 08 D) 1/1/1 G) ICE/ICE/ICE T) RUTS",
-  "!BOS 01/123 BOS RWY 09 FICON 1/1/1 100 PCT ICE RUTS.",
+  "EFTU RWY 08 CLSD DUE TO RUTTED.",
+  "A) EFTU B) 01060512 C) 08 D) 1/1/1 G) ICE/ICE/ICE T) RUTTED",
+  "!BOS 01/123 BOS RWY 09 FICON 1/1/1 100 PCT ICE RUTTED.",
+  "!BOS 01/123 BOS RWY 09\nFICON 1/1/1 100 PCT ICE RUTTED.",
+  "RSC 08 1/1/1 100 PCT ICE RUTTED.",
+  "EFTU TURKU\n02170055 08 1/1 RUTTED",
+  "ICE ON EFTU RWY 08 IS RUTTED.",
 ]
 
 test "a notice below a message is shown, whatever becomes of that message" (
   above: SampleMessage,
   layout: Layout,
-  is_cut_short: Bool,
 ) {
   at = BriefingTime.read("2027-02-17T06:30") else panic("the time is valid")
-  whole = write_feed([above], layout)
-  first = if is_cut_short { whole.trim_suffix(")") } else { whole[..] }
+  whole = write_feed([SampleMessage { ..above, envelope: each(Envelope.all) }], layout)
+  first =
+    each(whole, copy whole.trim_suffix(")"), whole.replace("(SNOWTAM", "SNOWTAM").trim_suffix(")"))
   for notice in notices {
     for gap in ["\n", "\n\n"] {
       for heading in ["SWEA0101 EADD 02170600", "SWEA0100 EADD 02170100 COR"] {
         twice = "{first}{gap}{notice}\nNNNN\n".repeat(2)
         input = "{twice}{heading} 02170055 09L 5/5/5 WET/WET/WET"
-        expect brief(read_reports(split_words(input)), at).text.contains("RUTS")
+        expect brief(read_reports(split_words(input)), at).text.contains("RUTTED")
       }
     }
   }
