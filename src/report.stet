@@ -32,6 +32,7 @@ pub data Report {
   runway_lines: List<RunwayLine> = [],
   remarks: List<Remark> = [],
   free_text: List<FreeText> = [],
+  stray_lines: List<FreeText> = [],  // runway lines that may hold another airport's notice
   findings: List<Finding> = [],
   words: [Word] = [],  // all of the message, apart from its teletype envelope
 }
@@ -77,6 +78,7 @@ pub fn read_reports(words: [Word]) -> List<Report> {
       if draft.last_header is none and draft.report.is_other_text() { top = rest[0].line.number }
       size = timeless_size.take() else runway_size(rest, top)
       draft.add_runway_line(rest[..size])
+      if draft.may_end_in_notice() { draft.report.stray_lines.push(as_free_text(rest[..size])) }
 
       // A word that joined the last description may still have named another airport.
       may_be_free_text = has_lone_word(rest[..size], top)
@@ -154,6 +156,15 @@ fn Draft.close(edit self, bracket: Word) {
 
 // Outside brackets, text that we didn't understand may have named another airport.
 fn Draft.may_have_left_aerodrome(self) -> Bool { @has_other_text and not @awaits_bracket }
+
+// Another airport's notice can pass for a damaged runway line, or for the end of a description.
+fn Draft.may_end_in_notice(self) -> Bool {
+  line = @report.runway_lines.last() else return false
+  @may_have_left_aerodrome() and match line.outcome {
+    :decoded(runway) => runway.concerns.has(:description_or_remark)
+    :damaged(_) => true
+  }
+}
 
 fn Draft.add_header(edit self, header: Header, words: [Word]) {
   from words
@@ -246,12 +257,15 @@ fn Draft.add_sentence(edit self, words: [Word]) {
     @report.aerodrome is none and @report.runway_lines.is_empty() and @report.remarks.is_empty()
   if not is_at_top { @has_other_text = true }
 
-  written = words.map(word => word.written).join(" ")
-  @report.free_text.push(FreeText {
+  @report.free_text.push(as_free_text(words))
+}
+
+fn as_free_text(words: [Word]) -> FreeText {
+  FreeText {
     line_number: words[0].line.number,
-    written,
+    written: words.map(word => word.written).join(" "),
     subjects: subjects_named(words),
-  })
+  }
 }
 
 // Several sentences on one line get one flag of each kind, so that the line isn't quoted for each.

@@ -29,6 +29,7 @@ pub fn summarize(reports: [Report]) -> Text {
 // own.
 pub fn format_undecoded(report: Report) -> Text {
   claim every text in report.free_text { result.contains(undecoded_line(text)) }
+  claim every text in report.stray_lines { result.contains(undecoded_line(text)) }
   claim every finding in report.findings {
     if finding.concern is :codes_in_text { result.contains(indented_finding(finding)) }
   }
@@ -38,7 +39,8 @@ pub fn format_undecoded(report: Report) -> Text {
     if finding.concern is :codes_in_text { output.add(indented_finding(finding)) }
   }
 
-  for text in report.free_text { output.add(undecoded_line(text)) }
+  texts = (report.stray_lines + report.free_text).sorted_by(text => text.line_number)
+  for text in texts { output.add(undecoded_line(text)) }
   output
 }
 
