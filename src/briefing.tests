@@ -157,3 +157,18 @@ test "a notice that's taken for a runway line, or for its end, is listed with th
     "  Not decoded, line 6: FICON 1/1/1 100 PCT ICE.",
   ]
 }
+
+test "a notice that joins a description is listed, even if it has no aerodrome's code" {
+  ending = each(
+    "WET\nTURKU",
+    "WET\n\nICE AT TURKU",
+    "WET\nICE AT TURKU 08/26",
+    "WET TURKU RWY 08 CLOSED.",
+    "MUD EFTU ICY.",
+  )
+  line = "01060400 04 5/5/5 WET/WET/{ending}"
+  expect listed("SWEF0000 EFHK 01060400 {line}\n{message}") == [
+    "line 1: EFHK, SNOWTAM 0000: replaced",
+    "  Not decoded, line 1: {line.words().list().join(" ")}",
+  ]
+}
