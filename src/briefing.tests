@@ -88,6 +88,9 @@ const notices = [
   "RSC 08 1/1/1 100 PCT ICE RUTTED.",
   "EFTU TURKU\n02170055 08 1/1 RUTTED",
   "ICE ON EFTU RWY 08 IS RUTTED.",
+  "ICE AT TURKU IS RUTTED.",
+  "TURKU RWY 08 IS RUTTED.",
+  "RUTTED",
 ]
 
 test "a notice below a message is shown, whatever becomes of that message" (
@@ -99,7 +102,10 @@ test "a notice below a message is shown, whatever becomes of that message" (
   first =
     each(whole, copy whole.trim_suffix(")"), whole.replace("(SNOWTAM", "SNOWTAM").trim_suffix(")"))
   for notice in notices {
-    for gap in ["\n", "\n\n"] {
+    // Other words on a runway's own line are taken for its own.
+    may_share_line = notice.contains("RWY") or notice.contains("EFTU")
+    for gap in ["\n", "\n\n", " "] {
+      if gap == " " and not may_share_line { continue }
       for heading in ["SWEA0101 EADD 02170600", "SWEA0100 EADD 02170100 COR"] {
         twice = "{first}{gap}{notice}\nNNNN\n".repeat(2)
         input = "{twice}{heading} 02170055 09L 5/5/5 WET/WET/WET"
