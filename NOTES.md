@@ -93,8 +93,9 @@ None.
 - Two flags are of one kind if they give the same reason. How often a message has a kind, and on which
   lines, doesn't count towards a repeat. Nor does the way that its free text falls into sentences.
 - Where the list shows a message's free text, it also shows a runway line that may hold another
-  airport's notice, with no flag. That's one that's damaged, or whose last description may run on into
-  a remark, if it follows unknown text or has a word that could name an aerodrome.
+  airport's notice, with no flag. That's one that's damaged, or whose last description isn't standard,
+  if it follows unknown text or runs over a line break. So it is if the line has a word that could
+  name an aerodrome, or goes on to one that opens a remark, such as RWY.
 - At the same time, a message with no serial number neither replaces another nor is replaced.
 - Runways are sorted as they're shown, so 07C comes before 07L, and 27 isn't moved to 09.
 - A row under `EDDM or EDDF` belongs to neither aerodrome, so it doesn't stop a `!! dropped` row.

@@ -6,7 +6,8 @@ import ./extent {
   starts_paragraph,
 }
 import ./landmarks {
-  Header, HeaderKind, has_runway_and_group, header_at, holds_codes, is_aerodrome, starts_runway,
+  Header, HeaderKind, has_runway_and_group, header_at, holds_codes, is_aerodrome, starts_remark,
+  starts_runway,
 }
 import ./remark { Remark, Subject, decode_sentence, subjects_named }
 import ./runway { Runway, read_runway }
@@ -78,7 +79,9 @@ pub fn read_reports(words: [Word]) -> List<Report> {
       if draft.last_header is none and draft.report.is_other_text() { top = rest[0].line.number }
       size = timeless_size.take() else runway_size(rest, top)
       draft.add_runway_line(rest[..size])
-      if draft.may_end_in_notice() { draft.report.stray_lines.push(as_free_text(rest[..size])) }
+      if draft.may_end_in_notice(rest[..size]) {
+        draft.report.stray_lines.push(as_free_text(rest[..size]))
+      }
 
       // A word that joined the last description may still have named another airport.
       may_be_free_text = has_lone_word(rest[..size], top)
@@ -158,12 +161,17 @@ fn Draft.close(edit self, bracket: Word) {
 fn Draft.may_have_left_aerodrome(self) -> Bool { @has_other_text and not @awaits_bracket }
 
 // Another airport's notice can pass for a damaged runway line, or for the end of a description.
-fn Draft.may_end_in_notice(self) -> Bool {
+// `words` are those of the runway line that was just added.
+fn Draft.may_end_in_notice(self, words: [Word]) -> Bool {
   line = @report.runway_lines.last() else return false
-  @may_have_left_aerodrome() and match line.outcome {
-    :decoded(runway) => runway.concerns.has(:description_or_remark)
+  is_garbled = match line.outcome {
+    :decoded(runway) =>
+      runway.conditions.readings().any(thirds => thirds[2].surface is :nonstandard(_))
     :damaged(_) => true
   }
+
+  runs_on = words[1..].any(word => word.starts_line or starts_remark(word.text))
+  is_garbled and (runs_on or @has_other_text) and not @awaits_bracket
 }
 
 fn Draft.add_header(edit self, header: Header, words: [Word]) {
