@@ -178,3 +178,12 @@ test "a notice that joins a description is listed, even if it has no aerodrome's
     "  Not decoded, line 1: {line.words().list().join(" ")}",
   ]
 }
+
+test "text below a heading is listed if the message itself only begins after it" {
+  older =
+    each("(SNOWTAM 0000 EFHK 01060400 04 5/5/5 WET/WET/WET)", "EFHK 01060400 04 5/5/5 WET/WET/WET")
+  text = each("RWY 04 REDUCED TO 1500.", "EFTU RWY 08 CLSD.")
+  newer = "SNOWTAM 0001 EFHK 01060500 04 5/5/5 WET/WET/WET"
+  expect listed("{newer}\nTHIS REPLACES SWEF0000 EFHK 01060400. {text}\n{older}")
+    == ["line 2: EFHK, SNOWTAM 0000: replaced", "  Not decoded, line 2: {text}"]
+}
