@@ -147,6 +147,23 @@ test "a remark of the only report is shown, whatever header is cited before it" 
   }
 }
 
+test "text between a heading and any message below it is shown" (
+  below: SampleMessage,
+  remark: SampleRemark,
+  layout: Layout,
+) {
+  at = BriefingTime.read("2027-02-17T06:30") else panic("the time is valid")
+  older = write_feed([SampleMessage { ..below, envelope: each(Envelope.all) }], layout)
+  newer = "SWEA0101 EADD 02170600 02170055 09L 5/5/5 WET/WET/WET"
+  example = remark.example()
+  texts = [("{example.written}.", example.meaning), (copy notices[0], "RUTTED")]
+  for (written, meaning) in texts {
+    input = "{newer}\nTHIS REPLACES SWEA0100 EADD 02170100. {written}\n{older}"
+    text = brief(read_reports(split_words(input)), at).text
+    expect text.contains(meaning) or text.contains(written)
+  }
+}
+
 test "a notice that's taken for a runway line, or for its end, is listed with the free text" {
   older = """
     SWEF0000 EFHK 01060400
