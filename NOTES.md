@@ -96,6 +96,9 @@ None.
   airport's notice, with no flag. That's one that's damaged, or whose last description isn't standard,
   if it follows unknown text or runs over a line break. So it is if the line has a word that could
   name an aerodrome, or goes on to one that opens a remark, such as RWY.
+- Text between a heading and the rest of its message may belong to the message above. A standard
+  remark there is listed as written, like free text. If a bracket opens after any such text, the list
+  treats the message as one that opens none. Three letters, such as CCA, don't count as such text.
 - At the same time, a message with no serial number neither replaces another nor is replaced.
 - Runways are sorted as they're shown, so 07C comes before 07L, and 27 isn't moved to 09.
 - A row under `EDDM or EDDF` belongs to neither aerodrome, so it doesn't stop a `!! dropped` row.

@@ -97,8 +97,8 @@ three steps, and are then listed:
 
 If a message opens no bracket, nothing shows where it ends, and its free text may be another airport's
 notice. So when it's `corrected` or `replaced`, that text is shown under its entry, below any flag that
-it seems to hold condition codes. So is a garbled runway line that may have taken in such a notice.
-Other messages are only listed.
+it seems to hold condition codes. So is a garbled runway line that may have taken in such a notice. The
+same goes for a message with text between its heading and its bracket. Other messages are only listed.
 
 ```text
 line 1: EFHK, SNOWTAM 0410: replaced

@@ -204,3 +204,8 @@ test "text below a heading is listed if the message itself only begins after it"
   expect listed("{newer}\nTHIS REPLACES SWEF0000 EFHK 01060400. {text}\n{older}")
     == ["line 2: EFHK, SNOWTAM 0000: replaced", "  Not decoded, line 2: {text}"]
 }
+
+test "a group such as CCA is its heading's own, so a message in brackets is only listed" {
+  older = "SWEF0000 EFHK 01060400 CCA\n(SNOWTAM 0000 EFHK 01060400 04 1/1/1 ICE/ICE/ICE. CALL OPS.)"
+  expect listed("{older}\n{message}") == ["line 1: EFHK, SNOWTAM 0000: replaced"]
+}

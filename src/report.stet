@@ -11,7 +11,7 @@ import ./landmarks {
 }
 import ./remark { Remark, Subject, decode_sentence, subjects_named }
 import ./runway { Runway, read_runway }
-import ./source { Line, Word, is_number, lines_of }
+import ./source { Line, Word, is_letters, is_number, lines_of }
 import ./thirds { Damage }
 
 pub type Outcome = decoded(Runway) | damaged(Damage)
@@ -29,11 +29,11 @@ pub data Report {
   serial: Text? = none,
   heading_time: Assessed? = none,
   is_correction: Bool = false,
-  opens_bracket: Bool = false,
+  is_bracketed: Bool = false,  // It opens a bracket, with only its heading ahead of that.
   runway_lines: List<RunwayLine> = [],
   remarks: List<Remark> = [],
   free_text: List<FreeText> = [],
-  stray_lines: List<FreeText> = [],  // runway lines that may hold another airport's notice
+  stray_lines: List<FreeText> = [],  // runway lines and remarks that may not be its own
   findings: List<Finding> = [],
   words: [Word] = [],  // all of the message, apart from its teletype envelope
 }
@@ -182,7 +182,13 @@ fn Draft.add_header(edit self, header: Header, words: [Word]) {
   if header.kind is :aerodrome and header.aerodrome == @report.aerodrome { return }
   @last_header = header.kind
   for line in lines_of(words) { @header_lines.push_unique(line) }
-  if words[0].text.starts_with("(") { (@report.opens_bracket, @awaits_bracket) = (true, true) }
+  if words[0].text.starts_with("(") {
+    // A heading may end in a group of three letters that we don't know, such as CCA.
+    @report.is_bracketed =
+      @report.remarks.is_empty() and @report.free_text.all(text => is_letters(text.written, 3))
+    @awaits_bracket = true
+  }
+
   if header.is_correction { @report.is_correction = true }
   if header.serial is not none { @report.serial = header.serial }
   if header.time is not none { @report.heading_time = header.time }
@@ -254,6 +260,12 @@ fn Draft.add_sentence(edit self, words: [Word]) {
   if decode_sentence(words) is some(remarks) {
     @report.remarks.append(remarks)
     if @may_have_left_aerodrome() { @add_finding(:after_other_text, lines_of(words)) }
+
+    // The heading may only be cited, and then the remark goes on from the message above.
+    if @last_header == :heading and @report.runway_lines.is_empty() {
+      @report.stray_lines.push(as_free_text(words))
+    }
+
     return
   }
 
