@@ -209,3 +209,10 @@ test "a group such as CCA is its heading's own, so a message in brackets is only
   older = "SWEF0000 EFHK 01060400 CCA\n(SNOWTAM 0000 EFHK 01060400 04 1/1/1 ICE/ICE/ICE. CALL OPS.)"
   expect listed("{older}\n{message}") == ["line 1: EFHK, SNOWTAM 0000: replaced"]
 }
+
+test "a message that's cut short isn't closed by the last bracket of a NOTAM below it" {
+  older = "(SNOWTAM 0000 EFHK 01060400 04 5/5/5 WET/WET/WET"
+  notam = "(A1234/27 NOTAMN\nA) EFTU B) 2701060500\nE) RWY 08 CLSD DUE TO ICE)"
+  text = briefing_of("{older}\n\n{notam}\n\n{message}")
+  expect text.contains("2:30  !! unplaced\n") and text.contains("RWY 08 CLSD DUE TO ICE")
+}
