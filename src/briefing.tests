@@ -91,6 +91,8 @@ const notices = [
   "ICE AT TURKU IS RUTTED.",
   "TURKU RWY 08 IS RUTTED.",
   "RUTTED",
+  "(EFTU RWY 08 RUTTED)",
+  "(A1234/27 NOTAMR A1200/27\nQ) EFIN/QMRLC/IV/NBO/A\nA) EFTU B) 2702170500\nE) RWY 08 RUTTED)",
 ]
 
 test "a notice below a message is shown, whatever becomes of that message" (
