@@ -77,7 +77,8 @@ None.
   after it. Either way, those words are quoted. A stray `(` after the last runway's time hides the
   closing bracket, and a stray `)` at the end of a line closes the message.
 - A message that opens a bracket and doesn't close it is flagged as perhaps cut short. One that
-  closes a bracket without opening it is flagged too.
+  closes a bracket without opening it is flagged too. A message counts as not closed if a NOTAM opens
+  inside it, as in `(A1234/27 NOTAMN` and then an item `A)`, since the last bracket is the NOTAM's.
 - A teletype envelope is skipped only if its first address ends in X or has an office's code, such as
   YNYN. Any other is shown as written.
 - Small letters are read as capitals. A teletype's framing characters are dropped, and other control

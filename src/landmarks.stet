@@ -176,6 +176,20 @@ pub fn holds_codes(sentence: [Word]) -> Bool {
 
 const separators = ascii_set_where(byte => not (byte.is_letter() or byte.is_digit() or byte == '/'))
 
+// Looks for a NOTAM that opens a bracket, as in (A1234/27 NOTAMN, and isn't just cited.
+pub fn holds_notam(words: [Word]) -> Bool {
+  var is_open = false
+  for index, word in words {
+    if word.text.starts_with("(") and text_at(words, index + 1) is "NOTAMN" | "NOTAMR" | "NOTAMC" {
+      is_open = true
+    }
+
+    if is_open and word.text == "A)" { return true }
+  }
+
+  false
+}
+
 // Returns the words up to the first line break.
 pub fn first_line(words: [Word]) -> [Word] {
   var size = min(1, words.size)

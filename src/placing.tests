@@ -59,3 +59,8 @@ test "other flags leave a message placed" {
   expect places("(SNOWTAM 0001 EFHK 01060600 04 5/5/5 MUD/WET/WET)") == ["EFHK 30"]
   expect places("SNOWTAM 0001 EFHK 01060600 04 {wet})") == ["EFHK 30"]
 }
+
+test "a message that only cites a NOTAM is closed by its own bracket" {
+  cited = each("(A1234/27 NOTAMR A1200/27)", "A1234/27 NOTAMN ITEM A) AND E)", "(NOTE A) BELOW")
+  expect places("(SNOWTAM 0001 EFHK 01060600 04 {wet}. SEE {cited}.)") == ["EFHK 30"]
+}

@@ -6,8 +6,8 @@ import ./extent {
   starts_paragraph,
 }
 import ./landmarks {
-  Header, HeaderKind, has_runway_and_group, header_at, holds_codes, is_aerodrome, starts_remark,
-  starts_runway,
+  Header, HeaderKind, has_runway_and_group, header_at, holds_codes, holds_notam, is_aerodrome,
+  starts_remark, starts_runway,
 }
 import ./remark { Remark, Subject, decode_sentence, subjects_named }
 import ./runway { Runway, read_runway }
@@ -315,7 +315,9 @@ fn Draft.finish(take self, words: [Word]) -> List<Report> {
     report.findings.push(Finding { concern: :no_runways, quoted: @header_lines })
   }
 
-  if @awaits_bracket and @last_line is some(line) {
+  // A NOTAM's last bracket only seems to close a message that was cut short above it.
+  is_unclosed = @awaits_bracket or (report.is_bracketed and holds_notam(words))
+  if is_unclosed and @last_line is some(line) {
     report.findings.push(Finding { concern: :unclosed, quoted: [line] })
   }
 
