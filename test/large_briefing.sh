@@ -42,3 +42,12 @@ expect_count '^=== EFHK' 100000
 brief 1 --landing EFHK/22R
 expect_count '^EFHK  *22R .*!! one of several$' 100000
 expect_count '^  1 (22R end)' 100000
+
+# With no brackets, each message's free text is listed below its flag.
+feed 1
+tr -d '()' < feed | sed 's/^APRON.*/EFTU RWY 08 IS 1\/1\/1./' > unbracketed
+mv unbracketed feed
+brief 1
+expect_count ': replaced$' 1439
+expect_count '^  !! CHECK' 1439
+expect_count '^  Not decoded, line [0-9]*: EFTU' 1439
