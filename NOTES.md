@@ -1,7 +1,12 @@
 # Notes
 
 ## Open questions
-None.
+- Should a time also stay with a word that joins a description, as with `WET`, then `UNTIL 01060600`,
+  then `15 5/5/5`? The ticket moves only a time that follows free text, so this one is still runway
+  15's. The message is flagged and both lines are quoted, but that time can make it replace a newer one.
+- Should a message be listed with its text if some comes between its heading and its opening bracket?
+  The ticket has a message that opens a bracket only listed, but such text may be no part of it, so
+  rule 4 wins and the text is shown.
 
 ## Rules that must always hold
 1. Each third of a runway keeps its own code, coverage, depth and contaminant, even when optional

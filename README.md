@@ -127,6 +127,8 @@ otherwise 0. Codes 2, 3 and 141 are as above. A briefing has these limits:
 - Serial numbers only break ties. A message with a higher number and an earlier time is replaced.
 - A heading that a remark cites, as in `THIS REPLACES SWEF0411 EFHK 01060300.`, still begins a message,
   and what follows is read as that message's. If no runway line follows, it's unplaced, and so printed.
+- Words that go on from a description on the same line, as in `WET/WET/ICE AT TURKU`, are set aside with
+  their message, unless one could be an aerodrome's code or opens a remark, as RWY does.
 - A feed should span less than six months. A message from longer before `--at` is taken for a later
   year's, so it looks unplaced, or after a whole year even fresh.
 
@@ -244,14 +246,17 @@ rely on are only tested:
 - Every message is printed in one piece, below a title that names its aerodrome.
 
 **Briefing:**
-- Every message is either printed or put on the set-aside list.
+- Every message is either printed or put on the set-aside list. If it's `corrected` or `replaced` and
+  isn't in brackets, its entry has all its free text, and each flag that this seems to hold codes.
+  Telling whether it's in brackets, and which other lines may not be its own, is only tested.
 - A message is set aside exactly when the three steps say so, going by its aerodrome, time, serial
   number, words, decoded values and whether it's a correction. Collecting the last four is only tested.
+  So none is `corrected` by a message that's more than 24:00 older.
 - One that's replaced has a printed message of its own airport that comes after it. A flagged message
   never reads the same as one with no flag.
-- An unplaced message is never set aside, and sets nothing aside. Any other has the latest valid time
-  in its heading and decoded lines, and that's not after `--at`. Beyond that, deciding which messages
-  are unplaced is only tested.
+- An unplaced message is never set aside, and sets nothing aside. Any other has a runway line, and no
+  flag for a missing closing bracket. It has the latest valid time in its heading and decoded lines,
+  and that's not after `--at`. Beyond that, deciding which messages are unplaced is only tested.
 - Each runway line of a printed message has a row. If it's decoded, the row has that line's runway
   and codes, and its age or `?`. Any other row has no codes and no age. Lowest is the lowest of the
   three codes or `?`, and is always `?` if one is NR.
@@ -265,7 +270,8 @@ rely on are only tested:
   unless a closed pipe ends the command first.
 - For a summary, it's 0 exactly when there's a runway line and nothing is flagged, and otherwise 1.
 - For a briefing, it's 0 exactly when the input has a runway line, the board has rows that are all
-  `current`, and no printed message has a flag. Flags in messages that are set aside don't count.
+  `current`, and neither a printed message nor the list has a flag. Other flags in messages that are
+  set aside don't count.
 - With `--landing`, 0 also needs a printed, decoded line for either end of that runway, at that
   aerodrome.
 
@@ -279,7 +285,11 @@ rely on are only tested:
   It also expects that no line break parts a standard remark from a word that may qualify it, and
   that one which names its place is complete before a line that opens with a place.
 - src/report.tests writes two airports with odd names and stray brackets, and expects them to be kept
-  apart or flagged.
+  apart or flagged. It puts a time between a remark and a runway line, and expects it to stay with
+  free text that it could end. It also expects a message's runway lines to read the same below an
+  envelope, other text or another message.
+- src/briefing.tests puts another airport's notice below a message that's set aside, and a remark after
+  a cited heading, and expects each to be shown.
 - src/landing.tests lands on each end of one runway in such a feed, and expects only that one to turn.
 - src/briefing_model.tests compares a whole briefing with a slow model's, with and without a landing,
   and shuffles its feed. Its copies of a message come in layouts that read the same or differently.
