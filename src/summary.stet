@@ -198,6 +198,7 @@ fn runway_sections(report: Report) -> List<Section> {
 
   var all_sections = List<Section>(), shown = List<Designator>()
   for line in report.runway_lines {
+    // Each runway that has a section so far has all its remarks there.
     invariant has_remarks_of(shown, all_sections, report.remarks)
 
     match line.outcome {
