@@ -13,6 +13,13 @@ fn with_tool(scene: fn()) {
   scenarios.run(main, autostart: false, files: [("message.txt", message)], scene)
 }
 
+// Runs the command once, and expects exactly this result.
+pub fn expect_output(args: Str, input: Str, stdout: Str, exit_code: Int = 0, stderr: Str = "") {
+  with_tool(() => {
+    expect run_command(args, input: input) == CommandResult { exit_code, stdout, stderr }
+  })
+}
+
 test "a message is read from a file or from standard input" with scenarios {
   stdout = """
     === EADD, SNOWTAM 0149 ===
@@ -77,9 +84,7 @@ test "doubtful lines are flagged and quoted in full" with scenarios {
       No apron report found
 
     """
-  with_tool(() => {
-    expect run_command("", input: input) == CommandResult { exit_code: 1, stdout }
-  })
+  expect_output("", input, stdout, exit_code: 1)
 }
 
 const wet = "02170055 09 5/5/5 WET/WET/WET"
@@ -169,9 +174,7 @@ test "each remark is shown with what it's about" with scenarios {
       line 6: RWY 27R EDGE LIGHTS COVERED.
 
     """
-  with_tool(() => {
-    expect run_command("", input: input) == CommandResult { stdout }
-  })
+  expect_output("", input, stdout)
 }
 
 test "the input can't drive the terminal" with scenarios {
@@ -224,9 +227,7 @@ test "a lone group that could be percentages is shown with both readings" with s
       No apron report found
 
     """
-  with_tool(() => {
-    expect run_command("", input: input) == CommandResult { exit_code: 1, stdout }
-  })
+  expect_output("", input, stdout, exit_code: 1)
 }
 
 test "a lone group of small percentages and NR is shown with both readings" with scenarios {
@@ -253,9 +254,7 @@ test "a lone group of small percentages and NR is shown with both readings" with
       No apron report found
 
     """
-  with_tool(() => {
-    expect run_command("", input: input) == CommandResult { exit_code: 1, stdout }
-  })
+  expect_output("", input, stdout, exit_code: 1)
 }
 
 test "a lone group with a leading zero or a number over 100 is shown as depth" with scenarios {
@@ -289,9 +288,7 @@ test "a lone group with a leading zero or a number over 100 is shown as depth" w
       No apron report found
 
     """
-  with_tool(() => {
-    expect run_command("", input: input) == CommandResult { stdout }
-  })
+  expect_output("", input, stdout)
 }
 
 test "one unknown word on the next line joins the last description" with scenarios {
@@ -322,9 +319,7 @@ test "one unknown word on the next line joins the last description" with scenari
       Taxiway B: poor
 
     """
-  with_tool(() => {
-    expect run_command("", input: input) == CommandResult { exit_code: 1, stdout }
-  })
+  expect_output("", input, stdout, exit_code: 1)
 }
 
 test "one unknown word and a width join the runway line, but RMK doesn't" with scenarios {
@@ -364,9 +359,7 @@ test "one unknown word and a width join the runway line, but RMK doesn't" with s
       line 6: RMK/NIL
 
     """
-  with_tool(() => {
-    expect run_command("", input: input) == CommandResult { exit_code: 1, stdout }
-  })
+  expect_output("", input, stdout, exit_code: 1)
 }
 
 test "a standard remark on its own line is complete if the next line names a place" with scenarios {
@@ -404,9 +397,7 @@ test "a standard remark on its own line is complete if the next line names a pla
       line 8: APRON 2 CLSD
 
     """
-  with_tool(() => {
-    expect run_command("", input: input) == CommandResult { stdout }
-  })
+  expect_output("", input, stdout)
 }
 
 test "DRIFTING SNOW, and unknown text before a standard remark, are still flagged" with scenarios {
@@ -447,9 +438,7 @@ test "DRIFTING SNOW, and unknown text before a standard remark, are still flagge
       line 7: TWY K CLSD APRON 1 POOR
 
     """
-  with_tool(() => {
-    expect run_command("", input: input) == CommandResult { exit_code: 1, stdout }
-  })
+  expect_output("", input, stdout, exit_code: 1)
 }
 
 test "--at takes only a possible time, in its one form" with scenarios {
@@ -489,10 +478,13 @@ test "an empty feed has an empty board" with scenarios {
     Aerodrome  Runway  SNOWTAM  Codes  Lowest  Age  Status
 
     """
-  with_tool(() => {
-    expect run_command("--at 2027-01-06T06:30")
-      == CommandResult { exit_code: 1, stdout, stderr: "snowtam: the input has no runway line\n" }
-  })
+  expect_output(
+    "--at 2027-01-06T06:30",
+    "",
+    stdout,
+    exit_code: 1,
+    stderr: "snowtam: the input has no runway line\n",
+  )
 }
 
 test "a briefing shows each airport's newest message, and lists the rest" with scenarios {
@@ -565,9 +557,7 @@ test "a briefing shows each airport's newest message, and lists the rest" with s
     line 19: EFHK, SNOWTAM 0412: repeat
 
     """
-  with_tool(() => {
-    expect run_command("--at 2027-01-06T06:30", input: input) == CommandResult { stdout }
-  })
+  expect_output("--at 2027-01-06T06:30", input, stdout)
 }
 
 test "a correction wins despite its earlier time, and serial numbers break ties" with scenarios {
@@ -629,9 +619,7 @@ test "a correction wins despite its earlier time, and serial numbers break ties"
     line 16: EVRA, SNOWTAM 0030: replaced
 
     """
-  with_tool(() => {
-    expect run_command("--at 2027-01-06T06:30", input: input) == CommandResult { stdout }
-  })
+  expect_output("--at 2027-01-06T06:30", input, stdout)
 }
 
 test "a briefing reaches back over the new year, and 8:00 is still current" with scenarios {
@@ -689,10 +677,7 @@ test "a briefing reaches back over the new year, and 8:00 is still current" with
     line 4: EFRO, SNOWTAM 0950: replaced
 
     """
-  with_tool(() => {
-    expect run_command("--at 2027-01-01T03:00", input: input)
-      == CommandResult { exit_code: 1, stdout }
-  })
+  expect_output("--at 2027-01-01T03:00", input, stdout, exit_code: 1)
 }
 
 test "unplaced messages are printed, and set nothing aside" with scenarios {
@@ -787,10 +772,7 @@ test "unplaced messages are printed, and set nothing aside" with scenarios {
       No apron report found
 
     """
-  with_tool(() => {
-    expect run_command("--at 2027-01-06T06:30", input: input)
-      == CommandResult { exit_code: 1, stdout }
-  })
+  expect_output("--at 2027-01-06T06:30", input, stdout, exit_code: 1)
 }
 
 test "a briefing shows damaged lines and dropped runways" with scenarios {
@@ -846,10 +828,7 @@ test "a briefing shows damaged lines and dropped runways" with scenarios {
     line 4: EFHK, SNOWTAM 0409: replaced
 
     """
-  with_tool(() => {
-    expect run_command("--at 2027-01-06T06:30", input: input)
-      == CommandResult { exit_code: 1, stdout }
-  })
+  expect_output("--at 2027-01-06T06:30", input, stdout, exit_code: 1)
 }
 
 test "two messages that tie are both printed" with scenarios {
@@ -897,10 +876,7 @@ test "two messages that tie are both printed" with scenarios {
     line 7: ESSA: replaced
 
     """
-  with_tool(() => {
-    expect run_command("--at 2027-01-06T06:30", input: input)
-      == CommandResult { exit_code: 1, stdout }
-  })
+  expect_output("--at 2027-01-06T06:30", input, stdout, exit_code: 1)
 }
 
 test "a briefing from a file counts the leap day" with scenarios {
@@ -1003,10 +979,7 @@ test "a copy that reads differently is printed, and one that's only wrapped is a
     line 7: ENGM, SNOWTAM 0007: repeat
 
     """
-  with_tool(() => {
-    expect run_command("--at 2027-01-06T06:30", input: input)
-      == CommandResult { exit_code: 1, stdout }
-  })
+  expect_output("--at 2027-01-06T06:30", input, stdout, exit_code: 1)
 }
 
 test "--landing turns one runway at one aerodrome, and its remarks follow the heading"
@@ -1055,9 +1028,7 @@ test "--landing turns one runway at one aerodrome, and its remarks follow the he
       No apron report found
 
     """
-  with_tool(() => {
-    expect run_command("--landing EFHK/22R", input: input) == CommandResult { stdout }
-  })
+  expect_output("--landing EFHK/22R", input, stdout)
 }
 
 test "a landing on the end that the line names changes nothing" with scenarios {
@@ -1080,9 +1051,7 @@ test "a landing on the end that the line names changes nothing" with scenarios {
       No apron report found
 
     """
-  with_tool(() => {
-    expect run_command("--landing EFHK/04L", input: input) == CommandResult { stdout }
-  })
+  expect_output("--landing EFHK/04L", input, stdout)
 }
 
 test "a wrapped line is turned, and quoted as written" with scenarios {
@@ -1107,9 +1076,7 @@ test "a wrapped line is turned, and quoted as written" with scenarios {
       No apron report found
 
     """
-  with_tool(() => {
-    expect run_command("--landing EVRA/36", input: input) == CommandResult { stdout }
-  })
+  expect_output("--landing EVRA/36", input, stdout)
 }
 
 const two_for_helsinki = """
@@ -1155,10 +1122,7 @@ test "a turned row is sorted by its landing end, and has its codes in that order
     line 1: EFHK, SNOWTAM 0411: replaced
 
     """
-  with_tool(() => {
-    expect run_command("--landing EFHK/22R --at 2027-01-06T06:30", input: two_for_helsinki)
-      == CommandResult { exit_code: 1, stdout }
-  })
+  expect_output("--landing EFHK/22R --at 2027-01-06T06:30", two_for_helsinki, stdout, exit_code: 1)
 }
 
 test "a line that's set aside doesn't count for --landing, and its dropped row isn't turned"
@@ -1193,10 +1157,13 @@ test "a line that's set aside doesn't count for --landing, and its dropped row i
     line 1: EFHK, SNOWTAM 0411: replaced
 
     """
-  with_tool(() => {
-    expect run_command("--landing EFHK/33 --at 2027-01-06T06:30", input: two_for_helsinki)
-      == CommandResult { exit_code: 1, stdout, stderr: "snowtam: no decoded line for EFHK/33\n" }
-  })
+  expect_output(
+    "--landing EFHK/33 --at 2027-01-06T06:30",
+    two_for_helsinki,
+    stdout,
+    exit_code: 1,
+    stderr: "snowtam: no decoded line for EFHK/33\n",
+  )
 }
 
 test "a parallel runway's line doesn't count for --landing" with scenarios {
@@ -1217,10 +1184,13 @@ test "a parallel runway's line doesn't count for --landing" with scenarios {
       No apron report found
 
     """
-  with_tool(() => {
-    expect run_command("--landing EFHK/22L", input: input)
-      == CommandResult { exit_code: 1, stdout, stderr: "snowtam: no decoded line for EFHK/22L\n" }
-  })
+  expect_output(
+    "--landing EFHK/22L",
+    input,
+    stdout,
+    exit_code: 1,
+    stderr: "snowtam: no decoded line for EFHK/22L\n",
+  )
 }
 
 test "--landing takes one runway end, once" with scenarios {
@@ -1250,9 +1220,7 @@ test "a clean briefing exits with 1 if it has no line for the landing" with scen
 
 test "an empty feed has no line for the landing either" with scenarios {
   stderr = "snowtam: the input has no runway line\nsnowtam: no decoded line for EFHK/22R\n"
-  with_tool(() => {
-    expect run_command("--landing EFHK/22R") == CommandResult { exit_code: 1, stderr }
-  })
+  expect_output("--landing EFHK/22R", "", "", exit_code: 1, stderr: stderr)
 }
 
 test "last year's correction doesn't hide today's message of the same number" with scenarios {
@@ -1286,9 +1254,7 @@ test "last year's correction doesn't hide today's message of the same number" wi
     line 3: EFHK, SNOWTAM 0002: replaced
 
     """
-  with_tool(() => {
-    expect run_command("--at 2027-01-06T06:30", input: input) == CommandResult { stdout }
-  })
+  expect_output("--at 2027-01-06T06:30", input, stdout)
 }
 
 test "a correction reaches a message 24:00 after it, but not 24:01" with scenarios {
@@ -1336,10 +1302,7 @@ test "a correction reaches a message 24:00 after it, but not 24:01" with scenari
     line 5: ENGM, SNOWTAM 0007: replaced
 
     """
-  with_tool(() => {
-    expect run_command("--at 2027-01-06T06:30", input: input)
-      == CommandResult { exit_code: 1, stdout }
-  })
+  expect_output("--at 2027-01-06T06:30", input, stdout, exit_code: 1)
 }
 
 test "a time that ends a remark doesn't let an old message replace a newer one" with scenarios {
@@ -1421,10 +1384,7 @@ test "a time that ends a remark doesn't let an old message replace a newer one" 
       line 6: PLOWING IN PROGRESS.
 
     """
-  with_tool(() => {
-    expect run_command("--at 2027-01-06T06:30", input: input)
-      == CommandResult { exit_code: 1, stdout }
-  })
+  expect_output("--at 2027-01-06T06:30", input, stdout, exit_code: 1)
 }
 
 test "an envelope above a double-spaced message doesn't turn wet ice into wet" with scenarios {
@@ -1463,9 +1423,7 @@ test "an envelope above a double-spaced message doesn't turn wet ice into wet" w
       Taxiway B: poor
 
     """
-  with_tool(() => {
-    expect run_command("", input: input) == CommandResult { exit_code: 1, stdout }
-  })
+  expect_output("", input, stdout, exit_code: 1)
 }
 
 test "another airport's codes are shown and flagged under the replaced message above them"
@@ -1503,10 +1461,7 @@ test "another airport's codes are shown and flagged under the replaced message a
       Not decoded, line 3: A) EFTU B) 01060512 C) 08 D) 1/1/1 G) ICE/ICE/ICE
 
     """
-  with_tool(() => {
-    expect run_command("--at 2027-01-06T06:30", input: input)
-      == CommandResult { exit_code: 1, stdout }
-  })
+  expect_output("--at 2027-01-06T06:30", input, stdout, exit_code: 1)
 }
 
 test "a replaced message's free text is shown only if it opens no bracket" with scenarios {
@@ -1547,9 +1502,7 @@ test "a replaced message's free text is shown only if it opens no bracket" with 
     line 7: EFHK, SNOWTAM 0411: replaced
 
     """
-  with_tool(() => {
-    expect run_command("--at 2027-01-06T06:30", input: input) == CommandResult { stdout }
-  })
+  expect_output("--at 2027-01-06T06:30", input, stdout)
 }
 
 test "a message that doesn't close its bracket is unplaced" with scenarios {
@@ -1597,10 +1550,7 @@ test "a message that doesn't close its bracket is unplaced" with scenarios {
       No apron report found
 
     """
-  with_tool(() => {
-    expect run_command("--at 2027-01-06T06:30", input: input)
-      == CommandResult { exit_code: 1, stdout }
-  })
+  expect_output("--at 2027-01-06T06:30", input, stdout, exit_code: 1)
 }
 
 test "the remarks after a cited heading are shown" with scenarios {
@@ -1641,8 +1591,5 @@ test "the remarks after a cited heading are shown" with scenarios {
       No apron report found
 
     """
-  with_tool(() => {
-    expect run_command("--at 2027-01-06T06:30", input: input)
-      == CommandResult { exit_code: 1, stdout }
-  })
+  expect_output("--at 2027-01-06T06:30", input, stdout, exit_code: 1)
 }
