@@ -340,6 +340,55 @@ test "a message that doesn't close its bracket is unplaced" with scenarios {
   expect_output("--at 2027-01-06T06:30", input, stdout, exit_code: 1)
 }
 
+test "a NOTAM's last bracket doesn't close the message above it" with scenarios {
+  input = """
+    (SNOWTAM 0411 EFHK 01060300 04L 5/5/5 100/100/100 NR/NR/NR WET/WET/WET
+
+    (A1234/27 NOTAMN
+    A) EFTU B) 2701060500
+    E) RWY 08 CLSD DUE TO ICE)
+
+    (SNOWTAM 0412 EFHK 01060512 04L 1/1/1 100/100/100 NR/NR/NR ICE/ICE/ICE)
+
+    """
+  stdout = """
+    === Briefing for 6 Jan 2027 06:30 UTC ===
+
+    Aerodrome  Runway  SNOWTAM  Codes  Lowest  Age   Status
+    EFHK       04L     0411     5/5/5  5 good  3:30  !! unplaced
+    EFHK       04L     0412     1/1/1  1 poor  1:18  !! one of several
+
+    === EFHK, SNOWTAM 0411, 1 flag (!!) ===
+    !! CHECK: the closing bracket is missing, so the message may be cut short.
+    line 5: E) RWY 08 CLSD DUE TO ICE)
+
+    Runway 04L, assessed 6 Jan 03:00 UTC
+      Third        Code    Coverage  Depth         Surface
+      1 (04L end)  5 good  100%      not reported  wet
+      2 (middle)   5 good  100%      not reported  wet
+      3 (22R end)  5 good  100%      not reported  wet
+
+    Aprons
+      No apron report found
+
+    Not decoded, shown as written
+      line 3: (A1234/27 NOTAMN A) EFTU B) 2701060500 E) RWY 08 CLSD DUE TO ICE
+
+    === EFHK, SNOWTAM 0412 ===
+
+    Runway 04L, assessed 6 Jan 05:12 UTC
+      Third        Code    Coverage  Depth         Surface
+      1 (04L end)  1 poor  100%      not reported  ice
+      2 (middle)   1 poor  100%      not reported  ice
+      3 (22R end)  1 poor  100%      not reported  ice
+
+    Aprons
+      No apron report found
+
+    """
+  expect_output("--at 2027-01-06T06:30", input, stdout, exit_code: 1)
+}
+
 test "the remarks after a cited heading are shown" with scenarios {
   input = """
     SNOWTAM 0412 EFHK 01060512 04L 5/5/5 100/100/100 NR/NR/NR WET/WET/WET
@@ -461,4 +510,73 @@ test "a time that ends a remark doesn't let an old message replace a newer one" 
 
     """
   expect_output("--at 2027-01-06T06:30", input, stdout, exit_code: 1)
+}
+
+test "a feed on one line is briefed on at the last time given, and quoted in pieces"
+    with scenarios {
+  input = "SWEF0412 EFHK 01060512 "
+    + "(SNOWTAM 0412 EFHK 01060512 04L 5/5/5 100/100/100 NR/NR/NR WET/WET/WET "
+    + "01060512 15 2/2/2 25/50/50 SLUSH/SLUSH/SLUSH APRON 1 POOR.)"
+    + "(SNOWTAM 0020 EDDM 01060450 08L 5/5/5 100/100/100 NR/NR/NR WET/WET/WET) "
+    + "ENGM 01060500 01L 1/1/1 100/100/100 NR/NR/NR ICE/ICE/ICE)"
+  stdout = """
+    === Briefing for 6 Jan 2027 06:30 UTC ===
+
+    Aerodrome  Runway  SNOWTAM  Codes  Lowest            Age   Status
+    EDDM       08L     0020     5/5/5  5 good            1:40  current
+    EFHK       04L     0412     5/5/5  5 good            1:18  !! see below
+    EFHK       15      0412     2/2/2  2 medium to poor  1:18  !! see below
+    ENGM       01L     ?        1/1/1  1 poor            1:30  !! see below
+
+    === EFHK, SNOWTAM 0412, 1 flag (!!) ===
+
+    Runway 04L, assessed 6 Jan 05:12 UTC
+      Third        Code    Coverage  Depth         Surface
+      1 (04L end)  5 good  100%      not reported  wet
+      2 (middle)   5 good  100%      not reported  wet
+      3 (22R end)  5 good  100%      not reported  wet
+
+    Runway 15, assessed 6 Jan 05:12 UTC
+      !! AMBIGUOUS: the one group of numbers could be coverage or depth.
+      line 1: 01060512 15 2/2/2 25/50/50 SLUSH/SLUSH/SLUSH APRON 1 POOR.)
+      If the numbers are coverage:
+        Third       Code              Coverage  Depth         Surface
+        1 (15 end)  2 medium to poor  25%       not reported  slush
+        2 (middle)  2 medium to poor  50%       not reported  slush
+        3 (33 end)  2 medium to poor  50%       not reported  slush
+      If the numbers are depth:
+        Third       Code              Coverage      Depth  Surface
+        1 (15 end)  2 medium to poor  not reported  25 mm  slush
+        2 (middle)  2 medium to poor  not reported  50 mm  slush
+        3 (33 end)  2 medium to poor  not reported  50 mm  slush
+
+    Aprons
+      Apron 1: poor
+
+    === EDDM, SNOWTAM 0020 ===
+
+    Runway 08L, assessed 6 Jan 04:50 UTC
+      Third        Code    Coverage  Depth         Surface
+      1 (08L end)  5 good  100%      not reported  wet
+      2 (middle)   5 good  100%      not reported  wet
+      3 (26R end)  5 good  100%      not reported  wet
+
+    Aprons
+      No apron report found
+
+    === ENGM, 1 flag (!!) ===
+    !! CHECK: a bracket closes a message that opened none, so a remark's bracket may have split a message.
+    line 1: 01060500 01L 1/1/1 100/100/100 NR/NR/NR ICE/ICE/ICE)
+
+    Runway 01L, assessed 6 Jan 05:00 UTC
+      Third        Code    Coverage  Depth         Surface
+      1 (01L end)  1 poor  100%      not reported  ice
+      2 (middle)   1 poor  100%      not reported  ice
+      3 (19R end)  1 poor  100%      not reported  ice
+
+    Aprons
+      No apron report found
+
+    """
+  expect_output("--at 2027-01-05T01:00 --at 2027-01-06T06:30", input, stdout, exit_code: 1)
 }

@@ -99,6 +99,31 @@ test "a wrapped line is turned, and quoted as written" with scenarios {
   expect_output("--landing EVRA/36", input, stdout)
 }
 
+test "a line whose thirds could run from either end isn't turned" with scenarios {
+  input = """
+    EFHK 01060512 22R 5/3/1 100/75/50 NR/04/NR WET/WET SNOW/ICE
+    RWY 04L LOOSE SAND.
+
+    """
+  stdout = """
+    === EFHK, 1 flag (!!) ===
+
+    Runway 22R, assessed 6 Jan 05:12 UTC
+      !! AMBIGUOUS: the higher runway number is named, so the thirds could run from either end.
+      line 1: EFHK 01060512 22R 5/3/1 100/75/50 NR/04/NR WET/WET SNOW/ICE
+      Third       Code      Coverage  Depth         Surface
+      1           5 good    100%      not reported  wet
+      2 (middle)  3 medium  75%       4 mm          wet snow
+      3           1 poor    50%       not reported  ice
+      For 04L: Loose sand
+
+    Aprons
+      No apron report found
+
+    """
+  expect_output("--landing EFHK/04L", input, stdout, exit_code: 1)
+}
+
 test "a parallel runway's line doesn't count for --landing" with scenarios {
   input = """
     EFHK 01060512 04L 5/3/2 100/75/50 NR/04/12 WET/WET SNOW/SLUSH
@@ -224,4 +249,72 @@ test "a clean briefing exits with 1 if it has no line for the landing" with scen
     expect run_command("--at 2027-01-06T06:30 --landing EFHK/22R", input: input).exit_code == 0
     expect run_command("--at 2027-01-06T06:30 --landing EFHK/22L", input: input).exit_code == 1
   })
+}
+
+test "a line under two aerodromes isn't turned, and doesn't stop a dropped row" with scenarios {
+  input = """
+    (SNOWTAM 0020 EDDM 01060300 08L 5/5/5 100/100/100 NR/NR/NR WET/WET/WET)
+    (SNOWTAM 0021 EDDM 01060400 08R 5/5/5 100/100/100 NR/NR/NR WET/WET/WET)
+    (SNOWTAM 0007 EDDF 01060400 07C 5/5/5 100/100/100 NR/NR/NR WET/WET/WET)
+    SWED0022 EDDM 01060500
+    (SNOWTAM 0022 EDDF 01060500 08L 5/5/1 100/100/100 NR/NR/NR WET/WET/ICE)
+
+    """
+  stdout = """
+    === Briefing for 6 Jan 2027 06:30 UTC ===
+
+    Aerodrome     Runway  SNOWTAM  Codes  Lowest  Age   Status
+    EDDF          07C     0007     5/5/5  5 good  2:30  !! one of several
+    EDDM          08L     ?        ?      ?       ?     !! dropped
+    EDDM          08R     0021     5/5/5  5 good  2:30  !! one of several
+    EDDM or EDDF  08L     0022     5/5/1  1 poor  1:30  !! unplaced
+
+    === EDDM, SNOWTAM 0021 ===
+
+    Runway 08R, assessed 6 Jan 04:00 UTC
+      Third        Code    Coverage  Depth         Surface
+      1 (08R end)  5 good  100%      not reported  wet
+      2 (middle)   5 good  100%      not reported  wet
+      3 (26L end)  5 good  100%      not reported  wet
+
+    Aprons
+      No apron report found
+
+    === EDDF, SNOWTAM 0007 ===
+
+    Runway 07C, assessed 6 Jan 04:00 UTC
+      Third        Code    Coverage  Depth         Surface
+      1 (07C end)  5 good  100%      not reported  wet
+      2 (middle)   5 good  100%      not reported  wet
+      3 (25C end)  5 good  100%      not reported  wet
+
+    Aprons
+      No apron report found
+
+    === EDDM or EDDF, SNOWTAM 0022, 1 flag (!!) ===
+    !! AMBIGUOUS: the heading and the message name different aerodromes.
+    line 4: SWED0022 EDDM 01060500
+    line 5: (SNOWTAM 0022 EDDF 01060500 08L 5/5/1 100/100/100 NR/NR/NR WET/WET/ICE)
+
+    Runway 08L, assessed 6 Jan 05:00 UTC
+      Third        Code    Coverage  Depth         Surface
+      1 (08L end)  5 good  100%      not reported  wet
+      2 (middle)   5 good  100%      not reported  wet
+      3 (26R end)  1 poor  100%      not reported  ice
+
+    Aprons
+      No apron report found
+
+    === Set aside ===
+
+    line 1: EDDM, SNOWTAM 0020: replaced
+
+    """
+  expect_output(
+    "--at 2027-01-06T06:30 --landing EDDM/26R",
+    input,
+    stdout,
+    exit_code: 1,
+    stderr: "snowtam: no decoded line for EDDM/26R\n",
+  )
 }

@@ -400,3 +400,83 @@ test "another airport's codes are shown and flagged under the replaced message a
     """
   expect_output("--at 2027-01-06T06:30", input, stdout, exit_code: 1)
 }
+
+test "a notice that's taken for a runway line is listed in order with the free text"
+    with scenarios {
+  input = """
+    SWEF0411 EFHK 01060300
+    01060300 04L 5/5/5 100/100/100 NR/NR/NR WET/WET/WET
+    EFTU RWY 08 CLSD.
+    !BOS 01/123 BOS RWY 09
+    FICON 1/1/1 100 PCT ICE.
+    (SNOWTAM 0412 EFHK 01060512 04L 5/5/5 100/100/100 NR/NR/NR WET/WET/WET)
+
+    """
+  stdout = """
+    === Briefing for 6 Jan 2027 06:30 UTC ===
+
+    Aerodrome  Runway  SNOWTAM  Codes  Lowest  Age   Status
+    EFHK       04L     0412     5/5/5  5 good  1:18  current
+
+    === EFHK, SNOWTAM 0412 ===
+
+    Runway 04L, assessed 6 Jan 05:12 UTC
+      Third        Code    Coverage  Depth         Surface
+      1 (04L end)  5 good  100%      not reported  wet
+      2 (middle)   5 good  100%      not reported  wet
+      3 (22R end)  5 good  100%      not reported  wet
+
+    Aprons
+      No apron report found
+
+    === Set aside ===
+
+    line 1: EFHK, SNOWTAM 0411: replaced
+      Not decoded, line 3: EFTU RWY 08 CLSD.
+      Not decoded, line 4: !BOS 01/123 BOS RWY 09
+      Not decoded, line 5: FICON 1/1/1 100 PCT ICE.
+
+    """
+  expect_output("--at 2027-01-06T06:30", input, stdout)
+}
+
+test "a remark ahead of a message's bracket is listed, but a group such as CCA isn't"
+    with scenarios {
+  input = """
+    SWEF0410 EFHK 01060100 CCA
+    (SNOWTAM 0410 EFHK 01060100 04L 5/5/5 100/100/100 NR/NR/NR WET/WET/WET
+    PLOWING UNTIL 0200.)
+    SNOWTAM 0412 EFHK 01060512 04L 5/5/5 100/100/100 NR/NR/NR WET/WET/WET
+    THIS REPLACES SWEF0411 EFHK 01060300. RWY 04L REDUCED TO 1500.
+    (SNOWTAM 0411 EFHK 01060300 04L 5/5/5 100/100/100 NR/NR/NR WET/WET/WET)
+
+    """
+  stdout = """
+    === Briefing for 6 Jan 2027 06:30 UTC ===
+
+    Aerodrome  Runway  SNOWTAM  Codes  Lowest  Age   Status
+    EFHK       04L     0412     5/5/5  5 good  1:18  current
+
+    === EFHK, SNOWTAM 0412 ===
+
+    Runway 04L, assessed 6 Jan 05:12 UTC
+      Third        Code    Coverage  Depth         Surface
+      1 (04L end)  5 good  100%      not reported  wet
+      2 (middle)   5 good  100%      not reported  wet
+      3 (22R end)  5 good  100%      not reported  wet
+
+    Aprons
+      No apron report found
+
+    Not decoded, shown as written
+      line 5: THIS REPLACES
+
+    === Set aside ===
+
+    line 1: EFHK, SNOWTAM 0410: replaced
+    line 5: EFHK, SNOWTAM 0411: replaced
+      Not decoded, line 5: RWY 04L REDUCED TO 1500.
+
+    """
+  expect_output("--at 2027-01-06T06:30", input, stdout)
+}

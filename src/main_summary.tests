@@ -259,6 +259,42 @@ test "one unknown word and a width join the runway line, but RMK doesn't" with s
   expect_output("", input, stdout, exit_code: 1)
 }
 
+test "a time after a word that joins a description is the next runway's" with scenarios {
+  input = """
+    (SNOWTAM 0411 EFHK 01060300 04L 5/5/5 100/100/100 NR/NR/NR WET/WET/WET
+    UNTIL 01060600
+    15 5/5/5 100/100/100 NR/NR/NR WET/WET/WET)
+
+    """
+  stdout = """
+    === EFHK, SNOWTAM 0411, 1 flag (!!) ===
+
+    Runway 04L, assessed 6 Jan 03:00 UTC
+      !! AMBIGUOUS: the last third's words could be one description, or a description and a remark.
+      Note: these lines are read as one.
+      line 1: (SNOWTAM 0411 EFHK 01060300 04L 5/5/5 100/100/100 NR/NR/NR WET/WET/WET
+      line 2: UNTIL 01060600
+      Third        Code    Coverage  Depth         Surface
+      1 (04L end)  5 good  100%      not reported  wet
+      2 (middle)   5 good  100%      not reported  wet
+      3 (22R end)  5 good  100%      not reported  "WET UNTIL"
+
+    Runway 15, assessed 6 Jan 06:00 UTC
+      Note: these lines are read as one.
+      line 2: UNTIL 01060600
+      line 3: 15 5/5/5 100/100/100 NR/NR/NR WET/WET/WET)
+      Third       Code    Coverage  Depth         Surface
+      1 (15 end)  5 good  100%      not reported  wet
+      2 (middle)  5 good  100%      not reported  wet
+      3 (33 end)  5 good  100%      not reported  wet
+
+    Aprons
+      No apron report found
+
+    """
+  expect_output("", input, stdout, exit_code: 1)
+}
+
 test "an envelope above a double-spaced message doesn't turn wet ice into wet" with scenarios {
   input = """
     ZCZC
@@ -293,6 +329,57 @@ test "an envelope above a double-spaced message doesn't turn wet ice into wet" w
 
     Taxiways
       Taxiway B: poor
+
+    """
+  expect_output("", input, stdout, exit_code: 1)
+}
+
+test "each message's own lines say whether it's double-spaced" with scenarios {
+  input = """
+    GOOD MORNING.
+    01060512 04L 5/5/5 100/100/100 NR/NR/NR WET/WET/WET
+
+    ICE
+
+    (SNOWTAM 0020
+    EDDM
+    01060450 08L 5/5/5 100/100/100 NR/NR/NR WET/WET/WET
+
+    SNOW CLEARING IN PROGRESS.)
+
+    """
+  stdout = """
+    === Aerodrome not given, 1 flag (!!) ===
+
+    Runway 04L, assessed 6 Jan 05:12 UTC
+      !! AMBIGUOUS: the words after the blank line could end the runway line or be a remark.
+      Note: these lines are read as one.
+      line 2: 01060512 04L 5/5/5 100/100/100 NR/NR/NR WET/WET/WET
+      line 4: ICE
+      Third        Code    Coverage  Depth         Surface
+      1 (04L end)  5 good  100%      not reported  wet
+      2 (middle)   5 good  100%      not reported  wet
+      3 (22R end)  5 good  100%      not reported  wet ice
+
+    Aprons
+      No apron report found
+
+    Not decoded, shown as written
+      line 1: GOOD MORNING.
+
+    === EDDM, SNOWTAM 0020 ===
+
+    Runway 08L, assessed 6 Jan 04:50 UTC
+      Third        Code    Coverage  Depth         Surface
+      1 (08L end)  5 good  100%      not reported  wet
+      2 (middle)   5 good  100%      not reported  wet
+      3 (26R end)  5 good  100%      not reported  wet
+
+    Aprons
+      No apron report found
+
+    Not decoded, shown as written
+      line 10: SNOW CLEARING IN PROGRESS.
 
     """
   expect_output("", input, stdout, exit_code: 1)
