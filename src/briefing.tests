@@ -1,15 +1,9 @@
-import ./report { read_reports }
+import ./helpers { briefing_text }
 import ./sample_feed { Envelope, Layout, SampleMessage, write_feed }
 import ./sample_remark { SampleRemark }
-import ./source { split_words }
-
-fn briefing_of(input: Str) -> Text {
-  at = BriefingTime.read("2027-01-06T06:30") else panic("the time is valid")
-  brief(read_reports(split_words(input)), at).text
-}
 
 fn listed(input: Str) -> List<Text> {
-  list = briefing_of(input).cut_text("\n=== Set aside ===\n\n").1 else ""
+  list = briefing_text(input).cut_text("\n=== Set aside ===\n\n").1 else ""
   list.lines().map(line => copy line)
 }
 
@@ -70,14 +64,17 @@ test "notes, free text and the number of flags of one kind don't stop a repeat" 
 test "a closing bracket that nothing opened doesn't make a message unplaced" {
   input = "{message}\nEFHK 01060600 04 5/5/5 WET/WET/WET)"
   expect listed(input) == ["line 1: EFHK, SNOWTAM 0001: replaced"]
-  expect briefing_of(input).contains("0:30  !! see below\n")
+  expect briefing_text(input).contains("0:30  !! see below\n")
 }
 
 test "a message that's set aside is listed by name, with none of its values or flags" {
   input = "SWEF0000 EFHK 01060400 COR (SNOWTAM 0000 EFHK 01060400 04 1/1/1 MUD/ICE/ICE) {message}"
   expect listed(input) == ["line 1: EFHK, SNOWTAM 0000: replaced"]
-  expect not briefing_of(input).contains("MUD") and not briefing_of(input).contains("!!")
+  expect not briefing_text(input).contains("MUD") and not briefing_text(input).contains("!!")
 }
+
+// A time on the day that generated messages are from.
+const sample_day = "2027-02-17T06:30"
 
 // Each has the word RUTTED, which no generated message does.
 const notices = [
@@ -99,7 +96,6 @@ test "a notice below a message is shown, whatever becomes of that message" (
   above: SampleMessage,
   layout: Layout,
 ) {
-  at = BriefingTime.read("2027-02-17T06:30") else panic("the time is valid")
   whole = write_feed([SampleMessage { ..above, envelope: each(Envelope.all) }], layout)
   first =
     each(whole, copy whole.trim_suffix(")"), whole.replace("(SNOWTAM", "SNOWTAM").trim_suffix(")"))
@@ -111,7 +107,7 @@ test "a notice below a message is shown, whatever becomes of that message" (
       for heading in ["SWEA0101 EADD 02170600", "SWEA0100 EADD 02170100 COR"] {
         twice = "{first}{gap}{notice}\nNNNN\n".repeat(2)
         input = "{twice}{heading} 02170055 09L 5/5/5 WET/WET/WET"
-        expect brief(read_reports(split_words(input)), at).text.contains("RUTTED")
+        expect briefing_text(input, sample_day).contains("RUTTED")
       }
     }
   }
@@ -142,7 +138,7 @@ test "a remark of the only report is shown, whatever header is cited before it" 
     body =
       "SNOWTAM 0412 EFHK 01060512 04 1/1/1 ICE/ICE/ICE\nTHIS REPLACES {cited}. {example.written}."
     for input in [body, "({body})"] {
-      text = briefing_of(input)
+      text = briefing_text(input)
       expect text.contains(example.meaning) or text.contains(example.written)
       expect text.contains("1/1/1")
     }
@@ -154,14 +150,13 @@ test "text between a heading and any message below it is shown" (
   remark: SampleRemark,
   layout: Layout,
 ) {
-  at = BriefingTime.read("2027-02-17T06:30") else panic("the time is valid")
   older = write_feed([SampleMessage { ..below, envelope: each(Envelope.all) }], layout)
   newer = "SWEA0101 EADD 02170600 02170055 09L 5/5/5 WET/WET/WET"
   example = remark.example()
   texts = [("{example.written}.", example.meaning), (copy notices[0], "RUTTED")]
   for (written, meaning) in texts {
     input = "{newer}\nTHIS REPLACES SWEA0100 EADD 02170100. {written}\n{older}"
-    text = brief(read_reports(split_words(input)), at).text
+    text = briefing_text(input, sample_day)
     expect text.contains(meaning) or text.contains(written)
   }
 }
@@ -215,6 +210,6 @@ test "a group such as CCA is its heading's own, so a message in brackets is only
 test "a message that's cut short isn't closed by the last bracket of a NOTAM below it" {
   older = "(SNOWTAM 0000 EFHK 01060400 04 5/5/5 WET/WET/WET"
   notam = "(A1234/27 NOTAMN\nA) EFTU B) 2701060500\nE) RWY 08 CLSD DUE TO ICE)"
-  text = briefing_of("{older}\n\n{notam}\n\n{message}")
+  text = briefing_text("{older}\n\n{notam}\n\n{message}")
   expect text.contains("2:30  !! unplaced\n") and text.contains("RWY 08 CLSD DUE TO ICE")
 }

@@ -2,7 +2,7 @@
 // values that a feed was written from, and calls none of the decoder's code.
 import random
 import ./briefing { Briefing, brief }
-import ./briefing_time { BriefingTime }
+import ./helpers { briefed_at }
 import ./landing { Landing, turn_reports }
 import ./report { read_reports }
 import ./sample_feed { outline }
@@ -120,7 +120,7 @@ fn Sent.write(self) -> Text {
 fn landing_on(end: End?) -> Landing? { Landing.read("EFHK/{(try end).written}") }
 
 fn briefing_of(feed: [Sent], landing_end: End?) -> Briefing {
-  at = BriefingTime.read("2027-01-01T03:00") else panic("the time is valid")
+  at = briefed_at("2027-01-01T03:00")
   input = feed.map(sent => sent.write()).join("")
   landing = landing_on(landing_end)
   brief(turn_reports(read_reports(split_words(input)), landing), at, landing)

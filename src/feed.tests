@@ -1,6 +1,7 @@
 // Decodes whole feeds, to see that everything lands under its own aerodrome and runway.
+import ./helpers { Letter, spell }
 import ./sample_feed { Layout, Messages, aerodromes, expected_outline, outline, write_feed }
-import ./sample_runway { decode, descriptions, wrap }
+import ./sample_runway { DescriptionIndex, decode, descriptions, wrap }
 
 test "everything in a feed is shown under its own aerodrome and runway" (
   messages: Messages,
@@ -80,9 +81,7 @@ test "the last third has all of its words, standard or not, or else it's flagged
   expect is_whole or (section.contains("!! ") and section.contains("line 2: {tail}"))
 }
 
-type Letter = u8 where 'A' <= it <= 'Z'
 type Letters = List<Letter> where 1 <= it.size <= 9
-type DescriptionIndex = Int where 0 <= it < 18
 
 const known_words = "RWY TWY TWYS APRON APRONS APN ALL DRIFTING SNOWTAM ZCZC NNNN"
 
@@ -98,7 +97,7 @@ test "an unknown word that's a sentence of its own is shown with the last third,
   letters: Letters,
   has_width: Bool,
 ) {
-  (head, word) = (descriptions[description], letters.map(letter => "{Char(letter)}").join(""))
+  (head, word) = (descriptions[description], spell(letters))
   ending = each(")", ".)", ". TWY B POOR.)", " . CALL OPS.)", "\n02170135 09R 6/6/6 DRY/DRY/DRY)")
 
   // Four letters ahead of a runway line name an aerodrome.

@@ -1,3 +1,4 @@
+import ./helpers { Letter, spell }
 import ./source { split_words }
 
 fn meanings(sentence: Str) -> Text? {
@@ -78,11 +79,10 @@ test "a word about the taxiways isn't taken for one taxiway's name" {
   expect meanings(each("TWY NO SNOWBANKS", "TWY NIL SNOWBANKS", "TWY LIGHTING POOR")) is none
 }
 
-type Letter = u8 where 'A' <= it <= 'Z'
 type PlainWord = List<Letter> where 3 <= it.size <= 10
 
 test "a word that we don't know is never a taxiway's name" (letters: PlainWord) {
-  word = letters.map(letter => "{Char(letter)}").join("")
+  word = spell(letters)
   if is_name_word(word) { return }
   expect meanings("TWY {word} {each("POOR", "SNOWBANKS")}") is none
 }

@@ -1,5 +1,6 @@
 // Feeds of several messages that are written from generated values, and the summary that those
 // values should give. The expected text comes from none of the decoder's code.
+import ./helpers { cells_of }
 import ./sample_remark { FreeText, Place, SampleRemark, runway_ends }
 import ./sample_runway { SampleRunway, Width, wrap }
 
@@ -254,8 +255,7 @@ pub fn outline(printed: Str) -> List<Text> {
       if line.starts_with("line ") {
         if block.starts_with(free_text_heading) { lines.push(line.cut_text(": ").1 else line) }
       } else if not line.starts_with("Note: ") {
-        cells = line.split_text("  ").map(cell => cell.trim()).filter(cell => not cell.is_empty())
-        lines.push(cells.join("|"))
+        lines.push(cells_of(line).join("|"))
       }
     }
   }

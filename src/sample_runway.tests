@@ -41,7 +41,7 @@ const braking = [
 type SampleCode = Int where 0 <= it <= 6
 type Quarters = Int where 1 <= it <= 4
 type SampleDepth = Int where 0 <= it <= 120
-type DescriptionIndex = Int where 0 <= it < 18
+pub type DescriptionIndex = Int where 0 <= it < 18
 
 pub data SampleThird {
   code: SampleCode?,

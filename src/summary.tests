@@ -1,13 +1,11 @@
 // Writes messages from generated values, and expects those same values in the printed summary.
+import ./helpers { Letter, cells_of, spell }
 import ./sample_remark { SampleRemark }
 import ./sample_runway { SampleRunway, Width, decode, wrap }
 
 fn printed_rows(printed: Str) -> List<Text> {
-  printed.lines().filter(line => line.trim() is not "" and line.trim()[0].is_digit()).map(line => {
-    cells =
-      line.trim().split_text("  ").map(cell => cell.trim()).filter(cell => not cell.is_empty())
-    cells[1..].join("|")
-  })
+  rows = printed.lines().filter(line => line.trim() is not "" and line.trim()[0].is_digit())
+  rows.map(row => cells_of(row)[1..].join("|"))
 }
 
 type Ending = nothing | remarks | free_text
@@ -117,8 +115,6 @@ test "a length in feet isn't shown as meters when its unit is wrapped" {
   expect printed.contains("line 2: RWY 09L REDUCED TO 4500\nline 3: FEET.\n")
 }
 
-type Letter = u8 where 'A' <= it <= 'Z'
-
 // No word that opens a message or its remarks has five, apart from APRON.
 type Letters = List<Letter> where it.size == 5
 
@@ -130,7 +126,7 @@ test "a line break never parts a standard remark from a word that we don't know"
   is_double_spaced: Bool,
 ) {
   example = remark.example()
-  word = letters.map(letter => "{Char(letter)}").join("")
+  word = spell(letters)
   if word == "APRON" and not is_before and remark is not :drifting_snow { return }
   (first, second) = if is_before { (word, example.written) } else { (example.written, word) }
   message = "(SNOWTAM 0001 EADD\n02170055 09L 5/5/5 WET/WET/WET.\n{first}\n{second}.)"
