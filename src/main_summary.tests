@@ -45,7 +45,7 @@ test "doubtful lines are flagged and quoted in full" with scenarios {
   expect_output("", input, stdout, exit_code: 1)
 }
 
-const wet = "02170055 09 5/5/5 WET/WET/WET"
+const wet_line = "02170055 09 5/5/5 WET/WET/WET"
 
 // Returns an input that raises this concern, as its first lines and then those that must be quoted.
 fn example_of(concern: Concern) -> (Text, Text) {
@@ -58,18 +58,18 @@ fn example_of(concern: Concern) -> (Text, Text) {
     :odd_depth => ("", "09 5/5/5 NR/NR/NR 04/04/04 WET/WET/WET")
     :no_descriptions => ("", "09 5/5/5 25/25/25 03/03/03")
     :impossible_time => ("", "02300055 09 5/5/5 WET/WET/WET")
-    :after_blank_line => ("", "{wet}\n\nSNOW")
-    :one_remark_or_two => ("{wet}\n", "TWY B POOR\nLIGHTING.")
-    :whose_time => ("{wet}\n", "PLOWING UNTIL 02170300\n18 5/5/5 WET/WET/WET")
-    :which_aerodrome => ("", "SWEA0149 EADD 02170055\n(SNOWTAM 0149 ESSA {wet})")
-    :aerodrome_or_text => ("(SNOWTAM 0149 EADD {wet}\n", "AREA {wet})")
-    :after_other_text => ("EADD {wet}\nStockholm.\n", "TWY B\nPOOR.")
-    :repeated_runway => ("", "{wet}\n{wet.replace("09", "27")}")
-    :codes_in_text => ("{wet}\n", "IT WAS ONCE 1/1/1. CALL OPS.")
-    :no_runways => ("EADD {wet}\n", "(SNOWTAM 0007\nESSA)")
-    :unclosed => ("(SNOWTAM 0149\nEADD\n{wet}\n", "TWY B POOR. APRON")
-    :unopened => ("(SNOWTAM 0149 EADD {wet})\n", "APRON 2 POOR.)")
-    :wrapped => ("", "{wet}\nSNOW")
+    :after_blank_line => ("", "{wet_line}\n\nSNOW")
+    :one_remark_or_two => ("{wet_line}\n", "TWY B POOR\nLIGHTING.")
+    :whose_time => ("{wet_line}\n", "PLOWING UNTIL 02170300\n18 5/5/5 WET/WET/WET")
+    :which_aerodrome => ("", "SWEA0149 EADD 02170055\n(SNOWTAM 0149 ESSA {wet_line})")
+    :aerodrome_or_text => ("(SNOWTAM 0149 EADD {wet_line}\n", "AREA {wet_line})")
+    :after_other_text => ("EADD {wet_line}\nStockholm.\n", "TWY B\nPOOR.")
+    :repeated_runway => ("", "{wet_line}\n{wet_line.replace("09", "27")}")
+    :codes_in_text => ("{wet_line}\n", "IT WAS ONCE 1/1/1. CALL OPS.")
+    :no_runways => ("EADD {wet_line}\n", "(SNOWTAM 0007\nESSA)")
+    :unclosed => ("(SNOWTAM 0149\nEADD\n{wet_line}\n", "TWY B POOR. APRON")
+    :unopened => ("(SNOWTAM 0149 EADD {wet_line})\n", "APRON 2 POOR.)")
+    :wrapped => ("", "{wet_line}\nSNOW")
     :read_as_coverage => ("", "09 5/5/5 100/100/100 WET/WET/WET")
     :read_as_depth => ("", "09 2/2/2 06/06/06 SLUSH/SLUSH/SLUSH")
   }

@@ -1,4 +1,4 @@
-fn sent(age: Int, serial: Int?, wording: Str = "", aerodrome: Str = "EFHK") -> Message {
+fn placed(age: Int, serial: Int?, wording: Str = "", aerodrome: Str = "EFHK") -> Message {
   Message {
     place: Place { aerodrome, age },
     serial,
@@ -9,7 +9,7 @@ fn sent(age: Int, serial: Int?, wording: Str = "", aerodrome: Str = "EFHK") -> M
 }
 
 fn correction(age: Int, serial: Int) -> Message {
-  Message { ..sent(age, serial, "COR"), is_correction: true }
+  Message { ..placed(age, serial, "COR"), is_correction: true }
 }
 
 fn outcome(messages: [Message]) -> Text {
@@ -17,44 +17,44 @@ fn outcome(messages: [Message]) -> Text {
 }
 
 test "the later copy is the repeat, whatever becomes of the first" {
-  expect outcome([sent(5, 1), sent(5, 1)]) == "printed repeat"
-  expect outcome([sent(9, 1), sent(5, 2), sent(9, 1)]) == "replaced printed repeat"
+  expect outcome([placed(5, 1), placed(5, 1)]) == "printed repeat"
+  expect outcome([placed(9, 1), placed(5, 2), placed(9, 1)]) == "replaced printed repeat"
 }
 
 test "a copy that reads differently goes on to the next two steps" {
-  other = Message { ..sent(5, 1), reading: Reading { flags: [:after_blank_line] } }
-  expect outcome([sent(5, 1), other, other, sent(5, 1)]) == "printed printed repeat repeat"
-  expect outcome([sent(5, 1), other, correction(9, 1)]) == "corrected corrected printed"
-  expect outcome([sent(5, 1), other, sent(1, 2)]) == "replaced replaced printed"
+  other = Message { ..placed(5, 1), reading: Reading { flags: [:after_blank_line] } }
+  expect outcome([placed(5, 1), other, other, placed(5, 1)]) == "printed printed repeat repeat"
+  expect outcome([placed(5, 1), other, correction(9, 1)]) == "corrected corrected printed"
+  expect outcome([placed(5, 1), other, placed(1, 2)]) == "replaced replaced printed"
 }
 
 test "a correction sets aside only its own serial number, even if that has a later time" {
-  expect outcome([correction(9, 1), sent(5, 1)]) == "printed corrected"
-  expect outcome([correction(9, 1), sent(5, 2)]) == "replaced printed"
+  expect outcome([correction(9, 1), placed(5, 1)]) == "printed corrected"
+  expect outcome([correction(9, 1), placed(5, 2)]) == "replaced printed"
   expect outcome([correction(5, 1), correction(9, 1)]) == "printed replaced"
-  expect outcome([sent(1, 2), correction(9, 2), sent(5, 1)]) == "corrected replaced printed"
+  expect outcome([placed(1, 2), correction(9, 2), placed(5, 1)]) == "corrected replaced printed"
 }
 
 test "a message is corrected if any correction reaches it, however much later that is" {
-  expect outcome([correction(1445, 1), sent(5, 1)]) == "printed corrected"
-  expect outcome([correction(1446, 1), sent(5, 1)]) == "replaced printed"
-  expect outcome([correction(5, 1), sent(9000, 1)]) == "printed corrected"
-  expect outcome([correction(9000, 1), correction(9, 1), correction(8000, 1), sent(5, 1)])
+  expect outcome([correction(1445, 1), placed(5, 1)]) == "printed corrected"
+  expect outcome([correction(1446, 1), placed(5, 1)]) == "replaced printed"
+  expect outcome([correction(5, 1), placed(9000, 1)]) == "printed corrected"
+  expect outcome([correction(9000, 1), correction(9, 1), correction(8000, 1), placed(5, 1)])
     == "replaced printed replaced corrected"
 }
 
 test "serial numbers only break ties" {
-  expect outcome([sent(5, 1), sent(9, 950)]) == "printed replaced"
-  expect outcome([sent(5, 2), sent(5, 1)]) == "printed replaced"
-  expect outcome([sent(5, 1, "WET"), sent(5, 1, "ICE")]) == "printed printed"
-  expect outcome([sent(5, none), sent(5, 1), sent(5, 2)]) == "printed replaced printed"
-  expect outcome([sent(5, 2), sent(5, none), sent(5, 1)]) == "printed printed replaced"
+  expect outcome([placed(5, 1), placed(9, 950)]) == "printed replaced"
+  expect outcome([placed(5, 2), placed(5, 1)]) == "printed replaced"
+  expect outcome([placed(5, 1, "WET"), placed(5, 1, "ICE")]) == "printed printed"
+  expect outcome([placed(5, none), placed(5, 1), placed(5, 2)]) == "printed replaced printed"
+  expect outcome([placed(5, 2), placed(5, none), placed(5, 1)]) == "printed printed replaced"
 }
 
 test "neither an unplaced message nor another airport's sets anything aside" {
-  unplaced = Message { ..each(sent(5, 1), correction(1, 1)), place: none }
-  expect outcome([unplaced, sent(5, 1), unplaced]) == "printed printed printed"
-  expect outcome([correction(1, 1), sent(5, 1, aerodrome: "ESSA")]) == "printed printed"
+  unplaced = Message { ..each(placed(5, 1), correction(1, 1)), place: none }
+  expect outcome([unplaced, placed(5, 1), unplaced]) == "printed printed printed"
+  expect outcome([correction(1, 1), placed(5, 1, aerodrome: "ESSA")]) == "printed printed"
 }
 
 type Serial = Int where 1 <= it <= 2
@@ -64,7 +64,11 @@ test "no message is set aside unless one that's at most 24:00 older is printed" 
   drawn: List<(u8, Serial, Bool)>,
 ) {
   messages = drawn.map(((hours, serial, is_correction)) => {
-    if is_correction { correction(Int(hours) * 60, serial) } else { sent(Int(hours) * 60, serial) }
+    if is_correction {
+      correction(Int(hours) * 60, serial)
+    } else {
+      placed(Int(hours) * 60, serial)
+    }
   })
 
   var printed_hours = List<Int>()
