@@ -4,7 +4,7 @@ import random
 import ./briefing { Briefing, brief }
 import ./helpers { briefed_at }
 import ./landing { Landing, turn_reports }
-import ./report { read_reports }
+import ./reader { read_reports }
 import ./sample_feed { outline }
 import ./source { split_words }
 import ./summary { summarize }

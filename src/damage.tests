@@ -6,7 +6,7 @@ import ./sample_feed {
 }
 import ./sample_runway { SampleRunway, decode }
 
-// A bracket may make a valid feed of other messages, so report.tests tries those.
+// A bracket may make a valid feed of other messages, so reader.tests tries those.
 const noise = "0379ANOZ/ .-?"
 
 type NoiseIndex = Int where 0 <= it < 13

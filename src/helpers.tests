@@ -1,7 +1,7 @@
 // Small helpers that the tests of several modules share.
 import ./briefing { brief }
 import ./briefing_time { BriefingTime }
-import ./report { read_reports }
+import ./reader { read_reports }
 import ./source { split_words }
 
 const usual_time = "2027-01-06T06:30"

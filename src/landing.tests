@@ -1,4 +1,4 @@
-import ./report { read_reports }
+import ./reader { read_reports }
 import ./sample_feed {
   FarLanding, Layout, Messages, aerodromes, expected_outline, outline, write_feed,
 }

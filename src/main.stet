@@ -4,7 +4,7 @@ import io
 import ./briefing { brief }
 import ./briefing_time { BriefingTime }
 import ./landing { Landing, turn_reports }
-import ./report { read_reports }
+import ./reader { read_reports }
 import ./source { normalize, split_words }
 import ./summary { summarize }
 

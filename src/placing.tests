@@ -1,5 +1,5 @@
 import ./helpers { briefed_at, sent, wet_thirds }
-import ./report { read_reports }
+import ./reader { read_reports }
 import ./source { split_words }
 
 // Gives each message as its aerodrome and its age in minutes, or as ? if it's unplaced.

@@ -1,6 +1,6 @@
 // Runway lines that are written from generated values, and the rows that those values should give.
 // The expected text comes from the values alone, and from none of the decoder's code.
-import ./report { read_reports }
+import ./reader { read_reports }
 import ./source { normalize, split_words }
 import ./summary { summarize }
 

@@ -1,3 +1,6 @@
+import ./assessed { Assessed }
+import ./report { Outcome }
+import ./runway { read_runway }
 import ./sample_remark { SampleRemark }
 import ./sample_runway { SampleRunway, Width, wrap }
 import ./source { split_words }
