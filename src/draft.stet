@@ -7,6 +7,10 @@ import ./report { Finding, FreeText, Report, RunwayLine }
 import ./runway { read_runway }
 import ./source { Line, Word, is_letters, is_number, lines_of }
 
+// What a run of words was taken for, if it isn't a header. A lone word is an unknown one that has
+// joined the last description from the next line.
+pub type Piece = runway_line(has_lone_word: Bool) | standard_remarks | free_text
+
 // A report that's still being read.
 pub data Draft {
   report: Report = Report {},
@@ -63,20 +67,6 @@ pub fn Draft.close(edit self, bracket: Word) {
 // Outside brackets, text that we didn't understand may have named another airport.
 fn Draft.may_have_left_aerodrome(self) -> Bool { @has_other_text and not @awaits_bracket }
 
-// Another airport's notice can pass for a damaged runway line, or for the end of a description.
-// `words` are those of the runway line that was just added.
-pub fn Draft.may_end_in_notice(self, words: [Word]) -> Bool {
-  line = @report.runway_lines.last() else return false
-  is_garbled = match line.outcome {
-    :decoded(runway) =>
-      runway.conditions.readings().any(thirds => thirds[2].surface is :nonstandard(_))
-    :damaged(_) => true
-  }
-
-  runs_on = words[1..].any(word => word.starts_line or starts_remark(word.text))
-  is_garbled and (runs_on or @has_other_text) and not @awaits_bracket
-}
-
 pub fn Draft.add_header(edit self, header: Header, words: [Word]) {
   from words
 
@@ -105,7 +95,63 @@ pub fn Draft.add_header(edit self, header: Header, words: [Word]) {
   }
 }
 
-pub fn Draft.add_runway_line(edit self, words: [Word]) {
+pub fn Draft.add(edit self, piece: Piece, words: [Word]) {
+  from words
+
+  match piece {
+    :runway_line(_) => @add_runway_line(words)
+    :standard_remarks | :free_text => @add_sentence(words)
+  }
+
+  if @may_name_aerodrome(piece, words) { @has_other_text = true }
+  if @may_be_stray(piece, words) { @report.stray_lines.push(as_free_text(words)) }
+}
+
+// Says whether the piece that was just added may hold the name of another aerodrome.
+fn Draft.may_name_aerodrome(self, piece: Piece, words: [Word]) -> Bool {
+  match piece {
+    :runway_line(has_lone_word) => {
+      // What stands in place of the time or the runway may be a name.
+      has_odd_start = @report.runway_lines.last() is some(line)
+        and line.outcome is :damaged(:runway)
+        and not is_number(words[0].text)
+      has_odd_start or has_lone_word or words.any(word => is_aerodrome(word.text))
+    }
+    :standard_remarks => false
+
+    // Text at the top of a nameless report can't come between two airports.
+    :free_text => @report.aerodrome is not none
+      or not @report.runway_lines.is_empty()
+      or not @report.remarks.is_empty()
+  }
+}
+
+// Says whether the piece that was just added may not be this message's, although it isn't kept as
+// free text.
+fn Draft.may_be_stray(self, piece: Piece, words: [Word]) -> Bool {
+  match piece {
+    :runway_line(_) => @may_end_in_notice(words)
+
+    // The heading may only be cited, and then the remark goes on from the message above.
+    :standard_remarks => @last_header == :heading and @report.runway_lines.is_empty()
+    :free_text => false
+  }
+}
+
+// Another airport's notice can pass for a damaged runway line, or for the end of a description.
+fn Draft.may_end_in_notice(self, words: [Word]) -> Bool {
+  line = @report.runway_lines.last() else return false
+  is_garbled = match line.outcome {
+    :decoded(runway) =>
+      runway.conditions.readings().any(thirds => thirds[2].surface is :nonstandard(_))
+    :damaged(_) => true
+  }
+
+  runs_on = words[1..].any(word => word.starts_line or starts_remark(word.text))
+  is_garbled and (runs_on or @has_other_text) and not @awaits_bracket
+}
+
+fn Draft.add_runway_line(edit self, words: [Word]) {
   from words
 
   // The line is kept whether or not it's damaged, and the lines before it are left alone.
@@ -125,17 +171,12 @@ pub fn Draft.add_runway_line(edit self, words: [Word]) {
     }
 
   quoted = lines_of(words)
-  may_be_elsewhere = @may_have_left_aerodrome()
-  if words.any(word => is_aerodrome(word.text)) { @has_other_text = true }
   var runway = read_runway(words) catch damage {
     @report.runway_lines.push(RunwayLine { outcome: :damaged(damage), quoted })
-
-    // What stands in place of the time or the runway may be an aerodrome's name.
-    if damage is :runway and not is_number(words[0].text) { @has_other_text = true }
     return
   }
 
-  if may_be_elsewhere { runway.add_concern(:after_other_text) }
+  if @may_have_left_aerodrome() { runway.add_concern(:after_other_text) }
 
   last_slash = words.find_last_where(word => word.text.has('/')) else 0
   if words[last_slash + 1..].any(word => word.follows_blank_line) {
@@ -146,7 +187,7 @@ pub fn Draft.add_runway_line(edit self, words: [Word]) {
   @report.runway_lines.push(RunwayLine { outcome: :decoded(runway), quoted })
 }
 
-pub fn Draft.add_sentence(edit self, words: [Word]) {
+fn Draft.add_sentence(edit self, words: [Word]) {
   from words
 
   // A sentence is kept as its remarks or else word for word, and nothing before it is lost.
@@ -163,27 +204,15 @@ pub fn Draft.add_sentence(edit self, words: [Word]) {
   if decode_sentence(words) is some(remarks) {
     @report.remarks.append(remarks)
     if @may_have_left_aerodrome() { @add_finding(:after_other_text, lines_of(words)) }
-
-    // The heading may only be cited, and then the remark goes on from the message above.
-    if @last_header == :heading and @report.runway_lines.is_empty() {
-      @report.stray_lines.push(as_free_text(words))
-    }
-
     return
   }
 
   if holds_codes(words) { @add_finding(:codes_in_text, lines_of(words)) }
   if has_unclear_break(words) { @add_finding(:one_remark_or_two, lines_of(words)) }
-
-  // Text at the top of a nameless report can't come between two airports.
-  is_at_top =
-    @report.aerodrome is none and @report.runway_lines.is_empty() and @report.remarks.is_empty()
-  if not is_at_top { @has_other_text = true }
-
   @report.free_text.push(as_free_text(words))
 }
 
-pub fn as_free_text(words: [Word]) -> FreeText {
+fn as_free_text(words: [Word]) -> FreeText {
   FreeText {
     line_number: words[0].line.number,
     written: words.map(word => word.written).join(" "),

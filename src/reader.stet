@@ -1,5 +1,5 @@
 // Sorts the input's words into reports, one for each message or aerodrome.
-import ./draft { Draft, as_free_text }
+import ./draft { Draft }
 import ./extent {
   has_lone_word, runway_size, sentence_size, size_after_doubtful_time, starts_paragraph,
 }
@@ -37,14 +37,8 @@ pub fn read_reports(words: [Word]) -> List<Report> {
       // With no header, nothing shows that the text above the first runway line is the message's.
       if draft.last_header is none and draft.report.is_other_text() { top = rest[0].line.number }
       size = timeless_size.take() else runway_size(rest, top)
-      draft.add_runway_line(rest[..size])
-      if draft.may_end_in_notice(rest[..size]) {
-        draft.report.stray_lines.push(as_free_text(rest[..size]))
-      }
-
-      // A word that joined the last description may still have named another airport.
       may_be_free_text = has_lone_word(rest[..size], top)
-      if may_be_free_text { draft.has_other_text = true }
+      draft.add(:runway_line(may_be_free_text), rest[..size])
     } else {
       size = sentence_size(rest, top)
       may_be_free_text = decode_sentence(rest[..size]) is none
@@ -53,9 +47,9 @@ pub fn read_reports(words: [Word]) -> List<Report> {
       }
 
       if timeless_size is none {
-        draft.add_sentence(rest[..size])
+        draft.add(if may_be_free_text { :free_text } else { :standard_remarks }, rest[..size])
       } else {
-        draft.add_sentence(rest[..=size])
+        draft.add(:free_text, rest[..=size])
         draft.add_finding(:whose_time, lines_of(rest[size..size + 2]))
         size += 1
       }
