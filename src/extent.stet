@@ -1,22 +1,22 @@
 // Finds where a runway line or a sentence ends. Teletypes wrap lines at 69 characters, and some
 // feeds drop line breaks altogether, so a line break alone doesn't say.
-//
-// Throughout, `top` is the number of the message's first line.
 import ./designator { Designator }
 import ./landmarks {
   first_line, has_runway_and_group, has_time_and_runway, header_at, is_like_time, starts_remark,
   starts_runway,
 }
+import ./passage { Passage }
 import ./remark { decode_sentence, offset_meaning }
 import ./runway { is_width }
 import ./source { Word, closing_bracket }
 import ./surface { Condition }
 
-// Returns how many words belong to the runway line that `words` begins with.
-pub fn runway_size(words: [Word], top: Int) -> Int {
-  require not words.is_empty()
-  claim 1 <= result <= words.size
+// Returns how many words belong to the runway line that `passage` begins with.
+pub fn runway_size(passage: Passage) -> Int {
+  require not passage.words.is_empty()
+  claim 1 <= result <= passage.words.size
 
+  words = passage.words
   var has_codes = false, has_description = false, line_has_slash = false
   for next in 1..words.size {
     (previous, rest) = (words[next - 1], words[next..])
@@ -28,7 +28,7 @@ pub fn runway_size(words: [Word], top: Int) -> Int {
     if has_time_and_runway(rest) or (has_codes and starts_runway(rest)) { return next }
     if Designator.parse(previous.text) is not none and has_runway_and_group(rest) { return next }
     if rest[0].starts_line {
-      if not continues_over_break(previous, rest, has_description, top) { return next }
+      if not continues_over_break(passage, next, has_description) { return next }
     } else if starts_remark(rest[0].text) and line_has_slash and may_end_runway(previous.text) {
       // On a line with no slash, as in SNOW TWY B, the first word may be the remark's own. Then the
       // line is kept whole, and gets flagged.
@@ -39,21 +39,24 @@ pub fn runway_size(words: [Word], top: Int) -> Int {
   words.size
 }
 
-// `words` comes after the last word of some free text. If it begins with a time that could end that
+// `passage` begins with `text_size` words of free text. If a time comes next that could end that
 // text or begin the next line's runway, this returns the size of that runway line without the time.
-pub fn size_after_doubtful_time(last_of_text: Word, words: [Word], top: Int) -> Int? {
-  [time, next, ..] = words else return none
+pub fn size_after_doubtful_time(passage: Passage, text_size: Int) -> Int? {
+  (last_of_text, rest) = (passage.words[text_size - 1], passage.after(text_size))
+  [time, next, ..] = rest.words else return none
   goes_on_from_text =
     time.line.number == last_of_text.line.number and not last_of_text.ends_sentence
   ends_line = next.line.number != time.line.number
-  if not (goes_on_from_text and ends_line and starts_runway(words)) { return none }
-  size = runway_size(words, top) - 1
+  if not (goes_on_from_text and ends_line and starts_runway(rest.words)) { return none }
+  size = runway_size(rest) - 1
   if size > 0 { size } else { none }
 }
 
-fn continues_over_break(last_word: Word, rest: [Word], has_description: Bool, top: Int) -> Bool {
-  line = first_line(rest)
-  (previous, first) = (last_word.text[..], line[0].text[..])
+// Says whether a runway line goes on to the word at `next`, which starts a line.
+fn continues_over_break(passage: Passage, next: Int, has_description: Bool) -> Bool {
+  rest = passage.after(next)
+  line = first_line(rest.words)
+  (previous, first) = (passage.words[next - 1].text[..], line[0].text[..])
   if starts_remark(first) or is_like_time(first) { return false }
   if previous.ends_with("/") or first.starts_with("/") { return true }
   if not has_description {
@@ -65,15 +68,14 @@ fn continues_over_break(last_word: Word, rest: [Word], has_description: Bool, to
   if is_width(previous) { return false }
 
   // A blank line sets off the remarks, unless the line after it has only a runway's words.
-  if starts_paragraph(last_word, line[0], top)
-      and not line.all(word => could_be_in_runway(word.text)) {
+  if passage.starts_paragraph(next) and not line.all(word => could_be_in_runway(word.text)) {
     return false
   }
 
   is_width(first)
     or continues_description(last_part(previous), leading_letters(first))
-    or opens_with_bare_description(rest)
-    or opens_with_lone_word(rest, top)
+    or opens_with_bare_description(rest.words)
+    or opens_with_lone_word(rest)
 }
 
 // Says that a line begins with a description's words, and that no sentence goes on from them. They
@@ -96,23 +98,24 @@ fn opens_with_bare_description(words: [Word]) -> Bool {
 
 // Says that the first sentence is one unknown word, and perhaps a width. That may be the end of a
 // description, unless it has a slash, which would make a fourth third.
-fn opens_with_lone_word(words: [Word], top: Int) -> Bool {
-  first = words[0].text
+fn opens_with_lone_word(passage: Passage) -> Bool {
+  first = passage.words[0].text
   if first.is_empty() or first.has('/') or is_width(first) { return false }
   if is_description_word(leading_letters(first)) { return false }
-  size = sentence_size(words, top)
-  size == 1 or (size == 2 and is_width(words[1].text))
+  size = sentence_size(passage)
+  size == 1 or (size == 2 and is_width(passage.words[1].text))
 }
 
 // Says whether a runway line has taken in such a word, which may have been free text after all.
-pub fn has_lone_word(runway: [Word], top: Int) -> Bool {
-  last_slash = runway.find_last_where(word => word.text.has('/')) else return false
-  for next in last_slash + 1..runway.size {
-    (previous, rest) = (runway[next - 1].text[..], runway[next..])
-    if not rest[0].starts_line { continue }
+pub fn has_lone_word(runway: Passage) -> Bool {
+  words = runway.words
+  last_slash = words.find_last_where(word => word.text.has('/')) else return false
+  for next in last_slash + 1..words.size {
+    previous = words[next - 1].text[..]
+    if not words[next].starts_line { continue }
     has_to_join = previous.ends_with("/")
-      or continues_description(last_part(previous), leading_letters(rest[0].text))
-    if not has_to_join and opens_with_lone_word(rest, top) { return true }
+      or continues_description(last_part(previous), leading_letters(words[next].text))
+    if not has_to_join and opens_with_lone_word(runway.after(next)) { return true }
   }
 
   false
@@ -165,18 +168,16 @@ fn has_long_word(text: Str) -> Bool {
   text.split('/').any(part => part.bytes.count(byte => byte.is_letter()) > 2)
 }
 
-// Returns how many words belong to the sentence that `words` begins with.
-pub fn sentence_size(words: [Word], top: Int) -> Int {
-  require not words.is_empty()
-  claim 1 <= result <= words.size
+// Returns how many words belong to the sentence that `passage` begins with.
+pub fn sentence_size(passage: Passage) -> Int {
+  require not passage.words.is_empty()
+  claim 1 <= result <= passage.words.size
 
+  words = passage.words
   var line_start = 0
   for next in 1..words.size {
     rest = words[next..]
-    if words[next - 1].ends_sentence or starts_paragraph(words[next - 1], rest[0], top) {
-      return next
-    }
-
+    if words[next - 1].ends_sentence or passage.starts_paragraph(next) { return next }
     if is_cut_off_by_header(rest) or starts_runway(rest) { return next }
     if rest[0].starts_line {
       if break_between(words[line_start..next], first_line(rest)) is :parts { return next }
@@ -185,12 +186,6 @@ pub fn sentence_size(words: [Word], top: Int) -> Int {
   }
 
   words.size
-}
-
-// In a double-spaced message, a blank line means no more than a line break. So it counts for more
-// only after two of the message's own lines that have none between them.
-pub fn starts_paragraph(previous: Word, word: Word, top: Int) -> Bool {
-  word.follows_blank_line and previous.line.number > top and not previous.line.has_blank_above
 }
 
 // Says whether a header begins at `rest`, although the sentence before it has had no full stop.

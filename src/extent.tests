@@ -2,7 +2,7 @@ import ./source { split_words }
 
 // A bar marks where the runway line should end.
 fn ends_at_bar(marked: Str) -> Bool {
-  runway_size(split_words(marked.replace("|", "")), top: 1) == split_words(marked.cut('|').0).size
+  runway_size(Passage(split_words(marked.replace("|", "")))) == split_words(marked.cut('|').0).size
 }
 
 test "a runway line may be wrapped at any space" {
@@ -58,18 +58,18 @@ test "words that may or may not be the description's are kept with it, to be fla
 
 test "a sentence runs over line breaks" {
   for rest in [". B", "\n\nB", ")", "\n02170055 09L", " (SNOWTAM"] {
-    expect sentence_size(split_words("ICE ON\nSTANDS{rest}"), top: 1) == 3
+    expect sentence_size(Passage(split_words("ICE ON\nSTANDS{rest}"))) == 3
   }
 }
 
 test "a standard remark on its own line needs no full stop" {
   next = each("TWY B POOR", "DRIFTING SNOW. SANDING", "RMK/ CALL OPS", "REMARKS: CALL OPS")
-  expect sentence_size(split_words("APRON 2 POOR\n{next}"), top: 1) == 3
+  expect sentence_size(Passage(split_words("APRON 2 POOR\n{next}"))) == 3
 }
 
 test "a standard remark and the text on the line next to it are kept together, to be flagged" {
   words = split_words(each("APRON 2 POOR\nCALL OPS. SANDING", "CALL OPS\nAPRON 2 POOR. SANDING"))
-  expect sentence_size(words, top: 1) == 5
+  expect sentence_size(Passage(words)) == 5
   expect has_unclear_break(words[..5])
 }
 
@@ -83,7 +83,7 @@ test "only a remark that fills its line and names its place is ended by the next
   )
   words = split_words(before + doubtful)
   sentence = words[split_words(before).size..]
-  expect sentence_size(sentence, top: 1) == sentence.size and has_unclear_break(sentence)
+  expect sentence_size(Passage(sentence)) == sentence.size and has_unclear_break(sentence)
 }
 
 test "a wrapped remark keeps the words that qualify it" {
@@ -98,12 +98,12 @@ test "a wrapped remark keeps the words that qualify it" {
     "APRON\nWEST\nPOOR",
   )
   words = split_words(sentence.replace("\n", each("\n", "\n\n")))
-  expect sentence_size(words, top: 1) == words.size
+  expect sentence_size(Passage(words)) == words.size
 }
 
 test "an envelope doesn't take a sentence's last words" {
   sentence = each("TWY FF SLIPPERY", "TWY GG UNUSABLE", "UNTIL 170300 EXPECTED")
-  expect sentence_size(split_words("{sentence}\n(SNOWTAM"), top: 1) == 3
+  expect sentence_size(Passage(split_words("{sentence}\n(SNOWTAM"))) == 3
 }
 
 test "the next message ends a sentence that has no full stop" {
@@ -114,7 +114,7 @@ test "the next message ends a sentence that has no full stop" {
     "ESSA\n02170055 01L",
     "ESSA 01L 5/5/5",
   )
-  expect sentence_size(split_words("CALL OPS\n{next}"), top: 1) == 2
+  expect sentence_size(Passage(split_words("CALL OPS\n{next}"))) == 2
 }
 
 test "descriptions that are all NR may end a runway line" {
