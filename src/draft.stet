@@ -12,7 +12,7 @@ import ./source { Line, Word, is_letters, is_number, lines_of }
 pub type Piece = runway_line(has_lone_word: Bool) | standard_remarks | free_text
 
 // A report that's still being read.
-pub data Draft {
+pub type Draft {
   report: Report = Report {},
   last_header: HeaderKind? = none,
   header_lines: List<Line> = [],
@@ -21,6 +21,10 @@ pub data Draft {
   has_other_text: Bool = false,      // Some words since its last name weren't understood.
   interrupts_message: Bool = false,  // Its aerodrome was named inside another message's brackets.
 }
+
+pub fn Draft.new() -> Draft { Draft {} }
+
+pub fn Draft.has_only_free_text(self) -> Bool { @last_header is none and @report.is_other_text() }
 
 pub fn Draft.is_continued_by(self, header: Header) -> Bool {
   match header.kind {
@@ -70,7 +74,7 @@ fn Draft.may_have_left_aerodrome(self) -> Bool { @has_other_text and not @awaits
 pub fn Draft.add_header(edit self, header: Header, words: [Word]) {
   from words
 
-  if header.kind is :routing | :closing { return }
+  @last_line = words.last()?.line
   if header.aerodrome is not none { @has_other_text = false }
   if header.kind is :aerodrome and header.aerodrome == @report.aerodrome { return }
   @last_header = header.kind
@@ -105,6 +109,7 @@ pub fn Draft.add(edit self, piece: Piece, words: [Word]) {
 
   if @may_name_aerodrome(piece, words) { @has_other_text = true }
   if @may_be_stray(piece, words) { @report.stray_lines.push(as_free_text(words)) }
+  @last_line = words.last()?.line
 }
 
 // Says whether the piece that was just added may hold the name of another aerodrome.
