@@ -32,7 +32,8 @@ pub fn brief(reports: [Report], at: BriefingTime, landing: Landing? = none) -> B
       and (every row in board_rows(entries_for(reports, at), at) { row.status is :current })
       and (every report in printed_reports(entries_for(reports, at)) { not report.has_flag() })
       and every entry in entries_for(reports, at) {
-        if entry.set_aside is some(:corrected | :replaced) and not entry.report.is_bracketed {
+        if entry.set_aside is some(:corrected | :replaced)
+            and entry.report.opening is not :bracket {
           every finding in entry.report.findings { finding.concern is not :codes_in_text }
         }
       })
@@ -105,7 +106,7 @@ fn set_aside_lines(entries: [Entry]) -> Text {
 }
 
 fn listing(report: Report, reason: Reason) -> Text {
-  claim if reason is :corrected | :replaced and not report.is_bracketed {
+  claim if reason is :corrected | :replaced and report.opening is not :bracket {
     result.contains(format_undecoded(report))
   }
 
@@ -117,7 +118,7 @@ fn listing(report: Report, reason: Reason) -> Text {
 // Outside brackets, nothing shows which message some text belongs to, so it may be another
 // airport's notice. A repeat's words are all in its first copy.
 fn is_listed_with_text(report: Report, reason: Reason) -> Bool {
-  not report.is_bracketed and reason is not :repeat
+  report.opening is not :bracket and reason is not :repeat
 }
 
 fn Entry.is_listed_with_flag(self) -> Bool {

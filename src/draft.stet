@@ -17,7 +17,7 @@ pub type Draft {
   last_header: HeaderKind? = none,
   header_lines: List<Line> = [],
   last_line: Line? = none,
-  awaits_bracket: Bool = false,
+  is_inside_brackets: Bool = false,  // Its bracket has opened, and hasn't closed yet.
   has_other_text: Bool = false,      // Some words since its last name weren't understood.
   interrupts_message: Bool = false,  // Its aerodrome was named inside another message's brackets.
 }
@@ -46,7 +46,7 @@ pub fn Draft.successor(self, header: Header, words: [Word], follows_open_text: B
 
   var next = Draft {}
   if header.kind is not :aerodrome { return next }
-  if @awaits_bracket or @interrupts_message {
+  if @is_inside_brackets or @interrupts_message {
     next.interrupts_message = true
   } else if follows_open_text and not @report.runway_lines.is_empty() {
     next.add_finding(:aerodrome_or_text, lines_of(words))
@@ -61,15 +61,15 @@ pub fn Draft.close(edit self, bracket: Word) {
   if @interrupts_message {
     // The bracket may be that of the message before, and then the name was only one of its words.
     @add_finding(:aerodrome_or_text, @header_lines)
-  } else if not @awaits_bracket and @report != Report {} {
+  } else if not @is_inside_brackets and @report != Report {} {
     @add_finding(:unopened, [bracket.line])
   }
 
-  @awaits_bracket = false
+  @is_inside_brackets = false
 }
 
 // Outside brackets, text that we didn't understand may have named another airport.
-fn Draft.may_have_left_aerodrome(self) -> Bool { @has_other_text and not @awaits_bracket }
+fn Draft.may_have_left_aerodrome(self) -> Bool { @has_other_text and not @is_inside_brackets }
 
 pub fn Draft.add_header(edit self, header: Header, words: [Word]) {
   from words
@@ -81,9 +81,10 @@ pub fn Draft.add_header(edit self, header: Header, words: [Word]) {
   for line in lines_of(words) { @header_lines.push_unique(line) }
   if words[0].text.starts_with("(") {
     // A heading may end in a group of three letters that we don't know, such as CCA.
-    @report.is_bracketed =
-      @report.remarks.is_empty() and @report.free_text.all(text => is_letters(text.written, 3))
-    @awaits_bracket = true
+    has_text = not @report.remarks.is_empty()
+      or @report.free_text.any(text => not is_letters(text.written, 3))
+    @report.opening = if has_text { :text_then_bracket } else { :bracket }
+    @is_inside_brackets = true
   }
 
   if header.is_correction { @report.is_correction = true }
@@ -153,7 +154,7 @@ fn Draft.may_end_in_notice(self, words: [Word]) -> Bool {
   }
 
   runs_on = words[1..].any(word => word.starts_line or starts_remark(word.text))
-  is_garbled and (runs_on or @has_other_text) and not @awaits_bracket
+  is_garbled and (runs_on or @has_other_text) and not @is_inside_brackets
 }
 
 fn Draft.add_runway_line(edit self, words: [Word]) {
@@ -225,12 +226,19 @@ fn as_free_text(words: [Word]) -> FreeText {
   }
 }
 
+// A sentence that lies on one line can raise two kinds of flag: codes_in_text and after_other_text.
+// So an earlier flag for that line is among the last two, and a long message's others needn't be
+// searched.
+const flag_kinds_per_line = 2
+
 // Several sentences on one line get one flag of each kind, so that the line isn't quoted for each.
 pub fn Draft.add_finding(edit self, concern: Concern, take quoted: List<Line>) {
   from quoted
 
   finding = Finding { concern, quoted }
-  if not @report.findings.last_items(2).has(finding) { @report.findings.push(finding) }
+  if not @report.findings.last_items(flag_kinds_per_line).has(finding) {
+    @report.findings.push(finding)
+  }
 }
 
 // Returns the report, or nothing if the draft is empty.
@@ -253,7 +261,7 @@ pub fn Draft.finish(take self, words: [Word]) -> List<Report> {
   }
 
   // A NOTAM's last bracket only seems to close a message that was cut short above it.
-  is_unclosed = @awaits_bracket or (report.is_bracketed and holds_notam(words))
+  is_unclosed = @is_inside_brackets or (report.opening is :bracket and holds_notam(words))
   if is_unclosed and @last_line is some(line) {
     report.findings.push(Finding { concern: :unclosed, quoted: [line] })
   }

@@ -16,12 +16,18 @@ pub data FreeText { line_number: Int, written: Text, subjects: List<Subject> }
 // A concern about a whole message.
 pub data Finding { concern: Concern, quoted: List<Line> }
 
+// How a message begins, after any heading. This says nothing about whether its bracket is closed.
+pub type Opening =
+  | no_bracket
+  | bracket
+  | text_then_bracket  // The text may be no part of it, as when a remark cites its heading.
+
 pub data Report {
   aerodrome: Text? = none,
   serial: Text? = none,
   heading_time: Assessed? = none,
   is_correction: Bool = false,
-  is_bracketed: Bool = false,  // It opens a bracket, with only its heading ahead of that.
+  opening: Opening = :no_bracket,
   runway_lines: List<RunwayLine> = [],
   remarks: List<Remark> = [],
   free_text: List<FreeText> = [],
