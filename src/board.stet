@@ -1,8 +1,8 @@
 // Makes the board at the top of a briefing, which has a row for each runway line that's printed.
 import unicode
-import ./briefing { Entry }
 import ./briefing_time { BriefingTime }
 import ./designator { Designator }
+import ./entries { Entry }
 import ./report { Report }
 import ./runway { Runway }
 import ./thirds { Code }

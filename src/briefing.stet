@@ -1,15 +1,11 @@
 // Writes the briefing on what's in force at a given time.
 import ./board { board_rows, format_board }
 import ./briefing_time { BriefingTime }
+import ./entries { Entry, entries_for, printed_reports }
 import ./landing { Landing }
-import ./placing { Place, place_of }
-import ./reading { reading_of }
 import ./report { Report }
-import ./sifting { Message, Reason, sift }
+import ./sifting { Reason }
 import ./summary { format_undecoded, message_name, summarize }
-
-// A message, and what the briefing makes of it.
-pub data Entry { report: read Report, place: Place?, set_aside: Reason? }
 
 // A clean briefing has a row on its board, and no flag there, in a summary or in its list.
 pub data Briefing { text: Text, is_clean: Bool, has_landing_line: Bool }
@@ -49,7 +45,7 @@ pub fn brief(reports: [Report], at: BriefingTime, landing: Landing? = none) -> B
   is_clean = not rows.is_empty()
     and rows.all(row => row.status is :current)
     and printed.all(report => report.flag_count() == 0)
-    and not entries.any(entry => entry.is_listed_with_flag())
+    and not entries.any(entry => is_listed_with_flag(entry))
   has_landing_line = landing is some(wanted) and wanted.has_line_in(printed)
   Briefing { text, is_clean, has_landing_line }
 }
@@ -61,35 +57,6 @@ fn lay_out(at: BriefingTime, board: Str, summaries: Str, listed: Str) -> Text {
   if not summaries.is_empty() { text.add("\n{summaries}") }
   if not listed.is_empty() { text.add("\n=== Set aside ===\n\n{listed}") }
   text
-}
-
-fn entries_for(reports: [Report], at: BriefingTime) -> List<Entry> {
-  claim result.size == reports.size
-  claim every index, entry in result {
-    entry.report == reports[index]
-      and entry.place == place_of(reports[index], at)
-      and entry.set_aside == sift(reports.map(report => message_of(report, at)))[index]
-  }
-
-  messages = reports.map(report => message_of(report, at))
-  reasons = sift(messages)
-  List.filled_by(reports.size, index => {
-    Entry { report: reports[index], place: messages[index].place, set_aside: reasons[index] }
-  })
-}
-
-fn message_of(report: Report, at: BriefingTime) -> Message {
-  Message {
-    place: place_of(report, at),
-    serial: report.serial?.to_int(),
-    is_correction: report.is_correction,
-    wording: report.words.map(word => word.text[..]).join(" "),
-    reading: reading_of(report),
-  }
-}
-
-fn printed_reports(entries: [Entry]) -> List<Report> {
-  entries.filter(entry => entry.set_aside is none).map(entry => copy entry.report)
 }
 
 fn set_aside_lines(entries: [Entry]) -> Text {
@@ -121,8 +88,8 @@ fn is_listed_with_text(report: Report, reason: Reason) -> Bool {
   report.opening is not :bracket and reason is not :repeat
 }
 
-fn Entry.is_listed_with_flag(self) -> Bool {
-  @set_aside is some(reason)
-    and is_listed_with_text(@report, reason)
-    and @report.has_finding(:codes_in_text)
+fn is_listed_with_flag(entry: Entry) -> Bool {
+  entry.set_aside is some(reason)
+    and is_listed_with_text(entry.report, reason)
+    and entry.report.has_finding(:codes_in_text)
 }
