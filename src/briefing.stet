@@ -1,11 +1,11 @@
 // Writes the briefing on what's in force at a given time.
 import ./board { board_rows, format_board }
 import ./briefing_time { BriefingTime }
-import ./entries { Entry, entries_for, printed_reports }
+import ./entries { entries_for, printed_reports }
 import ./landing { Landing }
 import ./report { Report }
-import ./sifting { Reason }
-import ./summary { format_undecoded, message_name, summarize }
+import ./set_aside { format_list, list_has_flag, listing }
+import ./summary { summarize }
 
 // A clean briefing has a row on its board, and no flag there, in a summary or in its list.
 pub data Briefing { text: Text, is_clean: Bool, has_landing_line: Bool }
@@ -41,11 +41,11 @@ pub fn brief(reports: [Report], at: BriefingTime, landing: Landing? = none) -> B
   entries = entries_for(reports, at)
   rows = board_rows(entries, at)
   printed = printed_reports(entries)
-  text = lay_out(at, format_board(rows), summarize(printed), set_aside_lines(entries))
+  text = lay_out(at, format_board(rows), summarize(printed), format_list(entries))
   is_clean = not rows.is_empty()
     and rows.all(row => row.status is :current)
     and printed.all(report => report.flag_count() == 0)
-    and not entries.any(entry => is_listed_with_flag(entry))
+    and not list_has_flag(entries)
   has_landing_line = landing is some(wanted) and wanted.has_line_in(printed)
   Briefing { text, is_clean, has_landing_line }
 }
@@ -57,39 +57,4 @@ fn lay_out(at: BriefingTime, board: Str, summaries: Str, listed: Str) -> Text {
   if not summaries.is_empty() { text.add("\n{summaries}") }
   if not listed.is_empty() { text.add("\n=== Set aside ===\n\n{listed}") }
   text
-}
-
-fn set_aside_lines(entries: [Entry]) -> Text {
-  claim every entry in entries {
-    if entry.set_aside is some(reason) { result.contains(listing(entry.report, reason)) }
-  }
-
-  var lines = ""
-  for entry in entries {
-    if entry.set_aside is some(reason) { lines.add(listing(entry.report, reason)) }
-  }
-
-  lines
-}
-
-fn listing(report: Report, reason: Reason) -> Text {
-  claim if reason is :corrected | :replaced and report.opening is not :bracket {
-    result.contains(format_undecoded(report))
-  }
-
-  var text = "line {report.words[0].line.number}: {message_name(report)}: {reason.name}\n"
-  if is_listed_with_text(report, reason) { text.add(format_undecoded(report)) }
-  text
-}
-
-// Outside brackets, nothing shows which message some text belongs to, so it may be another
-// airport's notice. A repeat's words are all in its first copy.
-fn is_listed_with_text(report: Report, reason: Reason) -> Bool {
-  report.opening is not :bracket and reason is not :repeat
-}
-
-fn is_listed_with_flag(entry: Entry) -> Bool {
-  entry.set_aside is some(reason)
-    and is_listed_with_text(entry.report, reason)
-    and entry.report.has_finding(:codes_in_text)
 }

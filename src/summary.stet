@@ -1,16 +1,11 @@
 // Writes the summary that the dispatcher reads.
-import printf
-import ./concern { Concern, Level }
 import ./designator { Designator }
+import ./printing { Section, explain, format_sections, notice, quote, quote_lines }
 import ./remark { Remark, Subject }
-import ./report { Finding, FreeText, Report, RunwayLine }
+import ./report { Report, RunwayLine }
 import ./runway { Runway }
-import ./source { Line }
 import ./thirds { Thirds }
 import ./thirds_table { format_thirds }
-
-// A heading and the lines below it.
-type Section = List<Text>
 
 pub fn summarize(reports: [Report]) -> Text {
   // No report is left out, and each is printed in one piece.
@@ -24,64 +19,6 @@ pub fn summarize(reports: [Report]) -> Text {
 
   output
 }
-
-// Writes what goes under a message's entry in a briefing's list, if its text may not all be its
-// own.
-pub fn format_undecoded(report: Report) -> Text {
-  claim every text in report.free_text { result.contains(undecoded_line(text)) }
-  claim every text in report.stray_lines { result.contains(undecoded_line(text)) }
-  claim every finding in report.findings {
-    if finding.concern is :codes_in_text { result.contains(indented_finding(finding)) }
-  }
-
-  var output = ""
-  for finding in report.findings {
-    if finding.concern is :codes_in_text { output.add(indented_finding(finding)) }
-  }
-
-  texts = (report.stray_lines + report.free_text).sorted_by(text => text.line_number)
-  for text in texts { output.add(undecoded_line(text)) }
-  output
-}
-
-fn indented_finding(finding: Finding) -> Text {
-  format_section(explain([finding.concern], finding.quoted).map(line => "  {line}"))
-}
-
-fn undecoded_line(text: FreeText) -> Text {
-  format_line("  Not decoded, {quote(text.line_number, text.written)}")
-}
-
-spec fn printed_form(section: [Text]) -> [u8] { section.flat_map(line => format_line(line).bytes) }
-
-fn format_sections(all_sections: [Section]) -> Text {
-  // Each heading comes out with its own lines below it, and the first section comes first.
-  claim every section in all_sections { result.bytes.contains(printed_form(section)) }
-  claim if all_sections.first() is some(title) { result.bytes.starts_with(printed_form(title)) }
-  claim every section in all_sections {
-    every line in section { result.contains(format_line(line)) }
-  }
-
-  var output = ""
-  for index, section in all_sections {
-    if index > 0 { output.add("\n") }
-    output.add(format_section(section))
-  }
-
-  output
-}
-
-fn format_section(section: Section) -> Text {
-  claim result.bytes == printed_form(section)
-  claim every line in section { result.contains(format_line(line)) }
-
-  var output = ""
-  for line in section { output.add(format_line(line)) }
-  output
-}
-
-// All of the input's text passes through here, so none of it can drive the terminal.
-fn format_line(line: Str) -> Text { "{printf.replace_control_chars(line)}\n" }
 
 spec fn shows(section: [Text], line: [u8]) -> Bool {
   any shown in section { shown.bytes == "  ".bytes + line }
@@ -346,15 +283,3 @@ fn table_lines(runway: Runway, thirds: Thirds) -> List<Text> {
   start: Designator? = if runway.concerns.has(:which_end) { none } else { runway.designator }
   format_thirds(thirds, start).lines().map(line => copy line)
 }
-
-// Lists the concerns, and then quotes the lines that they're about.
-fn explain(concerns: [Concern], quoted: [Line]) -> List<Text> {
-  if concerns.is_empty() { return [] }
-  concerns.map(concern => notice(concern.level, concern.message)) + quote_lines(quoted)
-}
-
-fn notice(level: Level, message: Str) -> Text { "{level.label}: {message}." }
-
-fn quote_lines(lines: [Line]) -> List<Text> { lines.map(line => quote(line.number, line.text)) }
-
-fn quote(line_number: Int, text: Str) -> Text { "line {line_number}: {text}" }
