@@ -5,7 +5,8 @@ import ./landmarks { Header, HeaderKind, holds_codes, holds_notam, is_aerodrome,
 import ./remark { decode_sentence, subjects_named }
 import ./report { Finding, FreeText, Report, RunwayLine }
 import ./runway { read_runway }
-import ./source { Line, Word, is_letters, is_number, lines_of }
+import ./shapes { is_letters, is_number }
+import ./word { Line, Word, lines_of }
 
 // What a run of words was taken for, if it isn't a header. A lone word is an unknown one that has
 // joined the last description from the next line.

@@ -2,14 +2,14 @@
 // feeds drop line breaks altogether, so a line break alone doesn't say.
 import ./designator { Designator }
 import ./landmarks {
-  first_line, has_runway_and_group, has_time_and_runway, header_at, is_like_time, starts_remark,
-  starts_runway,
+  has_runway_and_group, has_time_and_runway, header_at, starts_remark, starts_runway,
 }
 import ./passage { Passage }
 import ./remark { decode_sentence, offset_meaning }
 import ./runway { is_width }
-import ./source { Word, closing_bracket }
+import ./shapes { is_like_time }
 import ./surface { Condition }
+import ./word { Word, closing_bracket, first_line }
 
 // Returns how many words belong to the runway line that `passage` begins with.
 pub fn runway_size(passage: Passage) -> Int {

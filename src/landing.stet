@@ -1,7 +1,7 @@
 // Turns one runway's lines round, so that they're shown in the direction of landing.
 import ./designator { Designator }
 import ./report { Report, RunwayLine }
-import ./source { is_letters }
+import ./shapes { is_letters }
 
 pub data Landing { aerodrome: Text, end: Designator }
 

@@ -1,8 +1,8 @@
 // Recognizes where a message, a runway line or a remark begins.
 import ./assessed { Assessed }
 import ./designator { Designator }
-import ./runway { is_group }
-import ./source { Word, closing_bracket, is_digits, is_heading, is_letters, text_at }
+import ./shapes { is_digits, is_group, is_heading, is_letters, is_like_codes, is_like_time }
+import ./word { Word, closing_bracket, first_line, text_at }
 
 pub type HeaderKind =
   | routing    // a line of the teletype envelope, which says nothing about the airport
@@ -153,19 +153,8 @@ fn has_damaged_start(words: [Word]) -> Bool {
     and words.first_items(3).any(word => is_like_codes(word.text) or word.text == "NR/NR/NR")
 }
 
-pub fn is_like_time(text: Str) -> Bool {
-  text.size >= 6 and text.bytes.count(byte => byte.is_digit()) >= 6 and not text.has('/')
-}
-
 pub fn has_runway_and_group(words: [Word]) -> Bool {
   Designator.parse(text_at(words, 0)) is not none and is_group(text_at(words, 1))
-}
-
-pub fn is_like_codes(text: Str) -> Bool {
-  is_group(text)
-    and text != "NR/NR/NR"
-    and text.count("/") == 2
-    and text.split('/').all(part => part.size == 1 or part == "NR")
 }
 
 // Looks for condition codes anywhere in a sentence, whatever spaces or punctuation surround them.
@@ -188,13 +177,6 @@ pub fn holds_notam(words: [Word]) -> Bool {
   }
 
   false
-}
-
-// Returns the words up to the first line break.
-pub fn first_line(words: [Word]) -> [Word] {
-  var size = min(1, words.size)
-  while size < words.size and not words[size].starts_line { size += 1 }
-  words[..size]
 }
 
 pub fn starts_remark(text: Str) -> Bool {

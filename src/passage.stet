@@ -1,5 +1,5 @@
 // A run of the input's words, which knows where a blank line begins a paragraph of its message.
-import ./source { Word }
+import ./word { Word }
 
 pub type Passage { pub readonly words: [Word], first_line_number: Int }
 

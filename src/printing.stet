@@ -1,7 +1,7 @@
 // Writes lines, flags and quotations, in the same way for a summary and for the set-aside list.
 import printf
 import ./concern { Concern, Level }
-import ./source { Line }
+import ./word { Line }
 
 // A heading and the lines below it.
 pub type Section = List<Text>

@@ -6,7 +6,7 @@ import ./landmarks { Header, has_runway_and_group, header_at, starts_runway }
 import ./passage { Passage }
 import ./remark { decode_sentence }
 import ./report { Report }
-import ./source { Word, lines_of }
+import ./word { Word, lines_of }
 
 // What was read last. Open text is a sentence that may not have ended yet.
 type Previous = header | open_text | other

@@ -1,7 +1,8 @@
 // Decodes the standard remarks, which are items I to R of a SNOWTAM.
 import ./designator { Designator }
 import ./landmarks { starts_remark }
-import ./source { Word, is_number }
+import ./shapes { is_number }
+import ./word { Word }
 
 pub type Subject = runway(Designator) | apron | taxiway | aerodrome
 

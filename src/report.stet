@@ -3,8 +3,8 @@ import ./assessed { Assessed }
 import ./concern { Concern }
 import ./remark { Remark, Subject }
 import ./runway { Runway }
-import ./source { Line, Word }
 import ./thirds { Damage }
+import ./word { Line, Word }
 
 pub type Outcome = decoded(Runway) | damaged(Damage)
 

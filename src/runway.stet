@@ -5,9 +5,10 @@ import ./assessed { Assessed }
 import ./concern { Concern }
 import ./conditions { Conditions, has_odd_depth, is_standard_coverage, read_conditions }
 import ./designator { Designator }
-import ./source { Word, is_digits, is_number }
+import ./shapes { are_figures, is_digits, is_figure, is_group, is_number, is_numeral, is_value }
 import ./surface { Condition, Surface }
 import ./thirds { Damage, not_reported }
+import ./word { Word }
 
 // Other modules can add a concern or turn the line round, but can't drop a concern or change what
 // was read.
@@ -109,17 +110,6 @@ pub fn read_runway(words: [Word]) -> Runway {
 fn cut_items(words: [Word]) -> Items {
   line = words.map(word => word.text).join(" ").replace(" /", "/").replace("/ ", "/")
   name_items(line.words().list())
-}
-
-spec fn is_numeral(text: [u8]) -> Bool {
-  text.size > 0 and every byte in text { '0' <= byte <= '9' }
-}
-
-// A code, a coverage or a depth, for one third.
-spec fn is_figure(text: [u8]) -> Bool { text == "NR" or is_numeral(text) }
-
-spec fn are_figures(text: [u8]) -> Bool {
-  text.has('/') and every part in text.parts('/') { is_figure(part) }
 }
 
 spec fn has_time(line: [Str]) -> Bool {
@@ -225,18 +215,6 @@ fn name_items(line: [Str]) -> Items {
 }
 
 pub fn is_width(text: Str) -> Bool { is_digits(text, 2) }
-
-fn is_value(text: Str) -> Bool {
-  claim result == is_figure(text.bytes)
-
-  text == "NR" or is_number(text)
-}
-
-pub fn is_group(text: Str) -> Bool {
-  claim result == are_figures(text.bytes)
-
-  text.has('/') and text.split('/').all(part => is_value(part))
-}
 
 spec fn is_free_of_figures(descriptions: [u8]) -> Bool {
   every index, description in descriptions.parts('/') {

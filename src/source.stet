@@ -1,20 +1,7 @@
-// Splits the input into words, each of which knows the line that it came from.
+// Splits the input into words.
 import ./designator { Designator }
-import ./landmarks { is_like_codes, is_like_time }
-
-pub data Line { number: Int, text: Str, has_blank_above: Bool }
-
-pub data Word {
-  written: Str,  // as in the input, for quoting
-  text: Text,    // in capitals and without its full stop, for matching
-  line: Line,
-  starts_line: Bool,
-  follows_blank_line: Bool,
-  ends_sentence: Bool,
-}
-
-// The bracket that closes a message becomes a word of its own, with this text.
-pub const closing_bracket = ")"
+import ./shapes { is_digits, is_heading, is_letters, is_like_codes, is_like_time }
+import ./word { Line, Word, closing_bracket, marks_each_line }
 
 const teletype_controls = ["\u{1}", "\u{2}", "\u{3}", "\u{b}"]
 
@@ -24,13 +11,6 @@ pub fn normalize(input: [u8]) -> Text {
   for control in teletype_controls { text = text.replace(control, "") }
   for line_end in ["\r\r\n", "\r\n", "\r"] { text = text.replace(line_end, "\n") }
   text.replace("\t", " ").replace("\u{a0}", " ")
-}
-
-// Says that each word lies on the line of the word before it, unless it's marked as starting one.
-pub spec fn marks_each_line(words: [Word]) -> Bool {
-  every index in 1..words.size {
-    words[index].starts_line or words[index].line == words[index - 1].line
-  }
 }
 
 pub fn split_words(normalized: Str) -> List<Word> {
@@ -172,42 +152,4 @@ fn part_begun(texts: [Text]) -> Part? {
   has_runway = is_digits(first, 8) and Designator.parse(try texts.get(1)) is not none
   has_codes = is_like_time(first) and texts.first_items(4).any(text => is_like_codes(text))
   if has_runway or has_codes { :runway } else { none }
-}
-
-// Returns, in full, every line that holds one of the words.
-pub fn lines_of(words: [Word]) -> List<Line> {
-  claim if marks_each_line(words) {
-    every word in words { result.has(word.line) }
-  }
-
-  var lines = List<Line>()
-  for index, word in words {
-    if index == 0 or word.starts_line { lines.push(word.line) }
-  }
-
-  lines
-}
-
-// Past the last word, this returns "", which matches no keyword.
-pub fn text_at(words: [Word], index: Int) -> Str {
-  if words.get(index) is some(word) { word.text } else { "" }
-}
-
-pub fn is_number(text: Str) -> Bool {
-  not text.is_empty() and text.bytes.all(byte => byte.is_digit())
-}
-
-pub fn is_digits(text: Str, count: Int) -> Bool { text.size == count and is_number(text) }
-
-pub fn is_letters(text: Str, count: Int) -> Bool {
-  text.size == count and text.bytes.all(byte => byte.is_letter())
-}
-
-// Recognizes the first word of an abbreviated heading, such as SWEA0149.
-pub fn is_heading(text: Str) -> Bool {
-  text.starts_with("SW")
-    and text.is_ascii()
-    and text.size == 8
-    and is_letters(text[..4], 4)
-    and is_number(text[4..])
 }

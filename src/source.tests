@@ -1,3 +1,5 @@
+import ./word { lines_of }
+
 fn texts(input: Str) -> Text {
   split_words(normalize(input)).map(word => word.text).join("|")
 }
