@@ -1,4 +1,7 @@
 // Recognizes where a message, a runway line or a remark begins.
+//
+// Most of this looks at words. But the words' own line starts and closing brackets have to be found
+// first, so `may_close_message` and `part_begun` look at the text of one line.
 import ./assessed { Assessed }
 import ./designator { Designator }
 import ./shapes { is_digits, is_group, is_heading, is_letters, is_like_codes, is_like_time }
@@ -21,7 +24,53 @@ pub data Header {
   is_correction: Bool = false,
 }
 
-// Each function here looks at the start of `words`, which is all the input that's left.
+fn is_envelope_mark(text: Str) -> Bool { text is "ZCZC" | "NNNN" }
+
+fn is_priority(text: Str) -> Bool { text is "GG" | "FF" }
+
+fn is_snowtam(text: Str) -> Bool { text is "(SNOWTAM" | "SNOWTAM" }
+
+pub fn is_time(text: Str) -> Bool { is_digits(text, 8) }
+
+pub fn is_time_and_runway(first: Str, second: Str) -> Bool {
+  is_time(first) and Designator.parse(second) is not none
+}
+
+// A bracket in the middle of a line is more likely to follow an item's letter or number, as in A).
+// So it closes the message only if the rest of the line begins another. This asks for less than
+// `header_at`, since the bracket is a sign too, and the rest of a header may be on the next line.
+pub fn may_close_message(written: Str, rest_of_line: [Str]) -> Bool {
+  if not written.trim_suffix(".").ends_with(")") { return false }
+  next = (rest_of_line.first() else return true).upper_ascii()
+  if is_snowtam(next) or is_heading(next) or is_priority(next) or is_envelope_mark(next) {
+    return true
+  }
+
+  // The next message may have just its aerodrome's name ahead of a runway's time.
+  is_item_label = written.size == 2
+  leads_to_time = rest_of_line.size == 1 or is_time(rest_of_line[1])
+  is_letters(next, 4) and leads_to_time and not is_item_label
+}
+
+// The parts of a message, in the order in which they come.
+pub type Part = envelope | heading | snowtam | runway
+
+// Returns the part that begins with the first of these texts, for a feed with no line breaks.
+//
+// This decides where lines start, so it can't use `header_at` or `starts_runway`, which go by that.
+// It leaves out the headers that could be a remark's words: a name, a priority and a bare SNOWTAM.
+// A runway line may be damaged, and its codes come fourth if RWY follows its time.
+pub fn part_begun(texts: [Text]) -> Part? {
+  first = try texts.first()
+  if is_envelope_mark(first) { return :envelope }
+  if is_heading(first) { return :heading }
+  if first == "(SNOWTAM" { return :snowtam }
+  has_runway = texts is [_, second, ..] and is_time_and_runway(first, second)
+  has_codes = is_like_time(first) and texts.first_items(4).any(text => is_like_codes(text))
+  if has_runway or has_codes { :runway } else { none }
+}
+
+// From here on, `words` is all the input that's left, and a function looks at its start.
 pub fn header_at(words: [Word]) -> Header? {
   first = try words.first()
   if first.text == closing_bracket { return Header { kind: :closing } }
@@ -42,7 +91,7 @@ fn heading_at(words: [Word]) -> Header? {
   if not (is_heading(words[0].text) and is_aerodrome(text_at(words, 1))) { return none }
 
   // A time that a runway follows is that runway's.
-  has_time = is_digits(text_at(words, 2), 8) and not has_time_and_runway(words[2..])
+  has_time = is_time(text_at(words, 2)) and not has_time_and_runway(words[2..])
   size = if has_time { 3 } else { 2 }
   is_correction = text_at(words, size) is "COR" | "(COR)"
   Header {
@@ -56,7 +105,7 @@ fn heading_at(words: [Word]) -> Header? {
 }
 
 fn snowtam_at(words: [Word]) -> Header? {
-  if words[0].text is not "(SNOWTAM" | "SNOWTAM" { return none }
+  if not is_snowtam(words[0].text) { return none }
   var header = Header { kind: :snowtam }
   if is_digits(text_at(words, 1), 4) {
     header.serial = words[1].text
@@ -79,17 +128,17 @@ fn snowtam_at(words: [Word]) -> Header? {
 
 fn routing_at(words: [Word]) -> Header? {
   first = words[0].text
-  if first is "ZCZC" | "NNNN" { return Header { kind: :routing } }
+  if is_envelope_mark(first) { return Header { kind: :routing } }
 
   // A priority or a filing time is followed by eight-letter addresses. These are skipped, so the
   // first mustn't be a plain word, as in TWY FF UNUSABLE, and they have to lead into a message.
-  if not (first is "GG" | "FF" or is_digits(first, 6)) { return none }
+  if not (is_priority(first) or is_digits(first, 6)) { return none }
   if not is_sure_address(text_at(words, 1)) { return none }
   var size = 2
   while is_address(text_at(words, size)) { size += 1 }
   if is_digits(text_at(words, size), 6) and is_address(text_at(words, size + 1)) { size += 2 }
   next = text_at(words, size)
-  if is_heading(next) or next is "(SNOWTAM" | "SNOWTAM" {
+  if is_heading(next) or is_snowtam(next) {
     Header { kind: :routing, word_count: size }
   } else {
     none
@@ -137,13 +186,18 @@ pub fn starts_runway(words: [Word]) -> Bool {
   opening = first_line(words.first_items(3))
   has_runway_and_group(opening)
     or opening.any(word => is_like_codes(word.text))
-    or (is_digits(first.text, 8) and opening.any(word => word.text.has('/')))
+    or (is_time(first.text) and opening.any(word => word.text.has('/')))
 }
 
 pub fn has_time_and_runway(words: [Word]) -> Bool {
-  if not is_digits(text_at(words, 0), 8) { return false }
-  if text_at(words, 1) == "RWY" { return has_runway_and_group(words[2..]) }
-  Designator.parse(text_at(words, 1)) is not none
+  [first, second, ..] = words else return false
+
+  // A remark may have a time before RWY too, so then it takes a group of numbers to show a runway.
+  if second.text == "RWY" {
+    return is_time(first.text) and has_runway_and_group(words[2..])
+  }
+
+  is_time_and_runway(first.text, second.text)
 }
 
 // Condition codes soon after something like a time show a runway line, even in the middle of a

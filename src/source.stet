@@ -1,6 +1,5 @@
 // Splits the input into words.
-import ./designator { Designator }
-import ./shapes { is_digits, is_heading, is_letters, is_like_codes, is_like_time }
+import ./landmarks { Part, is_time, is_time_and_runway, may_close_message, part_begun }
 import ./word { Line, Word, closing_bracket, marks_each_line }
 
 const teletype_controls = ["\u{1}", "\u{2}", "\u{3}", "\u{b}"]
@@ -16,8 +15,7 @@ pub fn normalize(input: [u8]) -> Text {
 pub fn split_words(normalized: Str) -> List<Word> {
   claim marks_each_line(result)
 
-  var words = List<Word>(), follows_blank_line = false
-  var open_brackets = 0  // This counts those in remarks, and not the message's own.
+  var words = List<Word>(), follows_blank_line = false, brackets = RemarkBrackets {}
   for index, whole_line in normalized.lines() {
     has_blank_above = follows_blank_line
     for text in split_joined(whole_line).flat_map(joined => split_run_on(joined)) {
@@ -26,17 +24,8 @@ pub fn split_words(normalized: Str) -> List<Word> {
       for position, written in line_words {
         invariant position == 0 or words.last()?.line == line
 
-        // A stray bracket on one runway's line mustn't pair up with the one after the last runway.
-        starts_runway = is_digits(written, 8)
-          and Designator.parse((line_words.get(position + 1) else "").upper_ascii()) is not none
-        starts_afresh = starts_runway or written.equals_no_case_ascii("(SNOWTAM")
-        open_brackets = if starts_afresh { 0 } else { open_brackets + written.count("(") }
-        var body = written
-        closes = written.count(")") > open_brackets
-          and may_close_message(written, line_words[position + 1..])
-        if closes { body = written.cut_last(')').0 }
-        open_brackets = max(open_brackets - body.count(")"), 0)
-
+        closes = brackets.closes_message(written, line_words[position + 1..])
+        body = if closes { written.cut_last(')').0 } else { written }
         add_word(edit words, body, line, position == 0, follows_blank_line and position == 0)
         if closes {
           add_word(edit words, closing_bracket, line, body.is_empty() and position == 0, false)
@@ -48,6 +37,28 @@ pub fn split_words(normalized: Str) -> List<Word> {
   }
 
   words
+}
+
+// Counts the brackets that remarks have opened, to tell the message's own from theirs.
+type RemarkBrackets { open_count: Int = 0 }
+
+// Counts the next word's brackets, and says whether its last one closes the message.
+fn RemarkBrackets.closes_message(edit self, written: Str, rest_of_line: [Str]) -> Bool {
+  if written.equals_no_case_ascii("(SNOWTAM") {
+    @open_count = 0
+    return false
+  }
+
+  // A stray bracket on one runway's line mustn't pair up with the one after the last runway.
+  // Testing for a time first saves copying every other word into capitals.
+  if is_time(written)
+      and is_time_and_runway(written, (rest_of_line.first() else "").upper_ascii()) {
+    @open_count = 0
+  }
+
+  balance = @open_count + written.count("(") - written.count(")")
+  @open_count = max(balance, 0)
+  balance < 0 and may_close_message(written, rest_of_line)
 }
 
 fn add_word(
@@ -75,21 +86,6 @@ fn add_word(
   })
 }
 
-fn is_snowtam(written: Str) -> Bool { written.trim_prefix("(").equals_no_case_ascii("SNOWTAM") }
-
-// A bracket in the middle of a line is more likely to follow an item's letter or number, as in A).
-// So it closes the message only if the rest of the line begins another.
-fn may_close_message(written: Str, rest_of_line: [Str]) -> Bool {
-  if not written.trim_suffix(".").ends_with(")") { return false }
-  next = (rest_of_line.first() else return true).upper_ascii()
-  if is_snowtam(next) or is_heading(next) or next is "GG" | "FF" | "ZCZC" | "NNNN" { return true }
-
-  // The next message may have just its aerodrome's name ahead of a runway's time.
-  is_item_label = written.size == 2
-  leads_to_time = rest_of_line.size == 1 or is_digits(rest_of_line[1], 8)
-  is_letters(next, 4) and leads_to_time and not is_item_label
-}
-
 // Cuts a line where one message touches the next, as happens when files are joined end to end.
 fn split_joined(line: Str) -> List<Str> {
   var pieces = List<Str>(), piece_start = 0, at = 0
@@ -111,9 +107,6 @@ fn split_joined(line: Str) -> List<Str> {
   pieces.push(line[piece_start..])
   pieces
 }
-
-// The parts of a message, in the order in which they come.
-type Part = envelope | heading | snowtam | runway
 
 // Some feeds drop the line breaks. This gives each message and each further runway its own line
 // again, so that a quotation holds one runway and not the whole feed.
@@ -141,15 +134,4 @@ fn split_run_on(line: Str) -> List<Str> {
 
   pieces.push(line[piece_start..])
   pieces
-}
-
-// Returns the part that begins with the first of these words. A runway line may be damaged.
-fn part_begun(texts: [Text]) -> Part? {
-  first = try texts.first()
-  if first is "ZCZC" | "NNNN" { return :envelope }
-  if is_heading(first) { return :heading }
-  if first == "(SNOWTAM" { return :snowtam }
-  has_runway = is_digits(first, 8) and Designator.parse(try texts.get(1)) is not none
-  has_codes = is_like_time(first) and texts.first_items(4).any(text => is_like_codes(text))
-  if has_runway or has_codes { :runway } else { none }
 }
