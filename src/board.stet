@@ -1,5 +1,6 @@
 // Makes the board at the top of a briefing, which has a row for each runway line that's printed.
 import unicode
+import ./aerodrome { Aerodrome }
 import ./briefing_time { BriefingTime }
 import ./designator { Designator }
 import ./entries { Entry }
@@ -19,7 +20,7 @@ pub table Status | label: Str {
 
 // Whatever isn't known is none. The age is in minutes.
 pub data Row {
-  aerodrome: Text?,
+  aerodrome: Aerodrome,
   runway: Designator? = none,
   serial: Text? = none,
   codes: [Code?; 3]? = none,
@@ -50,7 +51,7 @@ pub fn board_rows(entries: [Entry], at: BriefingTime) -> List<Row> {
 
   var rows = printed_rows(entries, count_mentions(entries), at)
   rows.append(dropped_rows(entries, rows))
-  rows.sort_by(row => (row.aerodrome else "", row.runway?.name() else ""))
+  rows.sort_by(row => (row.aerodrome.label() else "", row.runway?.name() else ""))
   rows
 }
 
@@ -80,7 +81,7 @@ fn count_mentions(entries: [Entry]) -> Map<Text, Int> {
   var mentions = Map<Text, Int>()
   for entry in entries {
     if entry.set_aside is none {
-      for name in entry.report.aerodromes_named() { mentions.increment(name) }
+      for name in entry.report.aerodrome.candidates() { mentions.increment(name) }
     }
   }
 
@@ -174,9 +175,10 @@ pub fn turning_keeps_lowest_age_and_status(
 fn dropped_rows(entries: [Entry], rows: [Row]) -> List<Row> {
   claim every row in result { is_dropped(row) }
 
+  // A row whose aerodrome is disputed may be the other one's, so it doesn't count.
   var named = Set<(Text, Designator)>(), dropped = List<Row>()
   for row in rows {
-    if row.aerodrome is some(aerodrome) and row.runway is some(end) {
+    if row.aerodrome is :named(aerodrome) and row.runway is some(end) {
       named.add((aerodrome, end.lower_end()))
     }
   }
@@ -189,7 +191,7 @@ fn dropped_rows(entries: [Entry], rows: [Row]) -> List<Row> {
       end = runway.designator.lower_end()
       if not named.has((place.aerodrome, end)) {
         named.add((place.aerodrome, end))
-        dropped.push(Row { aerodrome: place.aerodrome, runway: end, status: :dropped })
+        dropped.push(Row { aerodrome: :named(place.aerodrome), runway: end, status: :dropped })
       }
     }
   }
@@ -219,7 +221,7 @@ fn cells(row: Row) -> List<Text> {
   }
 
   [
-    row.aerodrome else "?",
+    row.aerodrome.label() else "?",
     row.runway?.name() else "?",
     row.serial else "?",
     if row.codes is some(codes) { codes_text(codes) } else { "?" },

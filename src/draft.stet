@@ -27,15 +27,19 @@ pub fn Draft.new() -> Draft { Draft {} }
 
 pub fn Draft.has_only_free_text(self) -> Bool { @last_header is none and @report.is_other_text() }
 
+fn Draft.is_named_again_by(self, header: Header) -> Bool {
+  header.aerodrome is some(name) and @report.aerodrome.name() == name
+}
+
 pub fn Draft.is_continued_by(self, header: Header) -> Bool {
   match header.kind {
     :routing | :heading | :closing => false
     :snowtam => @last_header == :heading
       and @report.runway_lines.is_empty()
       and (header.serial is none or header.serial == @report.serial)
-    :aerodrome => header.aerodrome == @report.aerodrome
+    :aerodrome => @is_named_again_by(header)
       or (@last_header == :snowtam
-        and @report.aerodrome is none
+        and @report.aerodrome is :not_given
         and @report.runway_lines.is_empty()
         and @report.remarks.is_empty())
   }
@@ -77,7 +81,7 @@ pub fn Draft.add_header(edit self, header: Header, words: [Word]) {
 
   @last_line = words.last()?.line
   if header.aerodrome is not none { @has_other_text = false }
-  if header.kind is :aerodrome and header.aerodrome == @report.aerodrome { return }
+  if header.kind is :aerodrome and @is_named_again_by(header) { return }
   @last_header = header.kind
   for line in lines_of(words) { @header_lines.push_unique(line) }
   if words[0].text.starts_with("(") {
@@ -92,12 +96,13 @@ pub fn Draft.add_header(edit self, header: Header, words: [Word]) {
   if header.serial is not none { @report.serial = header.serial }
   if header.time is not none { @report.heading_time = header.time }
 
-  named = header.aerodrome else return
-  if @report.aerodrome is some(earlier) and earlier != named {
-    @report.aerodrome = "{earlier} or {named}"
+  // Any other name that differs would have begun a new draft, so the earlier one is the heading's.
+  name = header.aerodrome else return
+  if @report.aerodrome is :named(earlier) and earlier != name {
+    @report.aerodrome = :disputed(earlier, name)
     @report.findings.push(Finding { concern: :which_aerodrome, quoted: @header_lines })
   } else {
-    @report.aerodrome = named
+    @report.aerodrome = :named(name)
   }
 }
 
@@ -127,7 +132,7 @@ fn Draft.may_name_aerodrome(self, piece: Piece, words: [Word]) -> Bool {
     :standard_remarks => false
 
     // Text at the top of a nameless report can't come between two airports.
-    :free_text => @report.aerodrome is not none
+    :free_text => @report.aerodrome is not :not_given
       or not @report.runway_lines.is_empty()
       or not @report.remarks.is_empty()
   }

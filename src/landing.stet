@@ -35,7 +35,7 @@ pub fn turn_reports(take reports: List<Report>, landing: Landing?) -> List<Repor
   claim result.size == (old reports).size
   claim every index, before in old reports {
     after = result[index]
-    if landing is some(asked) and before.aerodrome == asked.aerodrome {
+    if landing is some(asked) and before.aerodrome == :named(asked.aerodrome) {
       after == Report { ..before, runway_lines: after.runway_lines }
         and are_seen_from(asked.end, before.runway_lines, after.runway_lines)
     } else {
@@ -46,7 +46,9 @@ pub fn turn_reports(take reports: List<Report>, landing: Landing?) -> List<Repor
   wanted = landing else return reports
   var turned = reports
   for edit report in turned {
-    if report.aerodrome == wanted.aerodrome { turn_lines(edit report.runway_lines, wanted.end) }
+    if report.aerodrome.name() == wanted.aerodrome {
+      turn_lines(edit report.runway_lines, wanted.end)
+    }
   }
 
   turned
@@ -63,14 +65,14 @@ fn turn_lines(edit lines: List<RunwayLine>, end: Designator) {
 // Says whether a decoded line names either end of this runway, at this aerodrome.
 pub fn Landing.has_line_in(self, reports: [Report]) -> Bool {
   claim result == any report in reports {
-    report.aerodrome == @aerodrome and any line in report.runway_lines {
+    report.aerodrome == :named(@aerodrome) and any line in report.runway_lines {
       line.outcome is :decoded(runway)
         and (runway.designator == @end or runway.designator == @end.other_end())
     }
   }
 
   reports.any(report => {
-    report.aerodrome == @aerodrome and report.runway_lines.any(line => {
+    report.aerodrome.name() == @aerodrome and report.runway_lines.any(line => {
       line.outcome is :decoded(runway) and runway.designator.lower_end() == @end.lower_end()
     })
   })

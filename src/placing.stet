@@ -10,7 +10,7 @@ pub fn place_of(report: Report, at: BriefingTime) -> Place? {
   // The harm: a message sets others aside at an airport that may not be its own, or although one
   // of its times is still to come.
   claim if result is some(place) {
-    report.aerodrome == place.aerodrome
+    report.aerodrome == :named(place.aerodrome)
       and place.age >= 0
       and (every finding in report.findings { not finding.concern.doubts_aerodrome() })
       and (if report.heading_time is some(time) { place.age <= at.age_of(time) })
@@ -41,7 +41,7 @@ pub fn place_of(report: Report, at: BriefingTime) -> Place? {
   // one.
   claim if result is not none { report.runway_lines.size > 0 }
 
-  aerodrome = try report.aerodrome
+  aerodrome = try report.aerodrome.name()
   if doubts_aerodrome(report) or report.has_finding(:unclosed) or report.runway_lines.is_empty() {
     return none
   }

@@ -8,7 +8,7 @@ import ./source { split_words }
 // Sums up each report as its aerodrome, then its runways and its concerns.
 fn digest(input: Str) -> List<Text> {
   read_reports(split_words(input)).map(report => {
-    var parts: List<Text> = [report.aerodrome else "?"]
+    var parts: List<Text> = [report.aerodrome.label() else "?"]
     for line in report.runway_lines {
       match line.outcome {
         :decoded(runway) => {

@@ -1,4 +1,5 @@
 // What one message says, once it's been read.
+import ./aerodrome { Aerodrome }
 import ./assessed { Assessed }
 import ./concern { Concern }
 import ./remark { Remark, Subject }
@@ -23,7 +24,7 @@ pub type Opening =
   | text_then_bracket  // The text may be no part of it, as when a remark cites its heading.
 
 pub data Report {
-  aerodrome: Text? = none,
+  aerodrome: Aerodrome = :not_given,
   serial: Text? = none,
   heading_time: Assessed? = none,
   is_correction: Bool = false,
@@ -36,13 +37,8 @@ pub data Report {
   words: [Word] = [],  // all of the message, apart from its teletype envelope
 }
 
-// A message names two if its heading disagrees with it.
-pub fn Report.aerodromes_named(self) -> List<Str> {
-  if @aerodrome is some(names) { names.split_text(" or ") } else { [] }
-}
-
 pub fn Report.is_other_text(self) -> Bool {
-  @aerodrome is none and @serial is none and @runway_lines.is_empty() and @remarks.is_empty()
+  @aerodrome is :not_given and @serial is none and @runway_lines.is_empty() and @remarks.is_empty()
 }
 
 pub fn Report.has_finding(self, concern: Concern) -> Bool {

@@ -93,7 +93,7 @@ fn sections(report: Report) -> List<Section> {
   aprons = remarks_about(report, :apron) + free_text_about(report, :apron)
   if not aprons.is_empty() {
     all_sections.push(section("Aprons", aprons))
-  } else if report.aerodrome is not none or not report.runway_lines.is_empty() {
+  } else if report.aerodrome is not :not_given or not report.runway_lines.is_empty() {
     all_sections.push(section("Aprons", ["No apron report found"]))
   }
 
@@ -218,7 +218,11 @@ fn section(heading: Str, body: [Text]) -> Section {
 
 fn title_section(report: Report) -> Section {
   claim result.size > 0
-  claim if report.aerodrome is some(name) { result[0].starts_with("=== {name}") }
+  claim if report.aerodrome is :named(name) { result[0].starts_with("=== {name}") }
+  claim if report.aerodrome is :disputed(one, other) {
+    result[0].starts_with("=== {one} or {other}")
+  }
+
   claim if report.has_flag() { result[0].ends_with(" (!!) ===") }
 
   // Each concern about the whole message is given, and its lines are quoted.
@@ -239,7 +243,7 @@ fn title_section(report: Report) -> Section {
 }
 
 pub fn message_name(report: Report) -> Text {
-  var name: Text = report.aerodrome
+  var name: Text = report.aerodrome.label()
     else if report.is_other_text() { "Other text" } else { "Aerodrome not given" }
   if report.serial is some(serial) { name.add(", SNOWTAM {serial}") }
   name
