@@ -42,9 +42,8 @@ pub fn place_of(report: Report, at: BriefingTime) -> Place? {
   claim if result is not none { report.runway_lines.size > 0 }
 
   aerodrome = try report.aerodrome.name()
-  if doubts_aerodrome(report) or report.has_finding(:unclosed) or report.runway_lines.is_empty() {
-    return none
-  }
+  is_in_doubt = report.has_concern(concern => concern.doubts_aerodrome() or concern is :unclosed)
+  if is_in_doubt or report.runway_lines.is_empty() { return none }
 
   var ages = List<Int>()
   for index, line in report.runway_lines {
@@ -72,12 +71,4 @@ pub fn place_of(report: Report, at: BriefingTime) -> Place? {
   if report.heading_time is some(time) { ages.push(at.age_of(time)) }
   age = try ages.min()
   if age < 0 { none } else { Place { aerodrome, age } }
-}
-
-fn doubts_aerodrome(report: Report) -> Bool {
-  report.findings.any(finding => finding.concern.doubts_aerodrome())
-    or report.runway_lines.any(line => {
-      line.outcome is :decoded(runway)
-        and runway.concerns.any(concern => concern.doubts_aerodrome())
-    })
 }

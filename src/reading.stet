@@ -36,7 +36,9 @@ pub fn reading_of(report: Report) -> Reading {
     is_correction: report.is_correction,
     lines: report.runway_lines.filter_map(line => values_of(line)),
     remarks: report.remarks,
-    flags: Concern.all.filter(concern => concern.level.is_flag and has_concern(report, concern)),
+    flags: Concern.all.filter(kind => {
+      kind.level.is_flag and report.has_concern(concern => concern == kind)
+    }),
     damage: Damage.all.filter(damage => has_damage(report, damage)),
   }
 }
@@ -56,12 +58,6 @@ fn values_of(line: RunwayLine) -> LineValues? {
     conditions: runway.conditions,
     cleared_width: runway.cleared_width,
   }
-}
-
-fn has_concern(report: Report, concern: Concern) -> Bool {
-  report.has_finding(concern) or report.runway_lines.any(line => {
-    line.outcome is :decoded(runway) and runway.concerns.has(concern)
-  })
 }
 
 fn has_damage(report: Report, damage: Damage) -> Bool {

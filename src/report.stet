@@ -41,8 +41,11 @@ pub fn Report.is_other_text(self) -> Bool {
   @aerodrome is :not_given and @serial is none and @runway_lines.is_empty() and @remarks.is_empty()
 }
 
-pub fn Report.has_finding(self, concern: Concern) -> Bool {
-  @findings.any(finding => finding.concern == concern)
+// Looks at the concerns about the whole message, and at those about its decoded lines.
+pub fn Report.has_concern(self, matches: fn(Concern) -> Bool) -> Bool {
+  @findings.any(finding => matches(finding.concern)) or @runway_lines.any(line => {
+    line.outcome is :decoded(runway) and runway.concerns.any(concern => matches(concern))
+  })
 }
 
 // Says that a line of the report is damaged, or that something has a concern that's more than a
