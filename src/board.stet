@@ -1,4 +1,6 @@
 // Makes the board at the top of a briefing, which has a row for each runway line that's printed.
+part board_lemmas
+
 import unicode
 import ./aerodrome { Aerodrome }
 import ./briefing_time { BriefingTime }
@@ -153,22 +155,6 @@ fn runway_row(bare: Row, runway: Runway, at: BriefingTime) -> Row {
   }
 
   row
-}
-
-// The harm: a runway looks better or fresher from one end than from the other.
-// Nothing calls this. It isn't a lemma, since that would also have to prove that `age_of` returns.
-pub fn turning_keeps_lowest_age_and_status(
-  bare: Row,
-  runway: Runway,
-  end: Designator,
-  at: BriefingTime,
-) -> Bool {
-  claim result
-
-  plain = runway_row(bare, runway, at)
-  turned = runway_row(bare, runway.seen_from(end), at)
-  (some(before), some(after)) = (plain.codes, turned.codes) else return false
-  lowest(after) == lowest(before) and turned.age == plain.age and turned.status == plain.status
 }
 
 // A newer message's silence about a runway doesn't mean that it's clear.
