@@ -1,5 +1,5 @@
-// Compares a briefing with a slow model, which is written from the ticket's words. It works on the
-// values that a feed was written from, and calls none of the decoder's code.
+// Compares a briefing with a slow model, which follows the rules in README.md and NOTES.md. It
+// works on the values that a feed was written from, and calls none of the decoder's code.
 import random
 import ./briefing { Briefing, brief }
 import ./helpers { briefed_at }

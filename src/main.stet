@@ -8,12 +8,16 @@ import ./reader { read_reports }
 import ./source { normalize, split_words }
 import ./summary { summarize }
 
+// An option is refused if it's given twice, unless it's a list. --at may be repeated, and its last
+// time counts. This isn't said on the field, since the comments there are printed by --help.
+type BriefingTimes = List<BriefingTime>
+
 // Decodes SNOWTAM messages from FILE or standard input into runway and apron summaries.
 // Exits with 1 if anything is flagged (!!), if there's no runway line, or if --landing finds none.
 data Options {
   file: cli.FileOrDash?,
-  at: List<BriefingTime>,  // brief on what's in force at this time in UTC, such as 2027-01-06T06:30
-  landing: Landing?,       // show one runway in the direction of landing, such as EFHK/22R
+  at: BriefingTimes,  // brief on what's in force at this time in UTC, such as 2027-01-06T06:30
+  landing: Landing?,  // show one runway in the direction of landing, such as EFHK/22R
 }
 
 Options is cli.Cli {
@@ -65,7 +69,6 @@ fn main() -> u8 {
       }
   }
 
-  // --landing can't be given twice. --at can, since it's a list, and its last time counts.
   options = cli.read<Options>("snowtam", reject_repeats: true) catch e { return cli.report(e) }
   input = io.reader_or_stdin(options.file?.path()).read_all() catch e {
     return io.report(2, "snowtam: {e}")
