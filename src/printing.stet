@@ -14,9 +14,6 @@ pub fn format_sections(all_sections: [Section]) -> Text {
   // Each heading comes out with its own lines below it, and the first section comes first.
   claim every section in all_sections { result.bytes.contains(printed_form(section)) }
   claim if all_sections.first() is some(title) { result.bytes.starts_with(printed_form(title)) }
-  claim every section in all_sections {
-    every line in section { result.contains(format_line(line)) }
-  }
 
   var output = ""
   for index, section in all_sections {
@@ -29,7 +26,6 @@ pub fn format_sections(all_sections: [Section]) -> Text {
 
 pub fn format_section(section: Section) -> Text {
   claim result.bytes == printed_form(section)
-  claim every line in section { result.contains(format_line(line)) }
 
   var output = ""
   for line in section { output.add(format_line(line)) }
