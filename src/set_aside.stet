@@ -19,6 +19,12 @@ pub fn format_list(entries: [Entry]) -> Text {
 }
 
 pub fn list_has_flag(entries: [Entry]) -> Bool {
+  claim result == any entry in entries {
+    entry.set_aside is some(:corrected | :replaced)
+      and entry.report.opening is not :bracket
+      and any finding in entry.report.findings { finding.concern is :codes_in_text }
+  }
+
   entries.any(entry => {
     entry.set_aside is some(reason) and not listed_flags(entry.report, reason).is_empty()
   })
