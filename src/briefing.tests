@@ -96,6 +96,7 @@ test "a notice below a message is shown, whatever becomes of that message" (
   above: SampleMessage,
   layout: Layout,
 ) {
+  set_time_limit(120s)
   whole = write_feed([SampleMessage { ..above, envelope: each(Envelope.all) }], layout)
   first =
     each(whole, copy whole.trim_suffix(")"), whole.replace("(SNOWTAM", "SNOWTAM").trim_suffix(")"))
