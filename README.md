@@ -106,13 +106,13 @@ A briefing exits with 1 if its board is empty, or if anything that it prints has
 
 ## In the direction of landing
 With `--landing` and one runway end in capitals, that runway's thirds come in the order that the crew
-meets them. This works with or without `--at`.
+meets them. The option can be given once, with or without `--at`.
 
     tmp/snowtam --landing EADD/27R samples/eadd.txt
 
-A remark about a runway's other end always names that end, and keeps its left and right. A line whose
-thirds could run from either end, such as `22R 5/3/1`, isn't turned. If no decoded line for the runway is
-printed, the command says so on standard error, and exits with 1.
+As in any summary, a remark about the other end is shown with its runway, names that end, and keeps its
+left and right. A line whose thirds could run from either end, such as `22R 5/3/1`, isn't turned. If no
+decoded line for the runway is printed, the command says so on standard error, and exits with 1.
 
 ## Limits
 **These can mislead you with no flag and exit code 0,** so read the text under "Not decoded" too.
@@ -176,8 +176,8 @@ A code isn't checked against its contaminant, since an airport may raise or lowe
   line, and that no printed message, row or entry in the list has a flag.
 
 The rest is only tested, including jobs that those proofs rely on:
-- The tests alone check where each message, runway line and sentence begins and ends, and whose it is.
-  A mistake there can still hide a remark or misplace a runway.
+- The tests alone check where each message, runway line and sentence begins and ends, whose it is,
+  and that it's passed on. A mistake there can still hide a remark or misplace a runway.
 - They also check that a good line is accepted, what a remark means, and when most flags are raised.
 - So it is with times and ages, the facts that the three steps go by, which messages are unplaced, which
   text may be another airport's, the other statuses, dropped rows, sorting and the final layout.

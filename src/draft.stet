@@ -96,7 +96,7 @@ pub fn Draft.add_header(edit self, header: Header, words: [Word]) {
   if header.serial is not none { @report.serial = header.serial }
   if header.time is not none { @report.heading_time = header.time }
 
-  // Any other name that differs would have begun a new draft, so the earlier one is the heading's.
+  // Only the word SNOWTAM after a heading can bring a second name. Any other begins a new draft.
   name = header.aerodrome else return
   if @report.aerodrome is :named(earlier) and earlier != name {
     @report.aerodrome = :disputed(earlier, name)
